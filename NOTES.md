@@ -1,0 +1,26 @@
+# Notes
+
+## Open questions about the spec
+
+- **Should lettering that was already too faint hold its variant?** "Falls below" could mean only
+  contrast that the rollover loses. It's held either way, even if the lettering is locked, and the
+  preview gives the old ratio beside the new one.
+- **May the art director overrule a hold?** Not here. The mapping, the variant or the limit has to
+  change.
+- **What is lettering read against?** Every shape that it touches, apart from other lettering that
+  has its color both before and after, as joined letters do. Lettering with nothing to be read
+  against is listed as an exception, and isn't held.
+- **How near is a near match, and what is a tint?** A near match is within 6 of an old color on each
+  of red, green and blue, unless the mapping sets another tolerance. A tint is an old color mixed
+  with white, at 5% to 99% strength.
+- **Does one server hold several studios?** No. Everyone who has an account sees every library.
+
+## Rules that must always hold
+
+1. Each fill is mapped once, from the color that was uploaded, so swapping two colors works.
+2. A locked partner mark never changes.
+3. Touching shapes that differed never go out in one color.
+4. Lettering never goes out below the studio's contrast limit.
+5. Only what an art director accepted goes out, in exactly the colors that they saw.
+6. No variant goes missing: each is in the download, or on its list of exceptions.
+7. Only the studio's people can see or change its work.
