@@ -1,8 +1,14 @@
 // Values that several modules' tests share.
 import ./color { Color }
+import ./palette { Mapping, Replacement, Tolerance }
 
 pub fn hex(text: Str) -> Color { Color.read(text) else panic("that isn't a color") }
 
 pub const navy = hex("#1b3a6b")
 pub const gold = hex("#f2b705")
+pub const teal = hex("#0b5d5a")
 pub const black = hex("#000000")
+
+pub fn mapping_of(pairs: [(Color, Color)], tolerance: Tolerance = 6) -> Mapping {
+  Mapping { colors: pairs.map(((from, to)) => Replacement { from, to }), tolerance }
+}

@@ -1,0 +1,100 @@
+// A mapping from an old palette to a new one, and how a fill is recognized as an old color.
+import json { Json }
+import ./color { Color, Strength }
+
+pub data Replacement is Json { from: Color, to: Color }
+
+// How far a near match may be from its old color, on each channel.
+pub type Tolerance = Int where 0 <= it <= 32
+
+pub type Replacements = List<Replacement>
+  where 1 <= it.size <= 100, "must have 1 to 100 colors",
+    has_no_repeats(it), "can't map the same old color twice"
+
+fn has_no_repeats(colors: [Replacement]) -> Bool {
+  every i in 0..colors.size {
+    every j in 0..i { colors[i].from != colors[j].from }
+  }
+}
+
+pub data Mapping is Json { colors: Replacements, tolerance: Tolerance = 6 }
+
+pub type Likeness = exact | near | tint
+
+// A fill that's recognized as `from` at some strength, which is 100 unless it's a tint. `error` is
+// how far the fill is from that.
+pub data Match { from: Color, to: Color, likeness: Likeness, strength: Strength, error: Int }
+
+pub fn Match.new_fill(self) -> Color { @to.tint(@strength) }
+
+// Below this, a tint has too little color left to tell it from an off-white.
+const faintest_tint = 5
+
+// Returns the old color that explains `fill` best. A near match comes before any tint, so that a
+// brand color that has drifted lighter is corrected, and isn't kept as a 98% tint.
+pub fn Mapping.recognize(self, fill: Color) -> Match? {
+  // An old color becomes just what the mapping says, whatever else it's close to.
+  claim every entry in @colors {
+    if entry.from == fill { result is some(found) and found.new_fill() == entry.to }
+  }
+
+  // A near match becomes the new color of the nearest old one.
+  claim every entry in @colors {
+    if fill.distance(entry.from) <= @tolerance {
+      result is some(found)
+        and found.new_fill() == found.to
+        and fill.distance(found.from) <= fill.distance(entry.from)
+    }
+  }
+
+  // A fill is only taken for a color that it's close to, or for a tint of one.
+  claim if result is some(found) {
+    @colors.has(Replacement { from: found.from, to: found.to })
+      and fill.distance(found.from.tint(found.strength)) <= @tolerance + 1
+  }
+
+  nearest = @colors.min_by(entry => fill.distance(entry.from)) else panic("a mapping has a color")
+  match_near(nearest, fill, @tolerance)
+    else @tints(fill).min_by(tint => (tint.error, -tint.strength))
+}
+
+// Returns another old color that fits `fill` in the same way as `chosen`, but would turn it into a
+// different color. Someone should look at such a guess.
+pub fn Mapping.rival(self, fill: Color, chosen: Match) -> Color? {
+  candidates = match chosen.likeness {
+    :exact => return none
+    :near => @colors.filter_map(entry => match_near(entry, fill, @tolerance))
+    :tint => @tints(fill)
+  }
+
+  candidates.first_where(other => other.new_fill() != chosen.new_fill())?.from
+}
+
+fn Mapping.tints(self, fill: Color) -> List<Match> {
+  @colors.filter_map(entry => match_tint(entry, fill, @tolerance))
+}
+
+fn match_near(entry: Replacement, fill: Color, tolerance: Tolerance) -> Match? {
+  error = fill.distance(entry.from)
+  if error > tolerance { return none }
+  likeness: Likeness = if error == 0 { :exact } else { :near }
+  Match { from: entry.from, to: entry.to, likeness, strength: 100, error }
+}
+
+fn match_tint(entry: Replacement, fill: Color, tolerance: Tolerance) -> Match? {
+  strength = try fill.strength_as_tint_of(entry.from)
+  if not (faintest_tint <= strength < 100) { return none }
+
+  // The tolerance fades with the color, or every pale gray would pass for a tint of everything. The
+  // 1 allows for rounding.
+  error = fill.distance(entry.from.tint(strength))
+  if error > 1 + tolerance * strength / 100 { return none }
+  Match { from: entry.from, to: entry.to, likeness: :tint, strength, error }
+}
+
+pub proof fn two_colors_can_be_swapped(mapping: Mapping, a: Color, b: Color) {
+  require mapping.colors.has(Replacement { from: a, to: b })
+  require mapping.colors.has(Replacement { from: b, to: a })
+  claim mapping.recognize(a) is some(first) and first.new_fill() == b
+  claim mapping.recognize(b) is some(second) and second.new_fill() == a
+}

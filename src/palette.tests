@@ -1,0 +1,72 @@
+import ./color { white }
+import ./samples { black, gold, hex, mapping_of, navy, teal }
+
+fn Mapping.turns(self, fill: Color) -> Color? { @recognize(fill).map(found => found.new_fill()) }
+
+fn Mapping.rival_for(self, fill: Color) -> Color? {
+  @rival(fill, @recognize(fill) else panic("the fill is recognized"))
+}
+
+test "a mapping isn't followed from one color to the next" {
+  chain = mapping_of([(navy, gold), (gold, teal)])
+  expect chain.turns(navy) == gold and chain.turns(gold) == teal
+  expect chain.turns(teal) is none
+}
+
+test "a near match may be as far away as the tolerance, and no further" {
+  expect mapping_of([(navy, teal)]).recognize(hex("#213465")) is some(Match { likeness: :near, .. })
+  expect mapping_of([(navy, teal)]).turns(hex("#213465")) == teal
+  expect mapping_of([(navy, teal)]).turns(hex("#223465")) is none
+  expect mapping_of([(navy, teal)], tolerance: 0).turns(hex("#1b3a6c")) is none
+}
+
+test "a tint becomes the same tint of the new color" {
+  strength = each(5..=96)
+  expect mapping_of([(navy, teal), (gold, black)]).turns(navy.tint(strength)) == teal.tint(strength)
+}
+
+test "a color that has drifted lighter is a near match, and not a tint" {
+  expect mapping_of([(navy, teal)]).turns(navy.tint(98)) == teal
+}
+
+test "a tint of a near match is a tint" {
+  expect mapping_of([(navy, teal)]).turns(hex("#1f366b").tint(60)) == teal.tint(60)
+}
+
+test "white, grays, shades and the faintest tints are left alone" {
+  fill = each(white, black, hex("#f5f5f5"), hex("#eeeeee"), hex("#0d1d35"), navy.tint(4))
+  expect mapping_of([(navy, teal), (gold, black)]).recognize(fill) is none
+}
+
+test "a tint that has its own entry follows that" {
+  expect mapping_of([(navy, teal), (navy.tint(50), gold)]).turns(navy.tint(50)) == gold
+}
+
+type TintStrength = Int where 10 <= it <= 90
+
+test "a tint of any color that isn't pale is recognized" (from: Color, strength: TintStrength) {
+  if from.distance(white) < 64 { return }
+  found = mapping_of([(from, teal)], tolerance: 0).recognize(from.tint(strength))
+  expect found is some(tint) and tint.likeness is :tint and (tint.strength - strength).abs() <= 1
+}
+
+test "a tie goes to the first color, and the other is its rival" {
+  (left, middle, right) = (hex("#400000"), hex("#440000"), hex("#480000"))
+  mapping = mapping_of([(left, teal), (right, gold)])
+  expect mapping.turns(middle) == teal and mapping.rival_for(middle) == right
+  expect mapping.rival_for(left) is none
+  expect mapping_of([(left, teal), (right, teal)]).rival_for(middle) is none
+}
+
+test "a tint of two colors goes to the closer one, and the other is its rival" {
+  mapping = mapping_of([(black, teal), (hex("#7f7f7f"), gold)])
+  expect mapping.turns(hex("#bfbfbf")) == gold.tint(50)
+  expect mapping.rival_for(hex("#bfbfbf")) == black
+}
+
+test "a mapping has a color, and none of them twice" {
+  entry = `{"from":"#1b3a6b","to":"#0b5d5a"}`
+  expect json.decode<Mapping>("\{\"colors\":[{entry}]}") == mapping_of([(navy, teal)])
+  expect json.try_decode<Mapping>(`{"colors":[]}`) is none
+  expect json.try_decode<Mapping>("\{\"colors\":[{entry},{entry.replace("1b3a", "1B3A")}]}") is none
+}
