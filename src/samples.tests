@@ -1,5 +1,7 @@
 // Values that several modules' tests share.
+import ./artwork { Description }
 import ./color { Color }
+import ./names { Name }
 import ./palette { Mapping, Replacement, Tolerance }
 
 pub fn hex(text: Str) -> Color { Color.read(text) else panic("that isn't a color") }
@@ -11,4 +13,8 @@ pub const black = hex("#000000")
 
 pub fn mapping_of(pairs: [(Color, Color)], tolerance: Tolerance = 6) -> Mapping {
   Mapping { colors: pairs.map(((from, to)) => Replacement { from, to }), tolerance }
+}
+
+pub fn shape(name: Name, fill: Color, touches: List<Name> = []) -> Description {
+  Description { name, fill, touches }
 }

@@ -1,0 +1,108 @@
+// One variant's shapes, as they're described in JSON and as they're kept.
+import json { Json }
+import ./color { Color }
+import ./names { Name }
+
+// A shape as it's uploaded and downloaded. Two shapes touch if either one lists the other.
+pub data Description is Json {
+  name: Name,
+  fill: Color,
+  touches: List<Name> = [],
+  locked: Bool = false,
+  lettering: Bool = false,
+}
+
+const max_shapes = 500
+const max_touches = 2_000
+
+pub type Descriptions = List<Description>
+  where 1 <= it.size <= max_shapes, "must have 1 to 500 shapes",
+    it.sum(shape => i128(shape.touches.size)) <= max_touches,
+    "can list at most 2,000 touches in all"
+
+// `touches` has positions in the artwork's shapes.
+pub data Shape { name: Name, fill: Color, touches: List<Size>, locked: Bool, lettering: Bool }
+
+// The shapes are in the order of their layers, as they were uploaded.
+pub data Artwork { shapes: List<Shape> }
+  where every shape in shapes {
+    every other in shape.touches { other < shapes.size }
+  }
+
+pub table Fault  | field: Literal | message: Literal {
+  repeated_name  | "name"         | "is the name of an earlier shape"
+  unknown_shape  | "touches"      | "names a shape that isn't in this variant"
+  touches_itself | "touches"      | "names the shape itself"
+  repeated_touch | "touches"      | "names a shape twice"
+}
+
+pub data BadShape { at: Size, fault: Fault }
+
+// A misspelled name is refused and not skipped, since it could hide a merge.
+pub fn Artwork.new(descriptions: Descriptions) -> Artwork {
+  claim if succeeds {
+    result.shapes.size == descriptions.size
+      and every at in 0..descriptions.size { is_read_from(result.shapes[at], descriptions, at) }
+  }
+
+  positions = positions_by_name(descriptions)
+  var shapes = List<Shape>()
+  for at, description in descriptions {
+    Description { name, fill, locked, lettering, .. } = description
+    var touches = List<Size>()
+    for other_name in description.touches {
+      other = positions.get(other_name) else fail BadShape { at, fault: :unknown_shape }
+      if other == at { fail BadShape { at, fault: :touches_itself } }
+      if touches.has(other) { fail BadShape { at, fault: :repeated_touch } }
+      touches.push(other)
+    }
+
+    shapes.push(Shape { name, fill, touches, locked, lettering })
+  }
+
+  Artwork { shapes }
+}
+
+spec fn is_read_from(shape: Shape, descriptions: [Description], at: Int) -> Bool {
+  descriptions.get(at) is some(given)
+    and (shape.name, shape.fill) == (given.name, given.fill)
+    and (shape.locked, shape.lettering) == (given.locked, given.lettering)
+    and shape.touches.size == given.touches.size
+    and every i in 0..given.touches.size {
+      descriptions.get(shape.touches[i])?.name == given.touches[i]
+    }
+}
+
+fn positions_by_name(descriptions: [Description]) -> Map<Text, Size> {
+  claim if succeeds {
+    every name, at in result { at < descriptions.size and descriptions[at].name == name }
+  }
+
+  var positions = Map<Text, Size>()
+  for at, description in descriptions {
+    if positions.has(description.name) { fail BadShape { at, fault: :repeated_name } }
+    positions[description.name] = at
+  }
+
+  positions
+}
+
+// Describes the artwork as it was uploaded, but with these fills.
+pub fn Artwork.describe(self, fills: [Color]) -> List<Description> {
+  require fills.size == @shapes.size
+  claim result.size == fills.size
+  claim every at in 0..fills.size {
+    result[at].fill == fills[at] and result[at].name == @shapes[at].name
+  }
+
+  List.filled_by(fills.size, at => {
+    Shape { name, touches, locked, lettering, .. } = @shapes[at]
+    Description {
+      name,
+      fill: fills[at],
+      touches: touches.map(other => @shapes[other].name),
+      locked,
+      lettering,
+    }
+  })
+}

@@ -1,0 +1,38 @@
+import ./samples { gold, navy, shape }
+
+test "an artwork is described just as it was uploaded" {
+  uploaded: Descriptions = [
+    shape("field", navy, ["word", "partner"]),
+    Description { name: "word", fill: gold, touches: ["field"], lettering: true },
+    Description { name: "partner", fill: gold, locked: true },
+  ]
+
+  artwork = Artwork(uploaded)
+  expect artwork.shapes[0].touches == [1, 2]
+  expect artwork.describe([navy, gold, gold]) == uploaded
+  expect artwork.describe([gold, navy, gold]).map(it => it.fill) == [gold, navy, gold]
+}
+
+test "a shape that can't be placed is refused" {
+  field = shape("field", navy)
+  expect Artwork([field, field]) fails BadShape { at: 1, fault: :repeated_name }
+  expect Artwork([field, shape("dot", gold, ["Field"])]) fails BadShape {
+    at: 1,
+    fault: :unknown_shape,
+  }
+
+  expect Artwork([shape("dot", gold, ["dot"])]) fails BadShape { at: 0, fault: :touches_itself }
+  expect Artwork([field, shape("dot", gold, ["field", "field"])]) fails BadShape {
+    at: 1,
+    fault: :repeated_touch,
+  }
+}
+
+test "a variant has 1 to 500 shapes, and at most 2,000 touches" {
+  dot = shape("dot", gold, ["a", "b", "c", "d"])
+  expect Descriptions.of([]) is none
+  expect Descriptions.of(List.filled(500, dot)) is not none
+  expect Descriptions.of(List.filled(501, shape("dot", gold))) is none
+  expect Descriptions.of(List.filled(499, dot) + [shape("dot", gold, ["a", "b", "c", "d", "e"])])
+    is none
+}
