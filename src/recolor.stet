@@ -1,0 +1,52 @@
+// What a mapping does to a variant's fills.
+import json { Json }
+import ./artwork { Artwork, Shape }
+import ./color { Color, Strength }
+import ./palette { Likeness, Mapping }
+
+// Returns each shape's new fill. The artwork itself is never changed, so no fill is mapped twice.
+pub fn new_fills(artwork: Artwork, mapping: Mapping) -> List<Color> {
+  claim result.size == artwork.shapes.size
+  claim every at, shape in artwork.shapes { is_mapped_once(shape, mapping, result[at]) }
+
+  artwork.shapes.map(shape => new_fill(shape, mapping))
+}
+
+pub spec fn is_mapped_once(shape: Shape, mapping: Mapping, fill: Color) -> Bool {
+  if shape.locked { return fill == shape.fill }
+  every entry in mapping.colors {
+    if entry.from == shape.fill { fill == entry.to }
+  }
+}
+
+fn new_fill(shape: Shape, mapping: Mapping) -> Color {
+  if shape.locked { return shape.fill }
+  found = mapping.recognize(shape.fill) else return shape.fill
+  found.new_fill()
+}
+
+// A fill that's replaced, and the old color that it was recognized as.
+pub data Change is Json {
+  shape: Text,
+  from: Color,
+  to: Color,
+  old_color: Color,
+  likeness: Likeness,
+  strength: Strength,
+}
+
+pub fn changes(artwork: Artwork, mapping: Mapping) -> List<Change> {
+  artwork.shapes.filter_map(shape => {
+    to = new_fill(shape, mapping)
+    if to == shape.fill { return none }
+    found = mapping.recognize(shape.fill) else panic("only a recognized fill is replaced")
+    Change {
+      shape: shape.name,
+      from: shape.fill,
+      to,
+      old_color: found.from,
+      likeness: found.likeness,
+      strength: found.strength,
+    }
+  })
+}

@@ -1,0 +1,40 @@
+import ./artwork { Description }
+import ./color { white }
+import ./samples { gold, hex, mapping_of, navy, shape, teal }
+
+test "two colors are swapped, with their tints, and a partner's mark is left alone" {
+  artwork = Artwork([
+    shape("field", navy),
+    shape("sun", gold),
+    shape("haze", navy.tint(40)),
+    shape("cloud", white),
+    Description { name: "partner", fill: navy, locked: true },
+  ])
+
+  swap = mapping_of([(navy, gold), (gold, navy)])
+  expect new_fills(artwork, swap) == [gold, navy, gold.tint(40), white, navy]
+  expect changes(artwork, swap).map(change => change.shape) == ["field", "sun", "haze"]
+}
+
+test "a change says how its fill was recognized" {
+  drifted = hex("#1d3a69")
+  artwork = Artwork([shape("drifted", drifted), shape("haze", navy.tint(40)), shape("sun", gold)])
+  expect changes(artwork, mapping_of([(navy, teal), (gold, gold)])) == [
+    Change {
+      shape: "drifted",
+      from: drifted,
+      to: teal,
+      old_color: navy,
+      likeness: :near,
+      strength: 100,
+    },
+    Change {
+      shape: "haze",
+      from: navy.tint(40),
+      to: teal.tint(40),
+      old_color: navy,
+      likeness: :tint,
+      strength: 40,
+    },
+  ]
+}
