@@ -18,3 +18,7 @@ pub fn mapping_of(pairs: [(Color, Color)], tolerance: Tolerance = 6) -> Mapping 
 pub fn shape(name: Name, fill: Color, touches: List<Name> = []) -> Description {
   Description { name, fill, touches }
 }
+
+pub fn lettering(name: Name, fill: Color, touches: List<Name> = []) -> Description {
+  Description { name, fill, touches, lettering: true }
+}
