@@ -60,6 +60,22 @@ fn is_read_against(letters: Layer, other: Layer) -> Bool {
   letters.lettering and not is_joined
 }
 
+// Says for each shape whether it's lettering that touches something to be read against.
+pub fn checked_lettering(artwork: Artwork, fills: [Color]) -> List<Bool> {
+  require fills.size == artwork.shapes.size
+
+  var is_checked = List.filled(fills.size, false)
+  for at, shape in artwork.shapes {
+    for other in shape.touches {
+      (a, b) = (layer(artwork, fills, at), layer(artwork, fills, other))
+      if is_read_against(a, b) { is_checked[at] = true }
+      if is_read_against(b, a) { is_checked[other] = true }
+    }
+  }
+
+  is_checked
+}
+
 // The spec's two rules, for every pair of shapes that touch.
 pub spec fn is_sound(artwork: Artwork, fills: [Color], limit: Contrast) -> Bool {
   fills.size == artwork.shapes.size and every at in 0..fills.size {

@@ -1,0 +1,42 @@
+import ./artwork { Description, Descriptions }
+import ./color { white }
+import ./recolor
+import ./samples { black, gold, hex, lettering, mapping_of, navy, shape, teal }
+
+fn warnings_for(shapes: Descriptions, pairs: [(Color, Color)]) -> List<Warning> {
+  (artwork, mapping) = (Artwork(shapes), mapping_of(pairs))
+  find_warnings(artwork, mapping, recolor.new_fills(artwork, mapping))
+}
+
+test "a locked mark is mentioned only if it would have changed" {
+  marks: Descriptions =
+    [navy, gold, white].map(fill => Description { name: "{fill}", fill, locked: true })
+  expect warnings_for(marks, [(navy, teal), (gold, gold)])
+    == [:locked(Kept { shape: "#1b3a6b", fill: navy })]
+}
+
+test "a fill that isn't recognized is mentioned, unless it's mapped to itself" {
+  shapes: Descriptions = [shape("field", navy), shape("cloud", white)]
+  expect warnings_for(shapes, [(navy, teal)]) == [:unmatched(Kept { shape: "cloud", fill: white })]
+  expect warnings_for(shapes, [(navy, teal), (white, white)]).is_empty()
+}
+
+test "a fill that fits two old colors is mentioned" {
+  (gray, silver) = (hex("#7f7f7f"), hex("#bfbfbf"))
+  expect warnings_for([shape("rule", silver)], [(black, teal), (gray, gold)])
+    == [:ambiguous(Guess { shape: "rule", fill: silver, taken_for: gray, also_fits: black })]
+}
+
+test "lettering is mentioned if there's nothing to read it against" {
+  shapes: Descriptions = [
+    shape("field", gold, ["listed"]),
+    lettering("listed", navy),
+    lettering("lists", navy, ["field"]),
+    lettering("alone", navy),
+    lettering("f", navy, ["i"]),
+    lettering("i", navy),
+  ]
+
+  expect warnings_for(shapes, [(navy, teal), (gold, white)])
+    == ["alone", "f", "i"].map(name => Warning.unchecked_lettering(Unchecked { shape: name }))
+}
