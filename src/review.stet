@@ -1,0 +1,104 @@
+// Where a variant stands in a rollover, and what it takes for it to go out.
+import codec
+import json { Json }
+import sha256
+import ./artwork { Artwork, Description }
+import ./color { Color, Contrast, contrast }
+import ./holds { Hold, find_holds, is_sound }
+import ./palette { Mapping }
+import ./recolor { is_mapped_once, new_fills }
+
+// It keeps the fills that were accepted, and not a flag, so it only counts while the mapping still
+// gives those. `by` is the art director's id.
+pub data Acceptance { fills: List<Color>, by: Text, at: Moment }
+
+pub data Variant { artwork: Artwork, acceptance: Acceptance? = none }
+
+// What a library's variants are recolored and judged by.
+pub data Rollover { mapping: Mapping, limit: Contrast }
+
+pub type Status = ready | held | accepted
+pub Status is Json
+
+pub data Review { fills: List<Color>, holds: List<Hold>, status: Status }
+
+// Nothing here is stored, so a status can't be left over from an earlier mapping or limit.
+pub fn Variant.review(self, rollover: Rollover) -> Review {
+  claim result.fills == new_fills(@artwork, rollover.mapping)
+  claim (result.status is :held) == not is_sound(@artwork, result.fills, rollover.limit)
+  claim if result.status is not :held {
+    (result.status is :accepted) == (@acceptance?.fills == result.fills)
+  }
+
+  fills = new_fills(@artwork, rollover.mapping)
+  holds = find_holds(@artwork, fills, rollover.limit)
+  status: Status = if not holds.is_empty() {
+    :held
+  } else if @acceptance?.fills == fills {
+    :accepted
+  } else {
+    :ready
+  }
+
+  Review { fills, holds, status }
+}
+
+// Stands for the shapes and their colors, before and after. A preview shows it, and an art director
+// sends it back, so that they can't accept something that changed after they looked.
+pub fn Variant.fingerprint(self, fills: [Color]) -> Text {
+  require fills.size == @artwork.shapes.size
+
+  before = @artwork.describe(@artwork.shapes.map(shape => shape.fill))
+  codec.hex(sha256.sha256(json.encode(before) + json.encode(fills)))
+}
+
+pub type Refusal = preview_changed | held
+
+pub fn Variant.accept(edit self, rollover: Rollover, seen: Str, by: Str, at: Moment) {
+  spec fills = new_fills(old @artwork, rollover.mapping)
+  claim succeeds
+    == (seen == (old self).fingerprint(fills) and is_sound(old @artwork, fills, rollover.limit))
+  claim if succeeds { @acceptance?.fills == fills } else { @acceptance == old @acceptance }
+  claim @artwork == old @artwork
+
+  review = @review(rollover)
+  if seen != @fingerprint(review.fills) { fail Refusal.preview_changed }
+  match review.status {
+    :held => fail Refusal.held
+    :ready => @acceptance = Acceptance { fills: review.fills, by, at }
+    :accepted => {}
+  }
+}
+
+// Returns the recolored shapes, if they may go out. It's the only source of a download's shapes.
+pub fn Variant.release(self, rollover: Rollover) -> List<Description>? {
+  claim (result is not none) == (@review(rollover).status is :accepted)
+  claim if result is some(out) { out.map(shape => shape.fill) == @acceptance?.fills }
+  claim if result is some(out) {
+    out.size == @artwork.shapes.size and every at, shape in @artwork.shapes {
+      is_mapped_once(shape, rollover.mapping, out[at].fill)
+    }
+  }
+
+  // The harm that a client would see, stated apart from the rules in holds.stet.
+  claim if result is some(out) {
+    every at, shape in @artwork.shapes {
+      every other in shape.touches {
+        if shape.fill != @artwork.shapes[other].fill { out[at].fill != out[other].fill }
+      }
+    }
+  }
+
+  claim if result is some(out) {
+    every at, shape in @artwork.shapes {
+      every other in shape.touches {
+        if shape.lettering != @artwork.shapes[other].lettering {
+          contrast(out[at].fill, out[other].fill) >= rollover.limit
+        }
+      }
+    }
+  }
+
+  review = @review(rollover)
+  if review.status is :accepted { @artwork.describe(review.fills) } else { none }
+}
