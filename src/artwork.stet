@@ -87,6 +87,10 @@ fn positions_by_name(descriptions: [Description]) -> Map<Text, Size> {
   positions
 }
 
+pub fn Artwork.as_uploaded(self) -> List<Description> {
+  @describe(@shapes.map(shape => shape.fill))
+}
+
 // Describes the artwork as it was uploaded, but with these fills.
 pub fn Artwork.describe(self, fills: [Color]) -> List<Description> {
   require fills.size == @shapes.size

@@ -9,7 +9,7 @@ test "an artwork is described just as it was uploaded" {
 
   artwork = Artwork(uploaded)
   expect artwork.shapes[0].touches == [1, 2]
-  expect artwork.describe([navy, gold, gold]) == uploaded
+  expect artwork.as_uploaded() == uploaded
   expect artwork.describe([gold, navy, gold]).map(it => it.fill) == [gold, navy, gold]
 }
 

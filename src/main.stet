@@ -13,10 +13,12 @@ import ./access { Role }
 import ./accounts
 import ./libraries
 import ./state { database }
+import ./variants
 
 fn add_routes(edit router: http.Router<Text>) {
   accounts.add_routes(edit router)
   libraries.add_routes(edit router)
+  variants.add_routes(edit router)
   router.health("/healthz", () => true)
 }
 

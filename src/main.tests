@@ -1,6 +1,9 @@
 // These tests run the real server on a simulated network, disk and clock.
 import json
-import server/scenarios { Reply, TestClient, anonymous, as_user }
+import server/scenarios { Reply, TestClient, anonymous, as_user, kill, start }
+import ./artwork { Description }
+import ./color { white }
+import ./samples { gold, lettering, navy, shape }
 
 with scenarios
 
@@ -63,5 +66,89 @@ test "a library needs a name, and someone who is logged in" {
 
     expect olga.post("/logout", "").status() == 204
     expect olga.post("/libraries", `{"name":"Acme"}`).status() == 401
+  })
+}
+
+data Logo is json.Json { name: Text, shapes: List<Description> }
+
+const wordmark = Logo {
+  name: "wordmark",
+  shapes: [shape("field", navy), lettering("word", white, ["field"])],
+}
+
+const badge = Logo {
+  name: "badge",
+  shapes: [
+    shape("ring", navy, ["sun"]),
+    shape("sun", gold),
+    Description { name: "partner", fill: navy, locked: true },
+  ],
+}
+
+// Returns the new library's path.
+fn new_library(caller: TestClient) -> Text {
+  "/libraries/{caller.post("/libraries", `{"name":"Acme"}`).text_at("id")}"
+}
+
+fn upload(caller: TestClient, library: Str, logos: List<Logo>) -> Reply {
+  caller.post("{library}/variants", json.object().put("variants", logos).finish())
+}
+
+test "variants are uploaded, replaced and removed by name, and outlast a crash" {
+  with_server(() => {
+    dan = hire("dan", "designer")
+    library = new_library(dan)
+    expect upload(dan, library, [wordmark, badge]).body == `{"added":2,"replaced":0,"unchanged":0}`
+    redrawn = Logo { ..badge, shapes: [shape("sun", gold)] }
+    expect upload(dan, library, [wordmark, redrawn]).body
+      == `{"added":0,"replaced":1,"unchanged":1}`
+
+    kill()
+    start([])
+    expect dan.get("{library}/variants/wordmark").body == json.encode(wordmark)
+    expect dan.get("{library}/variants/badge").body == json.encode(redrawn)
+    expect dan.delete("{library}/variants/badge").status() == 204
+    expect dan.delete("{library}/variants/badge").status() == 404
+    expect upload(dan, "/libraries/other", [badge]).status() == 404
+  })
+}
+
+test "an upload with a mistake saves nothing, and says where the mistake is" {
+  with_server(() => {
+    olga = log_in("olga")
+    library = new_library(olga)
+    stray =
+      upload(olga, library, [wordmark, Logo { ..badge, shapes: [shape("ring", navy, ["son"])] }])
+    expect stray.status() == 400 and stray.text_at("field") == "variants[1].shapes[0].touches"
+    expect upload(olga, library, [wordmark, wordmark]).text_at("field") == "variants[1].name"
+
+    // If this were ignored, the partner's mark would be recolored.
+    misspelled = json.object().put("variants", [wordmark, badge]).finish().replace("locked", "lock")
+    expect olga.post("{library}/variants", misspelled).status() == 400
+    expect olga.get("{library}/variants/wordmark").status() == 404
+  })
+}
+
+test "a variant can be reached by any name that it may have" {
+  with_server(() => {
+    olga = log_in("olga")
+    library = new_library(olga)
+    for name in [
+      "Café (dark)",
+      "50% tint?",
+      "a+b #2; c",
+      " lead",
+      "v1.2..",
+      "%2F",
+      "%2e%2e",
+    ] {
+      expect upload(olga, library, [Logo { ..badge, name }]).status() == 200
+      expect olga.get("{library}/variants/{name.percent_encode()}").text_at("name") == name
+    }
+
+    // The server refuses some paths whose parts begin with a dot, such as "..;".
+    for name in [".hidden", "...", "..;", "\u{85}"] {
+      expect upload(olga, library, [Logo { ..badge, name }]).status() == 400
+    }
   })
 }

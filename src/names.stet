@@ -4,9 +4,18 @@ pub type Name = Text
   where 1 <= it.char_count() <= 80, "must have 1 to 80 characters",
     is_printable(it), "can't be blank or have control characters"
 
+// A variant's name is part of its address, so it's limited as a file's name is.
+pub type VariantName = Name
+  where is_path_part(it), "can't have a slash or a backslash, or begin with a dot"
+
+fn is_path_part(text: Str) -> Bool {
+  not (text.has('/') or text.has('\\') or text.starts_with("."))
+}
+
 fn is_printable(text: Str) -> Bool {
-  not text.is_blank() and text.bytes.all(byte => byte >= ' ' and byte != 0x7f)
+  not text.is_blank() and not text.chars.any(char => Int(char) is 0..=0x1f | 0x7f..=0x9f)
 }
 
 expect Name.of("Café mark (dark)") is not none
-expect Name.of(each("", "  ", "a\nb", "a".repeat(81))) is none
+expect Name.of(each("", "  ", "a\nb", "a\u{85}b", "a".repeat(81))) is none
+expect VariantName.of(each("light/dark", "a\\b", ".", "..", "..;")) is none

@@ -48,8 +48,7 @@ pub fn Variant.review(self, rollover: Rollover) -> Review {
 pub fn Variant.fingerprint(self, fills: [Color]) -> Text {
   require fills.size == @artwork.shapes.size
 
-  before = @artwork.describe(@artwork.shapes.map(shape => shape.fill))
-  codec.hex(sha256.sha256(json.encode(before) + json.encode(fills)))
+  codec.hex(sha256.sha256(json.encode(@artwork.as_uploaded()) + json.encode(fills)))
 }
 
 pub type Refusal = preview_changed | held

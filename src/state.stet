@@ -1,21 +1,54 @@
 // The stored data, and the rules that every change to it has to pass.
+import error
 import server/saved_state { Tx }
 import server/store
 import ./names { Name }
+import ./review { Variant }
 
 // One client's logo variants.
 pub data Library { name: Name }
 
-pub type State { pub libraries: store.Table<Text, Library> = store.Table() }
+pub type State {
+  pub libraries: store.Table<Text, Library> = store.Table(),
+  pub variants: store.Table<(Text, Text), Variant> = store.Table(),  // by library and name
+}
+
 pub State is store.Tables
 
 pub const database = saved_state.Database<State>.new()
 
+// These two fail with 404 if there's no such row.
+pub fn State.library(self, id: Str) -> Library { error.found(@libraries.get(id)) }
+
+pub fn State.variant(self, id: Str, name: Str) -> Variant { error.found(@variants.get((id, name))) }
+
+const max_variants = 2_000
+
 pub State is saved_state.Stored {
   keeps_members = true
 
-  fn rules(_before: State, after: State, edit _tx: Tx) {
+  fn rules(before: State, after: State, edit tx: Tx) {
     // A new table won't compile until it's listed here.
-    State { libraries: _ } = after
+    State { libraries, variants } = after
+
+    in_library = variants.all_changes(
+      before.variants,
+      ((id, _), _, new) => new is none or libraries.has(id),
+    )
+      and libraries.all_changes(
+        before.libraries,
+        (id, _, new) => new is not none or variants.count_under(id) == 0,
+      )
+    tx.guard_rule("every variant is in a library", in_library)
+
+    within_limit = variants.all_changes(
+      before.variants,
+      ((id, _), _, _) => variants.count_under(id) <= max_variants,
+    )
+    tx.guard_rule(
+      "a library has at most 2,000 variants",
+      within_limit,
+      message: "A library can have at most 2,000 variants.",
+    )
   }
 }

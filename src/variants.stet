@@ -1,0 +1,79 @@
+// The routes that upload, show and remove a library's variants, in their original colors.
+import error
+import json { Json }
+import server/http { Request, Response }
+import server/verbs { Verbs }
+import ./access { Designer }
+import ./artwork { Artwork, Descriptions }
+import ./names { VariantName }
+import ./review { Variant }
+import ./state { database }
+
+pub fn add_routes(edit router: http.Router<Text>) {
+  router.read("GET /libraries/:id/variants/:name", show)
+  router.write("DELETE /libraries/:id/variants/:name", remove)
+  router.with(http.Options { max_body: 8 << 20, cpu: 5s }, group => {
+    group.write("POST /libraries/:id/variants", upload)
+  })
+}
+
+data Described is Json { name: VariantName, shapes: Descriptions }
+data Upload is Json { variants: List<Described> }
+data Uploaded is Json { added: Int, replaced: Int, unchanged: Int }
+
+// Saves all of the variants or none. One with a name that's in use replaces the old one.
+fn upload(caller: Designer, request: Request, id: Str, given: Upload) -> Response {
+  artworks = request.compute(() => read_artworks(given))
+  database.write(request, caller, (state, _) => {
+    _ = state.library(id)
+    var counts = Uploaded { added: 0, replaced: 0, unchanged: 0 }
+    for name, artwork in artworks {
+      match state.variants.get((id, name)) {
+        none => counts.added += 1
+        some(saved) if saved.artwork != artwork => counts.replaced += 1
+        some(_) => {
+          counts.unchanged += 1
+          continue  // It keeps its acceptance.
+        }
+      }
+
+      state.variants.put((id, name), Variant { artwork })
+    }
+
+    http.json_of(200, counts)
+  })
+}
+
+fn read_artworks(given: Upload) -> Map<Text, Artwork> {
+  var artworks = Map<Text, Artwork>()
+  for at, variant in given.variants {
+    if artworks.has(variant.name) {
+      fail error.with_field(
+        error.bad_request("is the name of an earlier variant"),
+        "variants[{at}].name",
+      )
+    }
+
+    artworks[variant.name] = Artwork(variant.shapes) catch bad {
+      field = "variants[{at}].shapes[{bad.at}].{bad.fault.field}"
+      fail error.with_field(error.bad_request("{bad.fault.message}"), field)
+    }
+  }
+
+  artworks
+}
+
+fn show(_: Designer, request: Request, id: Str, name: VariantName) -> Described {
+  database.read(request, state => Described {
+    name,
+    shapes: state.variant(id, name).artwork.as_uploaded(),
+  })
+}
+
+fn remove(caller: Designer, request: Request, id: Str, name: VariantName) -> Response {
+  database.write(request, caller, (state, _) => {
+    _ = state.variant(id, name)
+    state.variants.remove((id, name))
+    http.empty(204)
+  })
+}
