@@ -2,6 +2,7 @@
 // role may do all that the ones before it may.
 import json { Json }
 import server/http
+import server/verbs
 
 // `rank` is the role's number in server/members.
 pub table Role | rank: Int {
@@ -18,4 +19,5 @@ pub fn Role.with_rank(rank: Int) -> Role {
 
 // The callers of routes.
 pub type Designer = http.SignedIn<Text>
+pub type ArtDirector = verbs.HasRole<Text, 1>
 pub type Owner = http.Staff<Text>

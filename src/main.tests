@@ -2,8 +2,8 @@
 import json
 import server/scenarios { Reply, TestClient, anonymous, as_user, kill, start }
 import ./artwork { Description }
-import ./color { white }
-import ./samples { gold, lettering, navy, shape }
+import ./color { Color, white }
+import ./samples { gold, lettering, mapping_of, navy, shape, teal }
 
 with scenarios
 
@@ -150,5 +150,43 @@ test "a variant can be reached by any name that it may have" {
     for name in [".hidden", "...", "..;", "\u{85}"] {
       expect upload(olga, library, [Logo { ..badge, name }]).status() == 400
     }
+  })
+}
+
+fn set_mapping(caller: TestClient, library: Str, pairs: [(Color, Color)]) {
+  expect caller.put("{library}/mapping", json.encode(mapping_of(pairs))).status() == 200
+}
+
+test "a library shows its variants and its latest mapping" {
+  with_server(() => {
+    dan = hire("dan", "designer")
+    library = new_library(dan)
+    _ = upload(dan, library, [wordmark, badge])
+    set_mapping(dan, library, [(navy, gold), (gold, navy)])
+    set_mapping(dan, library, [(navy, teal)])
+    expect dan.put("{library}/mapping", `{"colors":[{"from":"navy","to":"#000000"}]}`)
+        .text_at("field")
+      == "colors[0].from"
+
+    shown = dan.get(library)
+    expect shown.json_at("variants") == `["badge","wordmark"]`
+    expect shown.json_at("mapping")
+      == `{"colors":[{"from":"#1b3a6b","to":"#0b5d5a"}],"tolerance":6}`
+  })
+}
+
+test "libraries are listed in pages, and only an art director removes one" {
+  with_server(() => {
+    (dan, ada) = (hire("dan", "designer"), hire("ada", "art_director"))
+    (first, second) = (new_library(dan), new_library(dan))
+    for library in [first, second] { _ = upload(dan, library, [badge]) }
+    page = dan.get("/libraries?limit=1")
+    rest = dan.get("/libraries?from={page.text_at("next")}")
+    expect [page, rest].map(it => "/libraries/{it.text_at("libraries.0.id")}") == [first, second]
+
+    expect dan.delete(first).status() == 403
+    expect ada.delete(first).status() == 204
+    expect dan.get(first).status() == 404 and dan.get("{first}/variants/badge").status() == 404
+    expect dan.get("{second}/variants/badge").status() == 200
   })
 }

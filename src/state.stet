@@ -3,10 +3,11 @@ import error
 import server/saved_state { Tx }
 import server/store
 import ./names { Name }
+import ./palette { Mapping }
 import ./review { Variant }
 
 // One client's logo variants.
-pub data Library { name: Name }
+pub data Library { name: Name, mapping: Mapping? = none }
 
 pub type State {
   pub libraries: store.Table<Text, Library> = store.Table(),
