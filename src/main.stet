@@ -12,13 +12,17 @@ import server/saved_state
 import ./access { Role }
 import ./accounts
 import ./libraries
+import ./previews
 import ./state { database }
+import ./studio
 import ./variants
 
 fn add_routes(edit router: http.Router<Text>) {
   accounts.add_routes(edit router)
+  studio.add_routes(edit router)
   libraries.add_routes(edit router)
   variants.add_routes(edit router)
+  previews.add_routes(edit router)
   router.health("/healthz", () => true)
 }
 

@@ -190,3 +190,60 @@ test "libraries are listed in pages, and only an art director removes one" {
     expect dan.get("{second}/variants/badge").status() == 200
   })
 }
+
+fn status_of(caller: TestClient, library: Str, name: Str) -> Text {
+  caller.get("{library}/variants/{name}/preview").text_at("status")
+}
+
+test "a preview shows replacements, holds and warnings" {
+  with_server(() => {
+    dan = hire("dan", "designer")
+    library = new_library(dan)
+    _ = upload(dan, library, [wordmark, badge])
+    expect dan.get("{library}/preview").text_at("error") == "no_mapping"
+
+    set_mapping(dan, library, [(navy, gold)])
+    shown = dan.get("{library}/preview")
+    expect shown.json_at("variants.0.replacements")
+      == `[{"shape":"ring","from":"#1b3a6b","to":"#f2b705","old_color":"#1b3a6b","likeness":"exact","strength":100}]`
+    expect shown.json_at("variants.0.holds")
+      == `[{"kind":"merged","shape":"ring","touches":"sun","fill":"#f2b705"}]`
+    expect shown.json_at("variants.0.warnings")
+      == `[{"kind":"unmatched","shape":"sun","fill":"#f2b705"},{"kind":"locked","shape":"partner","fill":"#1b3a6b"}]`
+    expect shown.json_at("variants.1.holds")
+      == `[{"kind":"low_contrast","shape":"word","touches":"field","contrast":1.81,"was":11.26,"limit":4.50}]`
+    expect dan.get("{library}/variants/wordmark/preview").body == shown.json_at("variants.1")
+  })
+}
+
+test "previews are filtered by status, and come in pages" {
+  with_server(() => {
+    olga = log_in("olga")
+    library = new_library(olga)
+    _ = upload(olga, library, [badge, wordmark, Logo { ..wordmark, name: "a wordmark" }])
+    set_mapping(olga, library, [(navy, gold), (gold, navy)])
+    page = olga.get("{library}/preview?status=held&limit=1")
+    rest = olga.get("{library}/preview?status=held&from={page.text_at("next")}")
+    expect page.text_at("variants.0.name") == "a wordmark"
+    expect rest.int_at("variants.size") == 1 and rest.text_at("variants.0.name") == "wordmark"
+    expect olga.get("{library}/preview?status=ready").text_at("variants.0.name") == "badge"
+  })
+}
+
+test "an art director's contrast limit decides what's held" {
+  with_server(() => {
+    (dan, ada) = (hire("dan", "designer"), hire("ada", "art_director"))
+    library = new_library(dan)
+    _ = upload(dan, library, [wordmark])
+    set_mapping(dan, library, [(navy, gold)])
+    expect dan.put("/studio", `{"contrast_limit":1.5}`).status() == 403
+    for limit in ["0.99", "21.01", "1.505", "1e300"] {
+      expect ada.put("/studio", "\{\"contrast_limit\":{limit}}").status() == 400
+    }
+
+    expect status_of(dan, library, "wordmark") == "held"
+    expect ada.put("/studio", `{"contrast_limit":1.5}`).status() == 200
+    expect dan.get("/studio").body == `{"contrast_limit":1.50}`
+    expect status_of(dan, library, "wordmark") == "ready"
+  })
+}

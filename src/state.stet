@@ -2,14 +2,17 @@
 import error
 import server/saved_state { Tx }
 import server/store
+import ./access { Role }
+import ./color { Contrast }
 import ./names { Name }
 import ./palette { Mapping }
-import ./review { Variant }
+import ./review { Rollover, Variant }
 
 // One client's logo variants.
 pub data Library { name: Name, mapping: Mapping? = none }
 
 pub type State {
+  pub contrast_limit: Contrast = 4.5,  // WCAG's level AA for text
   pub libraries: store.Table<Text, Library> = store.Table(),
   pub variants: store.Table<(Text, Text), Variant> = store.Table(),  // by library and name
 }
@@ -23,6 +26,16 @@ pub fn State.library(self, id: Str) -> Library { error.found(@libraries.get(id))
 
 pub fn State.variant(self, id: Str, name: Str) -> Variant { error.found(@variants.get((id, name))) }
 
+pub fn State.rollover(self, id: Str) -> Rollover {
+  claim if succeeds {
+    result.limit == @contrast_limit and @libraries.row(id)?.mapping == result.mapping
+  }
+
+  mapping = @library(id).mapping
+    else fail error.conflict("This library has no mapping yet.", code: "no_mapping")
+  Rollover { mapping, limit: @contrast_limit }
+}
+
 const max_variants = 2_000
 
 pub State is saved_state.Stored {
@@ -30,7 +43,13 @@ pub State is saved_state.Stored {
 
   fn rules(before: State, after: State, edit tx: Tx) {
     // A new table won't compile until it's listed here.
-    State { libraries, variants } = after
+    State { contrast_limit, libraries, variants } = after
+    is_director = tx.role >= Role.art_director.rank
+
+    tx.guard_rule(
+      "only an art director sets the contrast limit",
+      is_director or contrast_limit == before.contrast_limit,
+    )
 
     in_library = variants.all_changes(
       before.variants,

@@ -1,6 +1,5 @@
 // These tests break each rule in `State.rules` on purpose. The routes never do, so nothing else
 // would notice if a rule were weakened or removed.
-import ./access { Role }
 import ./artwork { Artwork }
 import ./samples { navy, shape }
 
@@ -31,4 +30,9 @@ test "a library has at most 2,000 variants" {
   })
 
   expect allowed == (count == 2_000)
+}
+
+test "only an art director sets the contrast limit" {
+  role = each(Role.all)
+  expect is_allowed(role, state => { state.contrast_limit = 1 }) == (role is not :designer)
 }
