@@ -9,6 +9,7 @@ import server/config
 import server/http
 import server/members
 import server/saved_state
+import ./acceptances
 import ./access { Role }
 import ./accounts
 import ./libraries
@@ -23,6 +24,7 @@ fn add_routes(edit router: http.Router<Text>) {
   libraries.add_routes(edit router)
   variants.add_routes(edit router)
   previews.add_routes(edit router)
+  acceptances.add_routes(edit router)
   router.health("/healthz", () => true)
 }
 

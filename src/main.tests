@@ -1,9 +1,10 @@
 // These tests run the real server on a simulated network, disk and clock.
 import json
+import tasks
 import server/scenarios { Reply, TestClient, anonymous, as_user, kill, start }
 import ./artwork { Description }
 import ./color { Color, white }
-import ./samples { gold, lettering, mapping_of, navy, shape, teal }
+import ./samples { black, gold, lettering, mapping_of, navy, shape, teal }
 
 with scenarios
 
@@ -245,5 +246,84 @@ test "an art director's contrast limit decides what's held" {
     expect ada.put("/studio", `{"contrast_limit":1.5}`).status() == 200
     expect dan.get("/studio").body == `{"contrast_limit":1.50}`
     expect status_of(dan, library, "wordmark") == "ready"
+  })
+}
+
+fn fingerprint(caller: TestClient, library: Str, name: Str) -> Text {
+  caller.get("{library}/variants/{name}/preview").text_at("fingerprint")
+}
+
+fn accept_as_seen(caller: TestClient, library: Str, name: Str, seen: Str) -> Reply {
+  caller.put(
+    "{library}/variants/{name}/acceptance",
+    json.object().put("fingerprint", seen).finish(),
+  )
+}
+
+fn accept(caller: TestClient, library: Str, name: Str) -> Reply {
+  accept_as_seen(caller, library, name, fingerprint(caller, library, name))
+}
+
+test "an art director accepts variants one at a time, and not a held one" {
+  with_server(() => {
+    (dan, ada) = (hire("dan", "designer"), hire("ada", "art_director"))
+    library = new_library(dan)
+    _ = upload(dan, library, [wordmark, badge])
+    set_mapping(dan, library, [(navy, gold), (gold, navy)])
+    expect accept(dan, library, "badge").status() == 403
+    expect accept(ada, library, "wordmark").text_at("error") == "held"
+    expect accept(ada, library, "badge").status() == 204
+
+    shown = dan.get("{library}/variants/badge/preview")
+    expect shown.text_at("status") == "accepted"
+    expect shown.text_at("accepted_by") == dan.get("/people").text_at("people.2.id")
+
+    expect dan.delete("{library}/variants/badge/acceptance").status() == 403
+    expect ada.delete("{library}/variants/badge/acceptance").status() == 204
+    expect status_of(dan, library, "badge") == "ready"
+  })
+}
+
+test "a variant has to be accepted again only if its own colors or shapes change" {
+  with_server(() => {
+    olga = log_in("olga")
+    library = new_library(olga)
+    _ = upload(olga, library, [wordmark, badge])
+    set_mapping(olga, library, [(navy, teal)])
+    seen = fingerprint(olga, library, "badge")
+    for name in ["wordmark", "badge"] { expect accept(olga, library, name).status() == 204 }
+
+    set_mapping(olga, library, [(navy, teal), (gold, black)])
+    _ = upload(olga, library, [wordmark])
+    expect status_of(olga, library, "wordmark") == "accepted"
+    expect status_of(olga, library, "badge") == "ready"
+    expect accept_as_seen(olga, library, "badge", seen).text_at("error") == "preview_changed"
+
+    _ = upload(olga, library, [
+      Logo { ..wordmark, shapes: [shape("field", navy), shape("dot", white)] },
+    ])
+    expect status_of(olga, library, "wordmark") == "ready"
+  })
+}
+
+test "an acceptance never covers a change that's made at the same time" {
+  with_server(() => {
+    (dan, ada) = (hire("dan", "designer"), hire("ada", "art_director"))
+    library = new_library(dan)
+    _ = upload(dan, library, [wordmark, badge])
+    set_mapping(dan, library, [(navy, teal)])
+    seen = ["wordmark", "badge"].map(name => fingerprint(ada, library, name))
+    redrawn = Logo { ..wordmark, shapes: [shape("field", navy), shape("dot", white)] }
+    simulate(only: [], () => {
+      _ = tasks.map_index(4, i => match i {
+        0 => expect accept_as_seen(ada, library, "wordmark", seen[0]).status() is 204 | 409
+        1 => expect accept_as_seen(ada, library, "badge", seen[1]).status() is 204 | 409
+        2 => expect upload(dan, library, [redrawn]).status() == 200
+        else => set_mapping(dan, library, [(navy, teal), (gold, black)])
+      })
+    })
+
+    expect dan.get("{library}/preview?status=ready").int_at("variants.size") == 2
+    expect dan.get("{library}/variants/wordmark").body == json.encode(redrawn)
   })
 }

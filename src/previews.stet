@@ -21,6 +21,8 @@ pub fn add_routes(edit router: http.Router<Text>) {
 data Preview is Json {
   name: Text,
   status: Status,
+  accepted_by: Text?,
+  accepted_at: Moment?,
   fingerprint: Text,
   replacements: List<Change>,
   holds: List<Hold>,
@@ -28,9 +30,12 @@ data Preview is Json {
 }
 
 fn preview(name: Str, variant: Variant, mapping: Mapping, review: Review) -> Preview {
+  acceptance = if review.status is :accepted { variant.acceptance } else { none }
   Preview {
     name,
     status: review.status,
+    accepted_by: acceptance?.by,
+    accepted_at: acceptance?.at,
     fingerprint: variant.fingerprint(review.fills),
     replacements: recolor.changes(variant.artwork, mapping),
     holds: review.holds,

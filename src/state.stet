@@ -51,6 +51,13 @@ pub State is saved_state.Stored {
       is_director or contrast_limit == before.contrast_limit,
     )
 
+    // This also keeps new shapes from going out under an old acceptance.
+    accepted_by_director = variants.all_changes(before.variants, (_, _, new) => {
+      new?.acceptance is none or (is_director and new?.acceptance?.by == tx.user_id)
+    })
+
+    tx.guard_rule("only an art director accepts a variant, in their own name", accepted_by_director)
+
     in_library = variants.all_changes(
       before.variants,
       ((id, _), _, new) => new is none or libraries.has(id),

@@ -1,16 +1,21 @@
 // These tests break each rule in `State.rules` on purpose. The routes never do, so nothing else
 // would notice if a rule were weakened or removed.
 import ./artwork { Artwork }
-import ./samples { navy, shape }
+import ./review { Acceptance }
+import ./samples { gold, navy, shape }
 
 fn plain_variant() -> Variant { Variant { artwork: Artwork([shape("field", navy)]) } }
 
+fn accepted_by(by: Str) -> Variant {
+  Variant { ..plain_variant(), acceptance: Acceptance { fills: [navy], by, at: Moment.epoch() } }
+}
+
 // Returns whether the rules let Ada make this edit, if she has `role`. At first the library "acme"
-// has the variant "main".
+// has the variant "main", which Bo has accepted.
 fn is_allowed(role: Role, make_edit: fn(edit State)) -> Bool {
   var before = State {}
   before.libraries.put("acme", Library { name: "Acme" })
-  before.variants.put(("acme", "main"), plain_variant())
+  before.variants.put(("acme", "main"), accepted_by("bo"))
   var after = copy before, tx = saved_state.fake_tx("ada", Moment.epoch(), role.rank)
   make_edit(edit after)
   saved_state.run_rules(before, after, edit tx)
@@ -35,4 +40,18 @@ test "a library has at most 2,000 variants" {
 test "only an art director sets the contrast limit" {
   role = each(Role.all)
   expect is_allowed(role, state => { state.contrast_limit = 1 }) == (role is not :designer)
+}
+
+test "only an art director accepts a variant, in their own name" {
+  (role, by) = (each(Role.all), each("ada", "bo"))
+  allowed = is_allowed(role, state => state.variants.put(("acme", "dark"), accepted_by(by)))
+  expect allowed == (role is not :designer and by == "ada")
+}
+
+test "new shapes can't keep an old acceptance" {
+  artwork = Artwork([shape("sun", gold)])
+  expect is_allowed(:designer, state => state.variants.put(("acme", "main"), Variant { artwork }))
+  expect not is_allowed(each(Role.all), state => {
+    state.variants.put(("acme", "main"), Variant { ..accepted_by("bo"), artwork })
+  })
 }
