@@ -12,6 +12,7 @@ import server/saved_state
 import ./acceptances
 import ./access { Role }
 import ./accounts
+import ./downloads
 import ./libraries
 import ./previews
 import ./state { database }
@@ -25,6 +26,7 @@ fn add_routes(edit router: http.Router<Text>) {
   variants.add_routes(edit router)
   previews.add_routes(edit router)
   acceptances.add_routes(edit router)
+  downloads.add_routes(edit router)
   router.health("/healthz", () => true)
 }
 

@@ -327,3 +327,68 @@ test "an acceptance never covers a change that's made at the same time" {
     expect dan.get("{library}/variants/wordmark").body == json.encode(redrawn)
   })
 }
+
+test "a download has the accepted variants, and lists the rest as exceptions" {
+  with_server(() => {
+    olga = log_in("olga")
+    library = new_library(olga)
+    dot = Logo { name: "dot", shapes: [shape("dot", navy.tint(40))] }
+    _ = upload(olga, library, [wordmark, badge, dot, Logo { ..dot, name: "spare" }])
+    expect olga.get("{library}/download").text_at("error") == "no_mapping"
+    set_mapping(olga, library, [(navy, gold), (gold, navy)])
+    for name in ["badge", "dot"] { expect accept(olga, library, name).status() == 204 }
+
+    file = olga.get("{library}/download")
+    expect file.header("content-disposition").contains("Acme.json")
+    expect file.json_at("variants") == json.encode([
+      Logo { ..badge, shapes: [shape("ring", gold, ["sun"]), shape("sun", navy), badge.shapes[2]] },
+      Logo { ..dot, shapes: [shape("dot", gold.tint(40))] },
+    ])
+
+    expect file.int_at("exceptions.size") == 3
+    expect file.json_at("exceptions.0")
+      == `{"variant":"badge","status":"accepted","holds":[],"warnings":[{"kind":"locked","shape":"partner","fill":"#1b3a6b"}]}`
+    expect file.json_at("exceptions.1")
+      == `{"variant":"spare","status":"ready","holds":[],"warnings":[]}`
+    expect file.text_at("exceptions.2.holds.0.kind") == "low_contrast"
+  })
+}
+
+test "raising the limit takes an accepted variant out of the download" {
+  with_server(() => {
+    olga = log_in("olga")
+    library = new_library(olga)
+    set_mapping(olga, library, [(navy, teal)])
+    expect olga.get("{library}/download").body == `{"variants":[],"exceptions":[]}`
+    _ = upload(olga, library, [wordmark])
+    _ = accept(olga, library, "wordmark")
+    expect olga.get("{library}/download").int_at("variants.size") == 1
+
+    _ = olga.put("/studio", `{"contrast_limit":12}`)
+    file = olga.get("{library}/download")
+    expect file.int_at("variants.size") == 0 and file.text_at("exceptions.0.status") == "held"
+  })
+}
+
+test "a variant that's accepted during a download is on just one of its lists" {
+  with_server(() => {
+    olga = log_in("olga")
+    library = new_library(olga)
+
+    // This one is large enough that the server stops to send it.
+    mosaic = Logo { name: "mosaic", shapes: List.filled_by(500, i => shape(i.zero_pad(80), navy)) }
+    _ = upload(olga, library, [mosaic, Logo { name: "dot", shapes: [shape("dot", navy)] }])
+    set_mapping(olga, library, [(navy, teal)])
+    _ = accept(olga, library, "mosaic")
+    seen = fingerprint(olga, library, "dot")
+    replies = simulate(only: [], () => tasks.map_index(2, i => {
+      if i == 0 {
+        olga.get("{library}/download")
+      } else {
+        accept_as_seen(olga, library, "dot", seen)
+      }
+    }))
+
+    expect replies[0].int_at("variants.size") + replies[0].int_at("exceptions.size") == 2
+  })
+}

@@ -1,0 +1,80 @@
+// The download of a library: its accepted variants in their new colors, and its exceptions.
+import error
+import json { Json }
+import server/http { BodyWriter, Request }
+import server/verbs { Verbs }
+import ./access { Designer }
+import ./artwork { Description }
+import ./holds { Hold }
+import ./review { Rollover, Status, Variant }
+import ./state { database }
+import ./warnings { Warning, find_warnings }
+
+pub fn add_routes(edit router: http.Router<Text>) {
+  router.with(http.Options { time_limit: 10m, cpu: 20s }, group => {
+    group.stream("GET /libraries/:id/download", download)
+  })
+}
+
+// It has the form of an upload, so that it can be the start of the next rollover.
+data Released is Json { name: Text, shapes: List<Description> }
+
+fn released(name: Str, variant: Variant, rollover: Rollover) -> Released? {
+  claim result?.shapes == variant.release(rollover)
+
+  Released { name, shapes: try variant.release(rollover) }
+}
+
+// A variant that was left out, or one that went out with warnings.
+data Exception is Json { variant: Text, status: Status, holds: List<Hold>, warnings: List<Warning> }
+
+fn exception(name: Str, variant: Variant, rollover: Rollover) -> Exception? {
+  claim if released(name, variant, rollover) is none {
+    result is some(listed) and listed.variant == name and listed.status is not :accepted
+  }
+
+  review = variant.review(rollover)
+  warnings = find_warnings(variant.artwork, rollover.mapping, review.fills)
+  if review.status is :accepted and warnings.is_empty() { return none }
+  Exception { variant: name, status: review.status, holds: review.holds, warnings }
+}
+
+// The largest library is too big to hold as one response, so this sends a variant at a time. Both
+// lists come from one snapshot, or a variant that's accepted meanwhile could be on neither.
+fn download(_: Designer, edit out: http.Stream, request: Request, id: Str) {
+  state = database.state()
+  rollover = state.rollover(id)
+  keys = state.variants.keys_in(:under(id))
+  head = http.json(200, "").as_attachment("{state.library(id).name}.json")
+  out.send_with(head, body => {
+    body.add(`{"variants":`)
+    add_list(edit body, keys, name => request.compute(() => {
+      released(name, state.variant(id, name), rollover).map(item => json.encode(item))
+    }))
+
+    body.add(`,"exceptions":`)
+    add_list(edit body, keys, name => request.compute(() => {
+      exception(name, state.variant(id, name), rollover).map(item => json.encode(item))
+    }))
+
+    body.add("}")
+  })
+}
+
+// Adds a JSON list of the items that `encode` gives for these variants.
+fn add_list(
+  edit body: BodyWriter,
+  keys: [(Text, Text)],
+  encode: fn(Str) -> Text? fails error.Error,
+) {
+  body.add("[")
+  var is_first = true
+  for (_, name) in keys {
+    item = encode(name) else continue
+    if not is_first { body.add(",") }
+    body.add(item)
+    is_first = false
+  }
+
+  body.add("]")
+}
