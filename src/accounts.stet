@@ -1,5 +1,4 @@
 // The studio's people. Nobody can sign themselves up: the owner adds and removes them.
-import error
 import json { Json }
 import server/account
 import server/http { Anyone, Created, NoLimit, Reply, Request, Response }
@@ -49,14 +48,12 @@ fn list(_: Designer) -> People {
   People { people }
 }
 
-data NewPerson is Json { name: Text, password: Text, role: Role }
+// One owner can't remove another, so a second one would be there for good.
+type HiredRole = Role where it is not :owner, "must be designer or art_director"
+
+data NewPerson is Json { name: Text, password: Text, role: HiredRole }
 
 fn add(caller: Owner, request: Request, new: NewPerson) -> Response {
-  // One owner can't remove another, so a second one would be there for good.
-  if new.role is :owner {
-    fail error.with_field(error.bad_request("must be designer or art_director"), "role")
-  }
-
   hash = members.hash_password(new.password, database)
   database.write(request, caller, (_, tx) => {
     member = members.add_account(edit tx, new.name, hash, database)

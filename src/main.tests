@@ -1,6 +1,8 @@
 // These tests run the real server on a simulated network, disk and clock.
 import json
 import tasks
+import server/access_test { Customer }
+import server/request_search
 import server/scenarios { Reply, TestClient, anonymous, as_user, kill, start }
 import ./artwork { Description }
 import ./color { Color, white }
@@ -391,4 +393,62 @@ test "a variant that's accepted during a download is on just one of its lists" {
 
     expect replies[0].int_at("variants.size") + replies[0].int_at("exceptions.size") == 2
   })
+}
+
+// This runs many times, each with a crash, a power loss, a full disk or a failed sync somewhere.
+test "whatever fails, an upload is saved whole or not at all, and what's acknowledged is kept" {
+  with_server(() => {
+    olga = log_in("olga")
+    library = new_library(olga)
+    _ = upload(olga, library, [wordmark])
+    set_mapping(olga, library, [(navy, teal)])
+    seen = fingerprint(olga, library, "wordmark")
+    replies = simulate(() => tasks.map_index(2, i => {
+      if i == 0 {
+        upload(olga, library, [badge, Logo { ..badge, name: "spare" }])
+      } else {
+        accept_as_seen(olga, library, "wordmark", seen)
+      }
+    }))
+
+    count = olga.get(library).int_at("variants.size")
+    expect count == 3 or (count == 1 and replies[0].end is not :status(200))
+    if replies[1].end is :status(204) { expect status_of(olga, library, "wordmark") == "accepted" }
+  })
+}
+
+// The next two tests find each route by themselves. They start from a team that has taken a library
+// through a rollover.
+fn set_up_team(name: Str) -> Customer {
+  olga = log_in("olga")
+  (director, designer) =
+    (hire("{name}.director", "art_director"), hire("{name}.designer", "designer"))
+  library = "/libraries/{designer.post("/libraries", json.object().put("name", name).finish()).text_at("id")}"
+  _ = upload(designer, library, [Logo { ..wordmark, name }, badge])
+  set_mapping(designer, library, [(navy, teal)])
+  _ = accept(director, library, name)
+  for path in ["", "/preview"] { _ = designer.get("{library}/variants/{name}{path}") }
+  passwords =
+    json.object().put("old_password", "{name}.spare password").put("password", "only mine now")
+  _ = hire("{name}.spare", "designer").put("/password", passwords.finish())
+
+  Customer {
+    people: [olga, director, designer],
+    refused: [
+      (director, "POST DELETE /people/*"),
+      (designer, "POST DELETE /people/*"),
+      (designer, "PUT /studio"),
+      (designer, "DELETE /libraries/:id"),
+      (designer, "PUT DELETE /libraries/:id/variants/:name/acceptance"),
+    ],
+  }
+}
+
+test "each route refuses strangers, and the roles that it isn't for" {
+  set_time_limit(5m)
+  access_test.run(with_server, set_up_team, [:shared("/*")])
+}
+
+test "no sequence of requests breaks a rule" (seed: request_search.Seed) {
+  request_search.run(with_server, seed, set_up_team)
 }
