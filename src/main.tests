@@ -452,3 +452,142 @@ test "each route refuses strangers, and the roles that it isn't for" {
 test "no sequence of requests breaks a rule" (seed: request_search.Seed) {
   request_search.run(with_server, seed, set_up_team)
 }
+
+// A model of a rollover, from the spec's words. It calls none of the server's code. It has three
+// colors, so that steps often overlap, and none of them is near another or a tint of one.
+table Ink | code: Str {
+  red     | "#ff0000"
+  green   | "#00ff00"
+  blue    | "#0000ff"
+}
+
+// WCAG's ratios in hundredths, worked out by hand.
+fn ratio(a: Ink, b: Ink) -> Int {
+  match (a, b) {
+    (:red, :green) | (:green, :red) => 291
+    (:red, :blue) | (:blue, :red) => 214
+    (:green, :blue) | (:blue, :green) => 626
+    else => 100
+  }
+}
+
+// Three shapes in a row. The middle one touches the other two, and may be lettering. The last may
+// be locked.
+data Row { inks: [Ink; 3], has_lettering: Bool, has_lock: Bool }
+
+type Slot = first | second
+type WholeLimit = Int where 1 <= it <= 7
+
+type Step =
+  | draw(Slot, Row)
+  | map([Ink; 3])
+  | set_limit(WholeLimit)
+  | sign_off(Slot)
+  | take_back(Slot)
+
+data Model {
+  rows: Map<Slot, Row> = Map(),
+  signed_off: Map<Slot, List<Ink>> = Map(),
+  targets: [Ink; 3] = [:green, :red, :blue],
+  limit: Int = 450,
+}
+
+fn Model.recolored(self, row: Row) -> List<Ink> {
+  List.filled_by(3, i => if i == 2 and row.has_lock {
+    row.inks[i]
+  } else {
+    @targets[Int(row.inks[i])]
+  })
+}
+
+fn Model.is_held(self, row: Row) -> Bool {
+  new = @recolored(row)
+  [0, 2].any(side => {
+    (row.inks[1] != row.inks[side] and new[1] == new[side])
+      or (row.has_lettering and ratio(new[1], new[side]) < @limit)
+  })
+}
+
+fn Ink.color(self) -> Color { samples.hex(@code) }
+
+fn Row.logo(self, slot: Slot, inks: [Ink]) -> Logo {
+  Logo {
+    name: slot.name,
+    shapes: [
+      shape("left", inks[0].color(), ["middle"]),
+      Description {
+        name: "middle",
+        fill: inks[1].color(),
+        touches: ["right"],
+        lettering: @has_lettering,
+      },
+      Description { name: "right", fill: inks[2].color(), locked: @has_lock },
+    ],
+  }
+}
+
+// Takes the step in the model, and on the server.
+fn Model.take_step(edit self, step: Step, caller: TestClient, library: Str) {
+  match step {
+    :draw(slot, row) => {
+      if @rows.get(slot) != row { _ = @signed_off.swap_remove(slot) }
+      @rows[slot] = row
+      expect upload(caller, library, [row.logo(slot, row.inks)]).status() == 200
+    }
+    :map(targets) => {
+      @targets = targets
+      set_mapping(caller, library, Ink.all.map(ink => (ink.color(), targets[Int(ink)].color())))
+    }
+    :set_limit(limit) => {
+      @limit = 100 * limit
+      expect caller.put("/studio", json.object().put("contrast_limit", limit).finish()).status()
+        == 200
+    }
+    :sign_off(slot) => {
+      row = @rows.get(slot) else return
+      expect accept(caller, library, slot.name).status() == if @is_held(row) { 409 } else { 204 }
+      if not @is_held(row) { @signed_off[slot] = @recolored(row) }
+    }
+    :take_back(slot) => {
+      _ = @signed_off.swap_remove(slot)
+      status = caller.delete("{library}/variants/{slot.name}/acceptance").status()
+      expect status == if @rows.has(slot) { 204 } else { 404 }
+    }
+  }
+}
+
+data Listed is json.Json { variant: Text, status: Text }
+data Download is json.Json { variants: List<Logo>, exceptions: List<Listed> }
+
+// The download, without the exceptions that only have warnings.
+fn Model.download(self) -> Download {
+  var file = Download { variants: [], exceptions: [] }
+  for slot in Slot.all {
+    row = @rows.get(slot) else continue
+    if @is_held(row) {
+      file.exceptions.push(Listed { variant: slot.name, status: "held" })
+    } else if @signed_off.get(slot) == @recolored(row) {
+      file.variants.push(row.logo(slot, @recolored(row)))
+    } else {
+      file.exceptions.push(Listed { variant: slot.name, status: "ready" })
+    }
+  }
+
+  file
+}
+
+test "the download agrees with the model after every step" (row: Row, steps: List<Step>) {
+  set_time_limit(120s)
+  with_server(() => {
+    olga = log_in("olga")
+    library = new_library(olga)
+    var model = Model {}
+    opening: List<Step> = [:map(model.targets), :draw(:first, row), :sign_off(:first)]
+    for step in opening + steps {
+      model.take_step(step, olga, library)
+      var file = json.decode<Download>(olga.get("{library}/download").body)
+      file.exceptions.retain(listed => listed.status != "accepted")
+      expect file == model.download()
+    }
+  })
+}
