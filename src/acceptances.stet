@@ -23,6 +23,7 @@ fn accept(
   seen: Seen,
 ) -> Response {
   database.write(request, director.caller, (state, tx) => {
+    access.require_director(tx)
     var variant = state.variant(id, name)
     rollover = state.rollover(id)
     variant.accept(rollover, seen.fingerprint, tx.user_id, tx.now) catch refusal {

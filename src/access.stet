@@ -1,7 +1,9 @@
 // Who may do what. The studio's people share all of its libraries, so only their roles differ. Each
 // role may do all that the ones before it may.
+import error
 import json { Json }
 import server/http
+import server/saved_state { Tx }
 import server/verbs
 
 // `rank` is the role's number in server/members.
@@ -21,3 +23,9 @@ pub fn Role.with_rank(rank: Int) -> Role {
 pub type Designer = http.SignedIn<Text>
 pub type ArtDirector = verbs.HasRole<Text, 1>
 pub type Owner = http.Staff<Text>
+
+// A route's caller type refuses others before the change begins. This tests the change's own role,
+// which is what `State.rules` and its proofs go by.
+pub fn require_director(tx: Tx) {
+  if tx.role < Role.art_director.rank { fail error.forbidden() }
+}

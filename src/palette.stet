@@ -53,6 +53,11 @@ pub fn Mapping.recognize(self, fill: Color) -> Match? {
       and fill.distance(found.from.tint(found.strength)) <= @tolerance + 1
   }
 
+  // A tint becomes the new color at the same strength.
+  claim if result is some(found) and found.likeness is :tint {
+    5 <= found.strength <= 99 and found.new_fill() == found.to.tint(found.strength)
+  }
+
   nearest = @colors.min_by(entry => fill.distance(entry.from)) else panic("a mapping has a color")
   match_near(nearest, fill, @tolerance)
     else @tints(fill).min_by(tint => (tint.error, -tint.strength))

@@ -14,9 +14,10 @@ pub fn new_fills(artwork: Artwork, mapping: Mapping) -> List<Color> {
 
 pub spec fn is_mapped_once(shape: Shape, mapping: Mapping, fill: Color) -> Bool {
   if shape.locked { return fill == shape.fill }
-  every entry in mapping.colors {
-    if entry.from == shape.fill { fill == entry.to }
-  }
+  fill == (mapping.recognize(shape.fill).map(found => found.new_fill()) else shape.fill)
+    and every entry in mapping.colors {
+      if entry.from == shape.fill { fill == entry.to }
+    }
 }
 
 fn new_fill(shape: Shape, mapping: Mapping) -> Color {
@@ -36,6 +37,14 @@ pub data Change is Json {
 }
 
 pub fn changes(artwork: Artwork, mapping: Mapping) -> List<Change> {
+  // The preview doesn't hide a replacement.
+  claim every at, shape in artwork.shapes {
+    to = new_fills(artwork, mapping)[at]
+    if to != shape.fill {
+      result.any(change => change.shape == shape.name and change.to == to)
+    }
+  }
+
   artwork.shapes.filter_map(shape => {
     to = new_fill(shape, mapping)
     if to == shape.fill { return none }

@@ -24,7 +24,10 @@ pub const database = saved_state.Database<State>.new()
 // These two fail with 404 if there's no such row.
 pub fn State.library(self, id: Str) -> Library { error.found(@libraries.get(id)) }
 
-pub fn State.variant(self, id: Str, name: Str) -> Variant { error.found(@variants.get((id, name))) }
+pub fn State.variant(self, id: Str, name: Str) -> Variant {
+  _ = @library(id)
+  error.found(@variants.get((id, name)))
+}
 
 pub fn State.rollover(self, id: Str) -> Rollover {
   claim if succeeds {
@@ -46,27 +49,28 @@ pub State is saved_state.Stored {
     State { contrast_limit, libraries, variants } = after
     is_director = tx.role >= Role.art_director.rank
 
-    tx.guard_rule(
-      "only an art director sets the contrast limit",
-      is_director or contrast_limit == before.contrast_limit,
-    )
+    limit_by_director = is_director or contrast_limit == before.contrast_limit
+    kept_limit = tx.keeps_rule("only an art director sets the contrast limit", limit_by_director)
+    proved require kept_limit
 
     // This also keeps new shapes from going out under an old acceptance.
-    accepted_by_director = variants.all_changes(before.variants, (_, _, new) => {
+    signed = variants.all_changes(before.variants, (_, _, new) => {
       new?.acceptance is none or (is_director and new?.acceptance?.by == tx.user_id)
     })
 
-    tx.guard_rule("only an art director accepts a variant, in their own name", accepted_by_director)
+    kept_signed = tx.keeps_rule("only an art director accepts a variant, in their own name", signed)
+    proved require kept_signed
 
-    in_library = variants.all_changes(
-      before.variants,
-      ((id, _), _, new) => new is none or libraries.has(id),
-    )
-      and libraries.all_changes(
-        before.libraries,
-        (id, _, new) => new is not none or variants.count_under(id) == 0,
-      )
-    tx.guard_rule("every variant is in a library", in_library)
+    has_library = variants.all_changes(before.variants, ((id, _), _, new) => {
+      new is none or libraries.has(id)
+    })
+
+    none_left = libraries.all_changes(before.libraries, (id, _, new) => {
+      new is not none or variants.count_under(id) == 0
+    })
+
+    kept_library = tx.keeps_rule("every variant is in a library", has_library and none_left)
+    proved require kept_library
 
     within_limit = variants.all_changes(
       before.variants,

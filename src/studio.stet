@@ -16,7 +16,8 @@ data Studio is Json { contrast_limit: Contrast }
 fn show(_: Designer) -> Studio { Studio { contrast_limit: database.state().contrast_limit } }
 
 fn set(director: ArtDirector, request: Request, studio: Studio) -> Response {
-  database.write(request, director.caller, (state, _) => {
+  database.write(request, director.caller, (state, tx) => {
+    access.require_director(tx)
     state.contrast_limit = studio.contrast_limit
     http.json_of(200, studio)
   })
