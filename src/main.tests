@@ -132,6 +132,17 @@ test "an upload with a mistake saves nothing, and says where the mistake is" {
   })
 }
 
+test "an upload that would overfill a library is refused" {
+  with_server(() => {
+    olga = log_in("olga")
+    library = new_library(olga)
+    dots = List.filled_by(1_999, i => Logo { name: "{i}", shapes: [shape("dot", navy)] })
+    expect upload(olga, library, dots).status() == 200
+    expect upload(olga, library, [wordmark, badge]).status() == 409
+    expect upload(olga, library, [wordmark]).int_at("added") == 1
+  })
+}
+
 test "a variant can be reached by any name that it may have" {
   with_server(() => {
     olga = log_in("olga")
