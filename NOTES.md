@@ -24,3 +24,23 @@
 5. Only what an art director accepted goes out, in exactly the colors that they saw.
 6. No variant goes missing: each is in the download, or on its list of exceptions.
 7. Only the studio's people can see or change its work.
+
+## Other rules
+
+- Two shapes touch if either lists the other. An upload that lists an unknown shape, the shape itself
+  or one shape twice is refused, and so is an unknown field or a repeated name.
+- Names are compared exactly. A variant's name can't have a slash or a backslash, or begin with a dot.
+- A mapping can't list an old color twice. It may send several to one new color.
+- A tint may be off by 1 on each channel, plus the tolerance scaled by its strength. Darker shades
+  aren't recognized.
+- If a fill fits several old colors, the smallest error wins, then the strongest tint, and then the
+  first in the mapping.
+- Shapes merge only if their new fills are identical. Being close isn't enough.
+- Contrast is rounded down to two places, and a ratio that equals the limit passes.
+- A new mapping leaves a variant accepted if its colors come out the same. Otherwise it has to be
+  accepted again, unless the mapping is put back first. A higher limit can hold an accepted variant.
+- Uploading a variant again ends its acceptance, unless nothing in it changed.
+- A download shows the library as it was when the download began, and may take ten minutes at most.
+- Removing someone keeps their uploads and their acceptances.
+- The owner chooses each person's first password, so they should change it. An owner can't be
+  removed.

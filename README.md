@@ -1,3 +1,132 @@
 # Brand Palette Rollover
 
-An HTTP service that recolors a library of logo variants when a client changes its palette.
+An HTTP service that recolors a library of logo variants when a client changes its palette. A
+designer uploads the variants and a mapping from old colors to new. The service previews each
+variant, and holds it if touching shapes would merge or its lettering would be too faint. An art
+director accepts the others one by one, and the download has those and a list of exceptions.
+
+## Run it
+
+Build it with `stet build`, and then:
+
+    OWNER_NAME=olga OWNER_PASSWORD='a long password' tmp/main
+
+It listens on 127.0.0.1:8080 and saves to data/. `HOST`, `PORT` and `DATA` change those. The two
+`OWNER_` settings create the first account, and are only needed once.
+
+## Try it
+
+```sh
+field() { python3 -c "import json, sys; print(json.load(sys.stdin)['$1'])"; }
+URL=http://127.0.0.1:8080
+TOKEN=$(curl -s $URL/login --json '{"name": "olga", "password": "a long password"}' | field token)
+api() { curl -s -H "Authorization: Bearer $TOKEN" "$@"; echo; }
+
+LIBRARY=$URL/libraries/$(api $URL/libraries --json '{"name": "Acme"}' | field id)
+api $LIBRARY/variants --json '{"variants": [
+  {"name": "badge", "shapes": [
+    {"name": "ring", "fill": "#1c3a69", "touches": ["sun"]},
+    {"name": "sun", "fill": "#f2b705"},
+    {"name": "haze", "fill": "#8d9cb5", "touches": ["sun"]},
+    {"name": "partner", "fill": "#1b3a6b", "locked": true}]},
+  {"name": "wordmark", "shapes": [
+    {"name": "field", "fill": "#1b3a6b"},
+    {"name": "word", "fill": "#ffffff", "lettering": true, "touches": ["field"]}]}]}'
+
+# Swap navy and gold. The badge is ready, and the wordmark is held for white on gold.
+api -X PUT $LIBRARY/mapping --json '{"colors": [
+  {"from": "#1b3a6b", "to": "#f2b705"}, {"from": "#f2b705", "to": "#1b3a6b"}]}'
+api $LIBRARY/preview
+
+SEEN=$(api $LIBRARY/variants/badge/preview | field fingerprint)
+api -X PUT $LIBRARY/variants/badge/acceptance --json "{\"fingerprint\": \"$SEEN\"}"
+api $LIBRARY/download
+```
+
+## Routes
+
+Each role may do all that the ones before it may: designer, art director, owner.
+
+| Route | Role | What it does |
+|-|-|-|
+| `POST /login` | | Takes `name` and `password`, and returns a bearer `token` |
+| `POST /logout` | designer | Ends the session |
+| `PUT /password` | designer | Takes `old_password` and `password`, and returns a new `token` |
+| `GET /people` | designer | Lists the studio's people |
+| `POST /people` | owner | Takes `name`, `password` and `role`: `designer` or `art_director` |
+| `DELETE /people/:id` | owner | Removes someone |
+| `GET /studio` | designer | Shows the `contrast_limit`, which is 4.5 at first |
+| `PUT /studio` | art director | Sets the `contrast_limit`, from 1 to 21, for every library |
+| `GET /libraries` | designer | Lists the libraries |
+| `POST /libraries` | designer | Takes a `name` |
+| `GET /libraries/:id` | designer | Shows its mapping and its variants' names |
+| `DELETE /libraries/:id` | art director | Removes it and its variants |
+| `POST /libraries/:id/variants` | designer | Adds or replaces `variants` by name, all or none |
+| `GET`, `DELETE /libraries/:id/variants/:name` | designer | Shows or removes one, as it was uploaded |
+| `PUT /libraries/:id/mapping` | designer | Takes `colors`, and a `tolerance` from 0 to 32 (default 6) |
+| `GET /libraries/:id/preview` | designer | Previews them all, or those with `?status=` `ready`, `held` or `accepted` |
+| `GET /libraries/:id/variants/:name/preview` | designer | Previews one |
+| `PUT /libraries/:id/variants/:name/acceptance` | art director | Takes the preview's `fingerprint` |
+| `DELETE /libraries/:id/variants/:name/acceptance` | art director | Withdraws the acceptance |
+| `GET /libraries/:id/download` | designer | Returns the accepted `variants`, and the `exceptions` |
+| `GET /healthz` | | Says whether the server is ready |
+
+The lists of libraries and previews take `?limit=`. While a page has a `next`, pass it as `?from=`.
+An error has a code in `error`, a `message`, and often the `field` at fault. A 409 may be
+`no_mapping`, `held` or `preview_changed`.
+
+A color is `#rrggbb`, and a name has 1 to 80 characters. A library holds up to 2,000 variants, each
+of up to 500 shapes and 2,000 touches. A mapping has up to 100 colors, and one upload up to 8 MiB.
+
+## What a preview says
+
+Each of the `replacements` has a `likeness`, and the first of these that fits is used:
+
+- `exact`: the fill is an old color, and becomes its new one.
+- `near`: it's within the tolerance of an old color on each channel, and becomes the new one.
+- `tint`: it's an old color mixed with white, and becomes the new one at the same `strength`.
+
+`holds` keep a variant from being accepted or downloaded:
+
+- `merged`: two shapes that touch had different fills, and would have the same.
+- `low_contrast`: lettering's WCAG 2 ratio against a shape that it touches is below the limit.
+
+`warnings` don't:
+
+- `locked`: a partner's mark keeps a color that would have been replaced.
+- `unmatched`: the fill is like no old color, and stays. Map it to itself to say that's intended.
+- `ambiguous`: the fill also fits another old color, which would give a different result.
+- `unchecked_lettering`: the lettering touches nothing to be read against.
+
+The download's `exceptions` list each variant that was left out or has warnings, with its `status`,
+`holds` and `warnings`.
+
+## What's proved
+
+These hold for every variant, mapping and limit:
+
+- Each fill is mapped once from its original. An old color becomes just what the mapping says, so
+  two can be swapped, and a near match becomes the new color of the nearest old one. A locked shape
+  keeps its fill.
+- A variant is held exactly when touching shapes that differed would become identical, or lettering
+  would be below the limit against a shape that it touches, apart from joined letters of one color.
+  A held variant is never released for download.
+- A variant is released only with the very fills that were accepted. Accepting it succeeds exactly
+  when it isn't held and the fingerprint is the current one.
+- A variant that isn't released gets an exception, and a preview lists every fill that's replaced.
+- Reading a variant's shapes keeps each one's fill, lock, lettering and touches.
+- No route lets a designer accept a variant, edit one and keep its acceptance, or set the limit.
+
+## What's only tested
+
+- That the contrast ratio is WCAG's, that the distance between colors is measured correctly, that
+  tints are found and mixed correctly, and the warnings.
+- That a released shape keeps its lock, lettering and touches, and the JSON that's sent.
+- That the fingerprint changes with the shapes and their colors.
+- That the routes pass the right rows to the proved functions and send all of their answers. The
+  download is compared with a plain model, over generated steps.
+- Logins and the other roles' limits, requests that race, and crashes and disk faults.
+- The largest variants, by test/rollover.py. `slow/largest.sh tmp/main` takes the largest library, of
+  a million shapes, through a whole rollover in about a minute.
+
+The limits on sizes are checked at run time.
