@@ -4,7 +4,7 @@ import json { Json }
 import server/http { Request, Response }
 import server/verbs { Verbs }
 import ./access { Designer }
-import ./artwork { Artwork, Descriptions }
+import ./artwork { Artwork, Description, Descriptions }
 import ./names { VariantName }
 import ./review { Variant }
 import ./state { database }
@@ -63,8 +63,10 @@ fn read_artworks(given: Upload) -> Map<Text, Artwork> {
   artworks
 }
 
-fn show(_: Designer, request: Request, id: Str, name: VariantName) -> Described {
-  database.read(request, state => Described {
+data Original is Json { name: Text, shapes: List<Description> }
+
+fn show(_: Designer, request: Request, id: Str, name: VariantName) -> Original {
+  database.read(request, state => Original {
     name,
     shapes: state.variant(id, name).artwork.as_uploaded(),
   })
