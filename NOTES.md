@@ -31,8 +31,11 @@
   or one shape twice is refused, and so is an unknown field or a repeated name.
 - Names are compared exactly. A variant's name can't have a slash or a backslash, or begin with a dot.
 - A mapping can't list an old color twice. It may send several to one new color.
-- A tint may be off by 1 on each channel, plus the tolerance scaled by its strength. Darker shades
-  aren't recognized.
+- A tint may be off by 1 on each channel, plus the tolerance scaled by its strength and rounded
+  down. Darker shades aren't recognized, so a tint has to be lighter than its old color on some
+  channel. Pure white is never a tint, even of an off-white.
+- If a fill fits one old color at several strengths, the smallest error wins, and then the strength
+  that's nearest to the best fit by least squares.
 - If a fill fits several old colors, the smallest error wins, then the strongest tint, and then the
   first in the mapping.
 - Shapes merge only if their new fills are identical. Being close isn't enough.

@@ -28,6 +28,9 @@ pub fn Color.distance(self, other: Color) -> Int {
 
 fn gap(a: u8, b: u8) -> Int { (Int(a) - Int(b)).abs() }
 
+// How far a near match may be from its old color, on each channel.
+pub type Tolerance = Int where 0 <= it <= 32
+
 // How much of a color is in a tint, as a percentage. The rest is white.
 pub type Strength = Int where 0 <= it <= 100
 
@@ -46,7 +49,7 @@ pub fn Color.tint(self, strength: Strength) -> Color {
 fn lighten(channel: u8, strength: Strength) -> u8 { u8(255 - (ink(channel) * strength + 50) / 100) }
 
 // How far a channel is from white.
-fn ink(channel: u8) -> Int { 255 - Int(channel) }
+pub fn ink(channel: u8) -> Int { 255 - Int(channel) }
 
 // The strength at which a tint of `base` comes closest to this color, by least squares. It's none
 // if that would be darker than `base`, or if `base` is white, which has no tints.

@@ -1,11 +1,9 @@
 // A mapping from an old palette to a new one, and how a fill is recognized as an old color.
 import json { Json }
 import ./color { Color, Strength }
+import ./tints { Fit, best_fit }
 
 pub data Replacement is Json { from: Color, to: Color }
-
-// How far a near match may be from its old color, on each channel.
-pub type Tolerance = Int where 0 <= it <= 32
 
 pub type Replacements = List<Replacement>
   where 1 <= it.size <= 100, "must have 1 to 100 colors",
@@ -17,7 +15,7 @@ fn has_no_repeats(colors: [Replacement]) -> Bool {
   }
 }
 
-pub data Mapping is Json { colors: Replacements, tolerance: Tolerance = 6 }
+pub data Mapping is Json { colors: Replacements, tolerance: color.Tolerance = 6 }
 
 pub type Likeness = exact | near | tint
 
@@ -26,9 +24,6 @@ pub type Likeness = exact | near | tint
 pub data Match { from: Color, to: Color, likeness: Likeness, strength: Strength, error: Int }
 
 pub fn Match.new_fill(self) -> Color { @to.tint(@strength) }
-
-// Below this, a tint has too little color left to tell it from an off-white.
-const faintest_tint = 5
 
 // Returns the old color that explains `fill` best. A near match comes before any tint, so that a
 // brand color that has drifted lighter is corrected, and isn't kept as a 98% tint.
@@ -79,21 +74,15 @@ fn Mapping.tints(self, fill: Color) -> List<Match> {
   @colors.filter_map(entry => match_tint(entry, fill, @tolerance))
 }
 
-fn match_near(entry: Replacement, fill: Color, tolerance: Tolerance) -> Match? {
+fn match_near(entry: Replacement, fill: Color, tolerance: color.Tolerance) -> Match? {
   error = fill.distance(entry.from)
   if error > tolerance { return none }
   likeness: Likeness = if error == 0 { :exact } else { :near }
   Match { from: entry.from, to: entry.to, likeness, strength: 100, error }
 }
 
-fn match_tint(entry: Replacement, fill: Color, tolerance: Tolerance) -> Match? {
-  strength = try fill.strength_as_tint_of(entry.from)
-  if not (faintest_tint <= strength < 100) { return none }
-
-  // The tolerance fades with the color, or every pale gray would pass for a tint of everything. The
-  // 1 allows for rounding.
-  error = fill.distance(entry.from.tint(strength))
-  if error > 1 + tolerance * strength / 100 { return none }
+fn match_tint(entry: Replacement, fill: Color, tolerance: color.Tolerance) -> Match? {
+  Fit { strength, error } = try best_fit(fill, entry.from, tolerance)
   Match { from: entry.from, to: entry.to, likeness: :tint, strength, error }
 }
 

@@ -33,6 +33,13 @@ test "a tint of a near match is a tint" {
   expect mapping_of([(navy, teal)]).turns(hex("#1f366b").tint(60)) == teal.tint(60)
 }
 
+test "a tint may be off by its whole allowance, in different directions" {
+  mapping = mapping_of([(hex("#742549"), teal)])
+  expect hex("#742549").tint(33) == hex("#d1b7c3")
+  expect mapping.turns(hex("#d3b9c2")) == teal.tint(33)
+  expect mapping.turns(hex("#d4b9c0")) is none
+}
+
 test "white, grays, shades and the faintest tints are left alone" {
   fill = each(white, black, hex("#f5f5f5"), hex("#eeeeee"), hex("#0d1d35"), navy.tint(4))
   expect mapping_of([(navy, teal), (gold, black)]).recognize(fill) is none

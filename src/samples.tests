@@ -2,7 +2,7 @@
 import ./artwork { Description }
 import ./color { Color }
 import ./names { Name }
-import ./palette { Mapping, Replacement, Tolerance }
+import ./palette { Mapping, Replacement }
 
 pub fn hex(text: Str) -> Color { Color.read(text) else panic("that isn't a color") }
 
@@ -11,7 +11,7 @@ pub const gold = hex("#f2b705")
 pub const teal = hex("#0b5d5a")
 pub const black = hex("#000000")
 
-pub fn mapping_of(pairs: [(Color, Color)], tolerance: Tolerance = 6) -> Mapping {
+pub fn mapping_of(pairs: [(Color, Color)], tolerance: color.Tolerance = 6) -> Mapping {
   Mapping { colors: pairs.map(((from, to)) => Replacement { from, to }), tolerance }
 }
 

@@ -1,0 +1,81 @@
+// How a fill is recognized as a tint of one color. Trying each strength would be too slow for a
+// large library, so this works out the range of strengths that each error permits.
+import ./color { Color, Strength, Tolerance, ink, white }
+
+// The strengths from `low` to `high`.
+data Span { low: Strength, high: Strength }
+
+// Below 5%, a tint has too little color left to tell it from an off-white.
+const tint_strengths = Span { low: 5, high: 99 }
+
+// `error` is how far the fill is from the exact tint at that strength.
+pub data Fit { strength: Strength, error: Int }
+
+// Returns the strength at which `fill` is a tint of `base` with the smallest error.
+pub fn best_fit(fill: Color, base: Color, tolerance: Tolerance) -> Fit? {
+  // Most colors stop here.
+  possible = try tint_strengths.near(fill, base, slack: 1, fading: tolerance)
+  if fill == white or not is_lighter(fill, base) { return none }
+
+  for error in least_error(fill, base)..allowance(tolerance, possible.high) + 1 {
+    close = possible.near(fill, base, slack: error, fading: 0) else continue
+    allowed = close.at_least(tolerance, 100 * (error - 1)) else continue
+
+    // A pale color looks the same at several strengths, so a tie goes to the likeliest of them.
+    likeliest = fill.strength_as_tint_of(base) else 100
+    return Fit { strength: likeliest.clamp(allowed.low, allowed.high), error }
+  }
+
+  none
+}
+
+fn is_lighter(fill: Color, base: Color) -> Bool {
+  fill.red > base.red or fill.green > base.green or fill.blue > base.blue
+}
+
+// The tolerance fades with the color, or every pale gray would pass for a tint of everything. The 1
+// allows for rounding.
+fn allowance(tolerance: Tolerance, strength: Strength) -> Int { 1 + tolerance * strength / 100 }
+
+// No tint of `base` is closer to `fill` than this, since a tint keeps its channels in proportion.
+fn least_error(fill: Color, base: Color) -> Int {
+  max(
+    disproportion(fill.red, fill.green, base.red, base.green),
+    max(
+      disproportion(fill.green, fill.blue, base.green, base.blue),
+      disproportion(fill.blue, fill.red, base.blue, base.red),
+    ),
+  )
+}
+
+fn disproportion(fill_a: u8, fill_b: u8, base_a: u8, base_b: u8) -> Int {
+  total = ink(base_a) + ink(base_b)
+  if total == 0 { return 0 }
+  (ink(fill_a) * ink(base_b) - ink(fill_b) * ink(base_a)).abs() / total
+}
+
+// Keeps the strengths at which each channel of the tint may be within `slack` of the fill, plus
+// `fading` scaled by the strength. With no `fading`, it keeps exactly those that are.
+fn Span.near(self, fill: Color, base: Color, slack: Int, fading: Tolerance) -> Span? {
+  red = try @near_channel(fill.red, base.red, slack, fading)
+  green = try red.near_channel(fill.green, base.green, slack, fading)
+  green.near_channel(fill.blue, base.blue, slack, fading)
+}
+
+// This is in hundredths, where the 50 and the 49 undo the tint's rounding.
+fn Span.near_channel(self, fill: u8, base: u8, slack: Int, fading: Tolerance) -> Span? {
+  dark_enough = try @at_least(ink(base) + fading, 100 * (ink(fill) - slack) - 50)
+  dark_enough.at_most(ink(base) - fading, 100 * (ink(fill) + slack) + 49)
+}
+
+// Keeps the strengths for which `rate * strength >= least`.
+fn Span.at_least(self, rate: Int, least: Int) -> Span? {
+  if rate * @high < least { return none }
+  if rate * @low >= least { self } else { Span { low: least.ceil_div(rate), high: @high } }
+}
+
+// Keeps the strengths for which `rate * strength <= most`.
+fn Span.at_most(self, rate: Int, most: Int) -> Span? {
+  if rate * @low > most { return none }
+  if rate * @high <= most { self } else { Span { low: @low, high: most / rate } }
+}
