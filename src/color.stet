@@ -23,6 +23,12 @@ pub Color is FromText {
 
 // The largest difference on any one channel.
 pub fn Color.distance(self, other: Color) -> Int {
+  spec red = (Int(@red) - other.red).abs()
+  spec green = (Int(@green) - other.green).abs()
+  spec blue = (Int(@blue) - other.blue).abs()
+  claim red <= result and green <= result and blue <= result
+  claim result == red or result == green or result == blue
+
   max(gap(@red, other.red), max(gap(@green, other.green), gap(@blue, other.blue)))
 }
 
@@ -35,6 +41,9 @@ pub type Tolerance = Int where 0 <= it <= 32
 pub type Strength = Int where 0 <= it <= 100
 
 pub fn Color.tint(self, strength: Strength) -> Color {
+  claim is_mix(result.red, @red, strength)
+    and is_mix(result.green, @green, strength)
+    and is_mix(result.blue, @blue, strength)
   claim result.red >= @red and result.green >= @green and result.blue >= @blue
   claim if strength == 100 { result == self }
   claim if strength == 0 { result == white }
@@ -44,6 +53,11 @@ pub fn Color.tint(self, strength: Strength) -> Color {
     green: lighten(@green, strength),
     blue: lighten(@blue, strength),
   }
+}
+
+// The channel is mixed with white's 255, and rounded to the nearest. A half is rounded down.
+spec fn is_mix(mixed: Int, channel: Int, strength: Int) -> Bool {
+  -50 <= 100 * mixed - (channel * strength + 255 * (100 - strength)) < 50
 }
 
 fn lighten(channel: u8, strength: Strength) -> u8 { u8(255 - (ink(channel) * strength + 50) / 100) }

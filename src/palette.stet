@@ -1,7 +1,7 @@
 // A mapping from an old palette to a new one, and how a fill is recognized as an old color.
 import json { Json }
-import ./color { Color, Strength }
-import ./tints { Fit, best_fit }
+import ./color { Color, Strength, Tolerance, white }
+import ./tints { Fit, best_fit, is_tint }
 
 pub data Replacement is Json { from: Color, to: Color }
 
@@ -28,6 +28,8 @@ pub fn Match.new_fill(self) -> Color { @to.tint(@strength) }
 // Returns the old color that explains `fill` best. A near match comes before any tint, so that a
 // brand color that has drifted lighter is corrected, and isn't kept as a 98% tint.
 pub fn Mapping.recognize(self, fill: Color) -> Match? {
+  claim never panics
+
   // An old color becomes just what the mapping says, whatever else it's close to.
   claim every entry in @colors {
     if entry.from == fill { result is some(found) and found.new_fill() == entry.to }
@@ -51,6 +53,34 @@ pub fn Mapping.recognize(self, fill: Color) -> Match? {
   // A tint becomes the new color at the same strength.
   claim if result is some(found) and found.likeness is :tint {
     5 <= found.strength <= 99 and found.new_fill() == found.to.tint(found.strength)
+  }
+
+  // A tint is always found, unless the fill is a near match. It's the one with the smallest error.
+  claim every entry in @colors {
+    every strength: Strength {
+      if is_tint(fill, entry.from, strength, @tolerance) {
+        result is some(found)
+          and (found.likeness is not :tint
+            or found.error <= fill.distance(entry.from.tint(strength)))
+      }
+    }
+  }
+
+  // Of two old colors that fit equally well, it's taken for the stronger tint.
+  claim every entry in @colors {
+    if result is some(found) and best_fit(fill, entry.from, @tolerance) is some(fit) {
+      fit.error != found.error or fit.strength <= found.strength
+    }
+  }
+
+  // A match is of the kind that it says, and has the error that it says.
+  claim if result is some(found) {
+    found.error == fill.distance(found.from.tint(found.strength)) and match found.likeness {
+      :exact => found.strength == 100 and fill == found.from
+      :near => found.strength == 100 and 0 < found.error <= @tolerance
+      :tint => is_tint(fill, found.from, found.strength, @tolerance)
+        and every entry in @colors { fill.distance(entry.from) > @tolerance }
+    }
   }
 
   nearest = @colors.min_by(entry => fill.distance(entry.from)) else panic("a mapping has a color")
@@ -91,4 +121,17 @@ pub proof fn two_colors_can_be_swapped(mapping: Mapping, a: Color, b: Color) {
   require mapping.colors.has(Replacement { from: b, to: a })
   claim mapping.recognize(a) is some(first) and first.new_fill() == b
   claim mapping.recognize(b) is some(second) and second.new_fill() == a
+}
+
+// The harm that a client would see is an old color that's left in a logo, however lightly.
+pub proof fn no_tint_is_left_behind(mapping: Mapping, entry: Replacement, strength: Strength) {
+  require mapping.colors.has(entry) and strength >= 5
+  claim entry.from.tint(strength) == white
+    or mapping.recognize(entry.from.tint(strength)) is not none
+}
+
+// Another is a white background that takes on a color which nobody asked for.
+pub proof fn white_stays_white(mapping: Mapping) {
+  require every entry in mapping.colors { white.distance(entry.from) > mapping.tolerance }
+  claim mapping.recognize(white) is none
 }
