@@ -1,7 +1,9 @@
 // The reasons to hold a recolored variant back: shapes that merge, and lettering that's too faint.
+part hold_rules
+
 import json { Json }
-import ./artwork { Artwork }
-import ./color { Color, Contrast, contrast }
+import ./artwork { Artwork, Shape }
+import ./color { Color, Contrast, contrast, contrast_ignores_order }
 
 pub type Hold = merged(Merge) | low_contrast(LowContrast)
 pub Hold is Json { tag = :member("kind") }
@@ -24,12 +26,55 @@ pub fn find_holds(artwork: Artwork, fills: [Color], limit: Contrast) -> List<Hol
   require fills.size == artwork.shapes.size
   claim result.is_empty() == is_sound(artwork, fills, limit)
 
+  // No hold is left out.
+  claim every at, shape in artwork.shapes {
+    every other in shape.touches { lists_faults(result, pair(artwork, fills, at, other), limit) }
+  }
+
+  // Each hold is true of two shapes that touch.
+  claim every hold in result { is_real(hold, artwork, fills, limit) }
+
+  // There's just one for each fault.
+  claim result.size
+    == range_list(0, fills.size).sum(at => faults_listed_by(artwork, fills, at, limit))
+
   var holds = List<Hold>()
   for at, shape in artwork.shapes {
-    for other in shape.touches {
+    invariant every done in 0..at {
+      every other in artwork.shapes[done].touches {
+        lists_faults(holds, pair(artwork, fills, done, other), limit)
+      }
+    }
+
+    invariant every hold in holds { is_real(hold, artwork, fills, limit) }
+    invariant holds.size
+      == range_list(0, at).sum(done => faults_listed_by(artwork, fills, done, limit))
+
+    spec earlier = holds
+    for i, other in shape.touches {
+      invariant every done in 0..at {
+        every listed in artwork.shapes[done].touches {
+          lists_faults(holds, pair(artwork, fills, done, listed), limit)
+        }
+      }
+
+      invariant every done in 0..i {
+        lists_faults(holds, pair(artwork, fills, at, shape.touches[done]), limit)
+      }
+
+      invariant every hold in holds { is_real(hold, artwork, fills, limit) }
+      invariant holds.size
+        == earlier.size
+          + shape.touches[..i].sum(listed => new_faults(artwork, fills, at, listed, limit))
+
       // If both shapes list each other, the pair is reported once.
-      if other < at and artwork.shapes[other].touches.has(at) { continue }
-      add_holds(edit holds, layer(artwork, fills, at), layer(artwork, fills, other), limit)
+      if other < at and artwork.shapes[other].touches.has(at) {
+        prove lists_faults(holds, pair(artwork, fills, other, at), limit)
+        proof either_order_is_listed(holds, pair(artwork, fills, other, at), limit)
+        continue
+      }
+
+      add_holds(edit holds, artwork, fills, at, other, limit)
     }
   }
 
@@ -41,7 +86,22 @@ fn layer(artwork: Artwork, fills: [Color], at: Size) -> Layer {
   Layer { name: shape.name, lettering: shape.lettering, before: shape.fill, after: fills[at] }
 }
 
-fn add_holds(edit holds: List<Hold>, a: Layer, b: Layer, limit: Contrast) {
+fn add_holds(
+  edit holds: List<Hold>,
+  artwork: Artwork,
+  fills: [Color],
+  at: Size,
+  other: Size,
+  limit: Contrast,
+) {
+  require fills.size == artwork.shapes.size and at < fills.size and other < fills.size
+  spec shapes = pair(artwork, fills, at, other)
+  claim holds.size == (old holds).size + shapes.fault_count(limit)
+  claim lists_faults(holds, shapes, limit)
+  claim every hold in old holds { holds.has(hold) }
+  claim every hold in holds { (old holds).has(hold) or is_about(hold, shapes, limit) }
+
+  (a, b) = (layer(artwork, fills, at), layer(artwork, fills, other))
   if a.before != b.before and a.after == b.after {
     holds.push(:merged(Merge { shape: a.name, touches: b.name, fill: a.after }))
   }
@@ -74,27 +134,4 @@ pub fn checked_lettering(artwork: Artwork, fills: [Color]) -> List<Bool> {
   }
 
   is_checked
-}
-
-// The spec's two rules, for every pair of shapes that touch.
-pub spec fn is_sound(artwork: Artwork, fills: [Color], limit: Contrast) -> Bool {
-  fills.size == artwork.shapes.size and every at in 0..fills.size {
-    every other in artwork.shapes[at].touches { is_sound_pair(artwork, fills, at, other, limit) }
-  }
-}
-
-spec fn is_sound_pair(
-  artwork: Artwork,
-  fills: [Color],
-  at: Int,
-  other: Int,
-  limit: Contrast,
-) -> Bool {
-  a = artwork.shapes.get(at) else return false
-  b = artwork.shapes.get(other) else return false
-  new_a = fills.get(at) else return false
-  new_b = fills.get(other) else return false
-  if new_a == new_b and a.fill != b.fill { return false }
-  if new_a == new_b and a.lettering and b.lettering { return true }
-  not (a.lettering or b.lettering) or contrast(new_a, new_b) >= limit
 }

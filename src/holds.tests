@@ -56,3 +56,18 @@ test "joined letters need no contrast, unless they part or merge" {
   shadowed = Artwork([lettering("word", gold, ["shadow"]), lettering("shadow", navy)])
   expect find_holds(shadowed, [teal, teal], 4.5) is [:merged(_), :low_contrast(_)]
 }
+
+test "every hold is listed, with its own shapes and ratios" {
+  artwork = Artwork([
+    shape("field", white, ["word", "band"]),
+    shape("band", gold, ["field"]),
+    lettering("word", black, ["band"]),
+  ])
+
+  low = LowContrast { shape: "word", touches: "field", contrast: 1.46, was: 21, limit: 4.5 }
+  expect find_holds(artwork, [teal, teal, navy], 4.5) == [
+    :low_contrast(low),
+    :merged(Merge { shape: "field", touches: "band", fill: teal }),
+    :low_contrast(LowContrast { ..low, touches: "band", was: 11.55 }),
+  ]
+}

@@ -1,0 +1,110 @@
+// What the claims in holds.stet mean. None of this is built, and it shares only `contrast` with the
+// code that it judges.
+part of holds
+
+// The spec's two rules, for every pair of shapes that touch.
+pub spec fn is_sound(artwork: Artwork, fills: [Color], limit: Contrast) -> Bool {
+  fills.size == artwork.shapes.size and every at in 0..fills.size {
+    every other in artwork.shapes[at].touches { is_sound_pair(artwork, fills, at, other, limit) }
+  }
+}
+
+spec fn is_sound_pair(
+  artwork: Artwork,
+  fills: [Color],
+  at: Int,
+  other: Int,
+  limit: Contrast,
+) -> Bool {
+  a = artwork.shapes.get(at) else return false
+  b = artwork.shapes.get(other) else return false
+  new_a = fills.get(at) else return false
+  new_b = fills.get(other) else return false
+  if new_a == new_b and a.fill != b.fill { return false }
+  if new_a == new_b and a.lettering and b.lettering { return true }
+  not (a.lettering or b.lettering) or contrast(new_a, new_b) >= limit
+}
+
+// Two shapes, with their new fills.
+spec data Pair { a: Shape, b: Shape, new_a: Color, new_b: Color }
+
+spec fn pair(artwork: Artwork, fills: [Color], at: Int, other: Int) -> Pair {
+  require fills.size == artwork.shapes.size and 0 <= at < fills.size and 0 <= other < fills.size
+
+  Pair { a: artwork.shapes[at], b: artwork.shapes[other], new_a: fills[at], new_b: fills[other] }
+}
+
+spec fn Pair.flipped(self) -> Pair { Pair { a: @b, b: @a, new_a: @new_b, new_b: @new_a } }
+
+spec fn Pair.merges(self) -> Bool { @a.fill != @b.fill and @new_a == @new_b }
+
+spec fn Pair.is_joined(self) -> Bool {
+  @a.lettering and @b.lettering and @a.fill == @b.fill and @new_a == @new_b
+}
+
+spec fn Pair.is_too_faint(self, limit: Contrast) -> Bool {
+  (@a.lettering or @b.lettering) and not @is_joined() and contrast(@new_a, @new_b) < limit
+}
+
+// The hold is about `a` against `b`, and all that it says of them is true.
+spec fn Pair.has_hold(self, hold: Hold, limit: Contrast) -> Bool {
+  match hold {
+    :merged(merge) =>
+      @merges() and merge.shape == @a.name and merge.touches == @b.name and merge.fill == @new_a
+    :low_contrast(low) => @is_too_faint(limit)
+      and @a.lettering
+      and low.shape == @a.name
+      and low.touches == @b.name
+      and low.contrast == contrast(@new_a, @new_b)
+      and low.was == contrast(@a.fill, @b.fill)
+      and low.limit == limit
+  }
+}
+
+spec fn is_about(hold: Hold, shapes: Pair, limit: Contrast) -> Bool {
+  opaque
+  shapes.has_hold(hold, limit) or shapes.flipped().has_hold(hold, limit)
+}
+
+spec fn lists_faults(holds: [Hold], shapes: Pair, limit: Contrast) -> Bool {
+  (not shapes.merges()
+      or any hold in holds { hold is :merged(_) and is_about(hold, shapes, limit) })
+    and (not shapes.is_too_faint(limit)
+      or any hold in holds { hold is :low_contrast(_) and is_about(hold, shapes, limit) })
+}
+
+spec fn is_real(hold: Hold, artwork: Artwork, fills: [Color], limit: Contrast) -> Bool {
+  require fills.size == artwork.shapes.size
+
+  any at, shape in artwork.shapes {
+    any other in shape.touches { is_about(hold, pair(artwork, fills, at, other), limit) }
+  }
+}
+
+spec fn Pair.fault_count(self, limit: Contrast) -> Int {
+  (if @merges() { 1 } else { 0 }) + (if @is_too_faint(limit) { 1 } else { 0 })
+}
+
+spec fn faults_listed_by(artwork: Artwork, fills: [Color], at: Int, limit: Contrast) -> Int {
+  require fills.size == artwork.shapes.size and 0 <= at < fills.size
+
+  artwork.shapes[at].touches.sum(other => new_faults(artwork, fills, at, other, limit))
+}
+
+// Two shapes that list each other count under the first of them.
+spec fn new_faults(artwork: Artwork, fills: [Color], at: Int, other: Int, limit: Contrast) -> Int {
+  require fills.size == artwork.shapes.size and 0 <= at < fills.size and 0 <= other < fills.size
+
+  is_counted = other < at and artwork.shapes[other].touches.has(at)
+  if is_counted { 0 } else { pair(artwork, fills, at, other).fault_count(limit) }
+}
+
+proof fn either_order_is_listed(holds: [Hold], shapes: Pair, limit: Contrast) {
+  require lists_faults(holds, shapes, limit)
+  claim lists_faults(holds, shapes.flipped(), limit)
+
+  contrast_ignores_order(shapes.new_a, shapes.new_b)
+  prove every hold in holds {
+    is_about(hold, shapes, limit) == is_about(hold, shapes.flipped(), limit)
+  }
+}
