@@ -45,6 +45,21 @@ pub fn changes(artwork: Artwork, mapping: Mapping) -> List<Change> {
     }
   }
 
+  // It lists just the shapes whose fills change, once each and in order, and is true of each.
+  spec replaced = artwork.shapes.filter(shape => is_replaced(shape, mapping))
+  claim result.size == replaced.size
+    and every at, shape in replaced { is_change_of(result[at], shape, mapping) }
+
+  // Nobody is told that a partner's mark will change, or of a color that won't go out.
+  claim every change in result {
+    any at, shape in artwork.shapes {
+      shape.name == change.shape
+        and not shape.locked
+        and change.to != shape.fill
+        and change.to == new_fills(artwork, mapping)[at]
+    }
+  }
+
   artwork.shapes.filter_map(shape => {
     to = new_fill(shape, mapping)
     if to == shape.fill { return none }
@@ -58,4 +73,18 @@ pub fn changes(artwork: Artwork, mapping: Mapping) -> List<Change> {
       strength: found.strength,
     }
   })
+}
+
+spec fn is_replaced(shape: Shape, mapping: Mapping) -> Bool {
+  not shape.locked
+    and mapping.recognize(shape.fill) is some(found)
+    and found.new_fill() != shape.fill
+}
+
+spec fn is_change_of(change: Change, shape: Shape, mapping: Mapping) -> Bool {
+  mapping.recognize(shape.fill) is some(found)
+    and change.shape == shape.name
+    and (change.from, change.to) == (shape.fill, found.new_fill())
+    and (change.old_color, change.likeness, change.strength)
+      == (found.from, found.likeness, found.strength)
 }
