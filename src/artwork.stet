@@ -45,6 +45,8 @@ pub fn Artwork.new(descriptions: Descriptions) -> Artwork {
       and every at in 0..descriptions.size { is_read_from(result.shapes[at], descriptions, at) }
   }
 
+  claim succeeds == is_well_formed(descriptions)
+
   positions = positions_by_name(descriptions)
   var shapes = List<Shape>()
   for at, description in descriptions {
@@ -73,13 +75,40 @@ spec fn is_read_from(shape: Shape, descriptions: [Description], at: Int) -> Bool
     }
 }
 
+spec fn is_well_formed(descriptions: [Description]) -> Bool {
+  has_distinct_names(descriptions) and every given in descriptions {
+    every i, name in given.touches {
+      name != given.name
+        and not given.touches[..i].has(name)
+        and any other in descriptions { other.name == name }
+    }
+  }
+}
+
+spec fn has_distinct_names(descriptions: [Description]) -> Bool {
+  every at in 0..descriptions.size {
+    every earlier in 0..at { descriptions[earlier].name != descriptions[at].name }
+  }
+}
+
 fn positions_by_name(descriptions: [Description]) -> Map<Text, Size> {
+  claim succeeds == has_distinct_names(descriptions)
+  claim if succeeds {
+    every at, given in descriptions { result.get(given.name) == at }
+  }
+
   claim if succeeds {
     every name, at in result { at < descriptions.size and descriptions[at].name == name }
   }
 
   var positions = Map<Text, Size>()
   for at, description in descriptions {
+    invariant every name, earlier in positions {
+      earlier < at and descriptions[earlier].name == name
+    }
+
+    invariant every earlier in 0..at { positions.get(descriptions[earlier].name) == earlier }
+
     if positions.has(description.name) { fail BadShape { at, fault: :repeated_name } }
     positions[description.name] = at
   }
@@ -96,7 +125,7 @@ pub fn Artwork.describe(self, fills: [Color]) -> List<Description> {
   require fills.size == @shapes.size
   claim result.size == fills.size
   claim every at in 0..fills.size {
-    result[at].fill == fills[at] and result[at].name == @shapes[at].name
+    result[at].fill == fills[at] and @is_described(at, result[at])
   }
 
   List.filled_by(fills.size, at => {
@@ -109,4 +138,17 @@ pub fn Artwork.describe(self, fills: [Color]) -> List<Description> {
       lettering,
     }
   })
+}
+
+// The description has all but the fill of the shape at this position.
+pub spec fn Artwork.is_described(self, at: Int, out: Description) -> Bool {
+  @shapes.get(at) is some(shape)
+    and out.name == shape.name
+    and (out.locked, out.lettering) == (shape.locked, shape.lettering)
+    and out.touches.size == shape.touches.size
+    and every i in 0..shape.touches.size { out.touches[i] == @shapes[shape.touches[i]].name }
+}
+
+pub proof fn an_upload_reads_back(uploaded: Descriptions) {
+  claim if Artwork(uploaded) returns artwork { artwork.as_uploaded() == uploaded }
 }

@@ -2,7 +2,7 @@
 import codec
 import json { Json }
 import sha256
-import ./artwork { Artwork, Description }
+import ./artwork { Artwork, Description, Descriptions }
 import ./color { Color, Contrast, contrast }
 import ./holds { Hold, find_holds, is_sound }
 import ./palette { Mapping }
@@ -79,6 +79,11 @@ pub fn Variant.release(self, rollover: Rollover) -> List<Description>? {
     }
   }
 
+  // Only its fills change. Each shape keeps its name, its lock, its lettering and its touches.
+  claim if result is some(out) {
+    every at, shape in out { @artwork.is_described(at, shape) }
+  }
+
   // The harm that a client would see, stated apart from the rules in holds.stet.
   claim if result is some(out) {
     every at, shape in @artwork.shapes {
@@ -100,4 +105,15 @@ pub fn Variant.release(self, rollover: Rollover) -> List<Description>? {
 
   review = @review(rollover)
   if review.status is :accepted { @artwork.describe(review.fills) } else { none }
+}
+
+// From the upload to the download, a shape changes only in its fill, and a locked one not at all.
+pub proof fn only_fills_change(uploaded: Descriptions, variant: Variant, rollover: Rollover) {
+  claim if Artwork(uploaded) returns artwork {
+    if artwork == variant.artwork and variant.release(rollover) is some(out) {
+      out.size == uploaded.size and every at, given in uploaded {
+        out[at] == if given.locked { given } else { Description { ..given, fill: out[at].fill } }
+      }
+    }
+  }
 }
