@@ -99,6 +99,26 @@ spec fn new_faults(artwork: Artwork, fills: [Color], at: Int, other: Int, limit:
   if is_counted { 0 } else { pair(artwork, fills, at, other).fault_count(limit) }
 }
 
+// This shape is lettering, and touches something that isn't joined to it.
+pub spec fn has_backdrop(artwork: Artwork, fills: [Color], at: Int) -> Bool {
+  require fills.size == artwork.shapes.size and 0 <= at < fills.size
+
+  artwork.shapes[at].lettering and any other in 0..fills.size {
+    (artwork.shapes[at].touches.has(other) or artwork.shapes[other].touches.has(at))
+      and not pair(artwork, fills, at, other).is_joined()
+  }
+}
+
+// Whichever of two touching shapes is lettering has been marked, unless they're joined.
+spec fn marks(is_checked: [Bool], artwork: Artwork, fills: [Color], at: Int, other: Int) -> Bool {
+  require fills.size == artwork.shapes.size and 0 <= at < fills.size and 0 <= other < fills.size
+
+  shapes = pair(artwork, fills, at, other)
+  shapes.is_joined()
+    or ((not shapes.a.lettering or is_checked.get(at) == true)
+      and (not shapes.b.lettering or is_checked.get(other) == true))
+}
+
 proof fn either_order_is_listed(holds: [Hold], shapes: Pair, limit: Contrast) {
   require lists_faults(holds, shapes, limit)
   claim lists_faults(holds, shapes.flipped(), limit)

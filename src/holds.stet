@@ -123,10 +123,24 @@ fn is_read_against(letters: Layer, other: Layer) -> Bool {
 // Says for each shape whether it's lettering that touches something to be read against.
 pub fn checked_lettering(artwork: Artwork, fills: [Color]) -> List<Bool> {
   require fills.size == artwork.shapes.size
+  claim result.size == fills.size
+  claim every at in 0..fills.size { result[at] == has_backdrop(artwork, fills, at) }
 
   var is_checked = List.filled(fills.size, false)
   for at, shape in artwork.shapes {
-    for other in shape.touches {
+    invariant every done in 0..at {
+      every other in artwork.shapes[done].touches { marks(is_checked, artwork, fills, done, other) }
+    }
+
+    for i, other in shape.touches {
+      invariant every done in 0..at {
+        every listed in artwork.shapes[done].touches {
+          marks(is_checked, artwork, fills, done, listed)
+        }
+      }
+
+      invariant every done in 0..i { marks(is_checked, artwork, fills, at, shape.touches[done]) }
+
       (a, b) = (layer(artwork, fills, at), layer(artwork, fills, other))
       if is_read_against(a, b) { is_checked[at] = true }
       if is_read_against(b, a) { is_checked[other] = true }

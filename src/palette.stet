@@ -91,6 +91,13 @@ pub fn Mapping.recognize(self, fill: Color) -> Match? {
 // Returns another old color that fits `fill` in the same way as `chosen`, but would turn it into a
 // different color. Someone should look at such a guess.
 pub fn Mapping.rival(self, fill: Color, chosen: Match) -> Color? {
+  claim (result is not none) == any entry in @colors { is_rival(entry, fill, chosen, @tolerance) }
+  claim if result is some(other) {
+    any entry in @colors {
+      entry.from == other and is_rival(entry, fill, chosen, @tolerance)
+    }
+  }
+
   candidates = match chosen.likeness {
     :exact => return none
     :near => @colors.filter_map(entry => match_near(entry, fill, @tolerance))
@@ -98,6 +105,15 @@ pub fn Mapping.rival(self, fill: Color, chosen: Match) -> Color? {
   }
 
   candidates.first_where(other => other.new_fill() != chosen.new_fill())?.from
+}
+
+spec fn is_rival(entry: Replacement, fill: Color, chosen: Match, tolerance: Tolerance) -> Bool {
+  match chosen.likeness {
+    :exact => false
+    :near => fill.distance(entry.from) <= tolerance and entry.to != chosen.new_fill()
+    :tint => best_fit(fill, entry.from, tolerance) is some(fit)
+      and entry.to.tint(fit.strength) != chosen.new_fill()
+  }
 }
 
 fn Mapping.tints(self, fill: Color) -> List<Match> {

@@ -21,6 +21,15 @@ pub data Unchecked { shape: Text }
 
 pub fn find_warnings(artwork: Artwork, mapping: Mapping, fills: [Color]) -> List<Warning> {
   require fills.size == artwork.shapes.size
+  claim every warning in result {
+    any at in 0..fills.size { applies_to(warning, artwork, mapping, fills, at) }
+  }
+
+  claim every at in 0..fills.size {
+    every warning: Warning {
+      if applies_to(warning, artwork, mapping, fills, at) { result.has(warning) }
+    }
+  }
 
   is_checked = holds.checked_lettering(artwork, fills)
   var warnings = List<Warning>()
@@ -48,5 +57,34 @@ fn fill_warning(shape: Shape, mapping: Mapping) -> Warning? {
       also_fits = try mapping.rival(fill, found)
       :ambiguous(Guess { shape: name, fill, taken_for: found.from, also_fits })
     }
+  }
+}
+
+// What README.md says of each warning, for the shape at one position.
+spec fn applies_to(
+  warning: Warning,
+  artwork: Artwork,
+  mapping: Mapping,
+  fills: [Color],
+  at: Int,
+) -> Bool {
+  require fills.size == artwork.shapes.size and 0 <= at < fills.size
+
+  Shape { name, fill, locked, lettering, .. } = artwork.shapes[at]
+  match warning {
+    :locked(kept) => kept == Kept { shape: name, fill }
+      and locked
+      and mapping.recognize(fill) is some(found)
+      and found.new_fill() != fill
+    :unmatched(kept) =>
+      kept == Kept { shape: name, fill } and not locked and mapping.recognize(fill) is none
+    :ambiguous(guess) => guess.shape == name
+      and guess.fill == fill
+      and not locked
+      and mapping.recognize(fill) is some(found)
+      and guess.taken_for == found.from
+      and guess.also_fits == mapping.rival(fill, found)
+    :unchecked_lettering(unchecked) =>
+      unchecked.shape == name and lettering and not holds.has_backdrop(artwork, fills, at)
   }
 }
