@@ -5,7 +5,8 @@ import server/http { BodyWriter, Request }
 import server/verbs { Verbs }
 import ./access { Designer }
 import ./artwork { Description }
-import ./holds { Hold }
+import ./holds { Hold, find_holds }
+import ./recolor { new_fills }
 import ./review { Rollover, Status, Variant }
 import ./state { database }
 import ./warnings { Warning, find_warnings }
@@ -21,6 +22,7 @@ data Released is Json { name: Text, shapes: List<Description> }
 
 fn released(name: Str, variant: Variant, rollover: Rollover) -> Released? {
   claim result?.shapes == variant.release(rollover)
+  claim if result is some(item) { item.name == name }
 
   Released { name, shapes: try variant.release(rollover) }
 }
@@ -32,6 +34,20 @@ fn exception(name: Str, variant: Variant, rollover: Rollover) -> Exception? {
   claim if released(name, variant, rollover) is none {
     result is some(listed) and listed.variant == name and listed.status is not :accepted
   }
+
+  // It has all of the variant's holds and warnings, for the colors that the mapping gives it now.
+  spec fills = new_fills(variant.artwork, rollover.mapping)
+  spec warned = find_warnings(variant.artwork, rollover.mapping, fills)
+  claim (result is none) == (released(name, variant, rollover) is not none and warned.is_empty())
+  claim if result is some(listed) {
+    listed.variant == name
+      and listed.status == variant.review(rollover).status
+      and listed.holds == find_holds(variant.artwork, fills, rollover.limit)
+      and listed.warnings == warned
+  }
+
+  // Nobody is told that a variant is held without being told why.
+  claim if result is some(listed) { (listed.status is :held) == (listed.holds.size > 0) }
 
   review = variant.review(rollover)
   warnings = find_warnings(variant.artwork, rollover.mapping, review.fills)

@@ -25,6 +25,7 @@ pub data Review { fills: List<Color>, holds: List<Hold>, status: Status }
 // Nothing here is stored, so a status can't be left over from an earlier mapping or limit.
 pub fn Variant.review(self, rollover: Rollover) -> Review {
   claim result.fills == new_fills(@artwork, rollover.mapping)
+  claim result.holds == find_holds(@artwork, result.fills, rollover.limit)
   claim (result.status is :held) == not is_sound(@artwork, result.fills, rollover.limit)
   claim if result.status is not :held {
     (result.status is :accepted) == (@acceptance?.fills == result.fills)
