@@ -1,4 +1,5 @@
 import ./color { white }
+import ./model { Paint, Plan, Reading }
 import ./samples { black, gold, hex, mapping_of, navy, teal }
 
 fn Mapping.turns(self, fill: Color) -> Color? { @recognize(fill).map(found => found.new_fill()) }
@@ -76,4 +77,40 @@ test "a mapping has a color, and none of them twice" {
   expect json.decode<Mapping>("\{\"colors\":[{entry}]}") == mapping_of([(navy, teal)])
   expect json.try_decode<Mapping>(`{"colors":[]}`) is none
   expect json.try_decode<Mapping>("\{\"colors\":[{entry},{entry.replace("1b3a", "1B3A")}]}") is none
+}
+
+test "a tie between two tints goes to the first color" {
+  (left, right) = (hex("#400000"), hex("#410000"))
+  expect left.tint(20) == right.tint(20)
+  expect mapping_of([(left, teal), (right, gold)]).turns(left.tint(20)) == teal.tint(20)
+  expect mapping_of([(right, gold), (left, teal)]).turns(left.tint(20)) == gold.tint(20)
+}
+
+fn check_against_model(mapping: Mapping, fill: Color) {
+  found = mapping.recognize(fill)
+  expect model.best_reading(fill, mapping) == found.map(it => Reading {
+    old_color: it.from,
+    to: it.new_fill(),
+    likeness: it.likeness.name,
+    strength: it.strength,
+    error: it.error,
+  })
+
+  if found is some(chosen) {
+    expect mapping.rival(fill, chosen) == model.also_fits(fill, mapping)
+  }
+}
+
+test "a fill is recognized as the model says" (plan: Plan, paint: Paint) {
+  check_against_model(plan.mapping(), paint.color())
+}
+
+test "so is any color's tint" (
+  from: Color,
+  strength: Strength,
+  other: Color,
+  tolerance: Tolerance,
+) {
+  if other == from { return }
+  check_against_model(mapping_of([(other, gold), (from, teal)], tolerance), from.tint(strength))
 }
