@@ -5,7 +5,8 @@ import server/access_test { Customer }
 import server/request_search
 import server/scenarios { Reply, TestClient, anonymous, as_user, kill, start }
 import ./artwork { Description }
-import ./color { Color, white }
+import ./color { Color, Contrast, white }
+import ./model { Plan, Remark, Row }
 import ./samples { black, gold, lettering, mapping_of, navy, shape, teal }
 
 with scenarios
@@ -464,141 +465,176 @@ test "no sequence of requests breaks a rule" (seed: request_search.Seed) {
   request_search.run(with_server, seed, set_up_team)
 }
 
-// A model of a rollover, from the spec's words. It calls none of the server's code. It has three
-// colors, so that steps often overlap, and none of them is near another or a tint of one.
-table Ink | code: Str {
-  red     | "#ff0000"
-  green   | "#00ff00"
-  blue    | "#0000ff"
-}
-
-// WCAG's ratios in hundredths, worked out by hand.
-fn ratio(a: Ink, b: Ink) -> Int {
-  match (a, b) {
-    (:red, :green) | (:green, :red) => 291
-    (:red, :blue) | (:blue, :red) => 214
-    (:green, :blue) | (:blue, :green) => 626
-    else => 100
-  }
-}
-
-// Three shapes in a row. The middle one touches the other two, and may be lettering. The last may
-// be locked.
-data Row { inks: [Ink; 3], has_lettering: Bool, has_lock: Bool }
-
+// The last tests take steps on the server and on a model of a library, which is built on the one in
+// model.tests and calls none of the server's code.
 type Slot = first | second
 type WholeLimit = Int where 1 <= it <= 7
 
 type Step =
   | draw(Slot, Row)
-  | map([Ink; 3])
+  | map(Plan)
   | set_limit(WholeLimit)
   | sign_off(Slot)
   | take_back(Slot)
+  | erase(Slot)
 
 data Model {
-  rows: Map<Slot, Row> = Map(),
-  signed_off: Map<Slot, List<Ink>> = Map(),
-  targets: [Ink; 3] = [:green, :red, :blue],
-  limit: Int = 450,
+  drawn: Map<Slot, List<Description>> = Map(),
+  signed_off: Map<Slot, List<Description>> = Map(),
+  plan: Plan,
+  limit: Contrast = 4.5,
 }
 
-fn Model.recolored(self, row: Row) -> List<Ink> {
-  List.filled_by(3, i => if i == 2 and row.has_lock {
-    row.inks[i]
-  } else {
-    @targets[Int(row.inks[i])]
-  })
-}
-
-fn Model.is_held(self, row: Row) -> Bool {
-  new = @recolored(row)
-  [0, 2].any(side => {
-    (row.inks[1] != row.inks[side] and new[1] == new[side])
-      or (row.has_lettering and ratio(new[1], new[side]) < @limit)
-  })
-}
-
-fn Ink.color(self) -> Color { samples.hex(@code) }
-
-fn Row.logo(self, slot: Slot, inks: [Ink]) -> Logo {
-  Logo {
-    name: slot.name,
-    shapes: [
-      shape("left", inks[0].color(), ["middle"]),
-      Description {
-        name: "middle",
-        fill: inks[1].color(),
-        touches: ["right"],
-        lettering: @has_lettering,
-      },
-      Description { name: "right", fill: inks[2].color(), locked: @has_lock },
-    ],
-  }
+fn Model.outcome(self, slot: Slot) -> model.Outcome? {
+  model.outcome(try @drawn.get(slot), @plan.mapping(), @limit)
 }
 
 // Takes the step in the model, and on the server.
 fn Model.take_step(edit self, step: Step, caller: TestClient, library: Str) {
   match step {
     :draw(slot, row) => {
-      if @rows.get(slot) != row { _ = @signed_off.swap_remove(slot) }
-      @rows[slot] = row
-      expect upload(caller, library, [row.logo(slot, row.inks)]).status() == 200
+      if @drawn.get(slot) != row.shapes() { _ = @signed_off.swap_remove(slot) }
+      @drawn[slot] = row.shapes()
+      expect upload(caller, library, [Logo { name: slot.name, shapes: row.shapes() }]).status()
+        == 200
     }
-    :map(targets) => {
-      @targets = targets
-      set_mapping(caller, library, Ink.all.map(ink => (ink.color(), targets[Int(ink)].color())))
+    :map(plan) => {
+      @plan = plan
+      expect caller.put("{library}/mapping", json.encode(plan.mapping())).status() == 200
     }
     :set_limit(limit) => {
-      @limit = 100 * limit
+      @limit = Contrast.units(100 * limit)
       expect caller.put("/studio", json.object().put("contrast_limit", limit).finish()).status()
         == 200
     }
     :sign_off(slot) => {
-      row = @rows.get(slot) else return
-      expect accept(caller, library, slot.name).status() == if @is_held(row) { 409 } else { 204 }
-      if not @is_held(row) { @signed_off[slot] = @recolored(row) }
+      outcome = @outcome(slot) else return
+      is_held = not outcome.holds.is_empty()
+      expect accept(caller, library, slot.name).status() == if is_held { 409 } else { 204 }
+      if not is_held { @signed_off[slot] = outcome.shapes }
     }
     :take_back(slot) => {
       _ = @signed_off.swap_remove(slot)
       status = caller.delete("{library}/variants/{slot.name}/acceptance").status()
-      expect status == if @rows.has(slot) { 204 } else { 404 }
+      expect status == if @drawn.has(slot) { 204 } else { 404 }
+    }
+    :erase(slot) => {
+      _ = @signed_off.swap_remove(slot)
+      status = caller.delete("{library}/variants/{slot.name}").status()
+      expect status == if @drawn.swap_remove(slot) is none { 404 } else { 204 }
     }
   }
 }
 
-data Listed is json.Json { variant: Text, status: Text }
+data Shown is json.Json {
+  name: Text,
+  status: Text,
+  replacements: List<Remark>,
+  holds: List<Remark>,
+  warnings: List<Remark>,
+}
+
+data Previews is json.Json { variants: List<Shown> }
+
+data Listed is json.Json {
+  variant: Text,
+  status: Text,
+  holds: List<Remark>,
+  warnings: List<Remark>,
+}
+
 data Download is json.Json { variants: List<Logo>, exceptions: List<Listed> }
 
-// The download, without the exceptions that only have warnings.
-fn Model.download(self) -> Download {
-  var file = Download { variants: [], exceptions: [] }
+fn Model.replies(self) -> (Previews, Download) {
+  var previews = Previews { variants: [] }, file = Download { variants: [], exceptions: [] }
   for slot in Slot.all {
-    row = @rows.get(slot) else continue
-    if @is_held(row) {
-      file.exceptions.push(Listed { variant: slot.name, status: "held" })
-    } else if @signed_off.get(slot) == @recolored(row) {
-      file.variants.push(row.logo(slot, @recolored(row)))
+    model.Outcome { shapes, replacements, holds, warnings } = @outcome(slot) else continue
+    is_signed_off = @signed_off.get(slot) == shapes
+    status = if not holds.is_empty() {
+      "held"
+    } else if is_signed_off {
+      "accepted"
     } else {
-      file.exceptions.push(Listed { variant: slot.name, status: "ready" })
+      "ready"
+    }
+
+    previews.variants.push(Shown { name: slot.name, status, replacements, holds, warnings })
+    if status == "accepted" { file.variants.push(Logo { name: slot.name, shapes }) }
+    if status != "accepted" or not warnings.is_empty() {
+      file.exceptions.push(Listed { variant: slot.name, status, holds, warnings })
     }
   }
 
-  file
+  (previews, file)
 }
 
-test "the download agrees with the model after every step" (row: Row, steps: List<Step>) {
+// Compares the previews and the download after every step, and returns all that the model showed.
+fn follow_steps(plan: Plan, steps: [Step]) -> List<Shown> {
+  olga = log_in("olga")
+
+  // Another client's library has the same names, and has to stay out of this one's replies.
+  other = new_library(olga)
+  _ = upload(olga, other, Slot.all.map(slot => Logo { ..badge, name: slot.name }))
+  set_mapping(olga, other, [(navy, teal)])
+  expect accept(olga, other, "first").status() == 204
+  untouched = olga.get("{other}/download").body
+
+  library = new_library(olga)
+  var expected = Model { plan }, seen = List<Shown>()
+  for step in [Step.map(plan)] + steps {
+    expected.take_step(step, olga, library)
+    (previews, file) = expected.replies()
+    expect json.decode<Previews>(olga.get("{library}/preview").body) == previews
+    expect json.decode_strict<Download>(olga.get("{library}/download").body) == file
+    seen.extend(previews.variants)
+  }
+
+  expect olga.get("{other}/download").body == untouched
+  seen
+}
+
+test "the previews and the download agree with the model after every step" (
+  plan: Plan,
+  row: Row,
+  steps: List<Step>,
+) {
   set_time_limit(120s)
+  opening: List<Step> = [:draw(:first, row), :sign_off(:first)]
+  with_server(() => { _ = follow_steps(plan, opening + steps) })
+}
+
+// A short run of generated steps may miss a kind, so these reach all of them.
+test "they agree on every kind of match, hold and warning" {
+  plan = Plan { targets: [:green, :red, :unlisted, :blue, :blue, :blue, :itself], leeway: :usual }
+  inexact = Row {
+    paints: [:drifted(:red, [-2, 1, 1]), :lightened(:plum, 33, [2, 2, -1]), :solid(:blue)],
+    parts: [:plain, :plain, :lettering],
+    links: [:both, :apart],
+  }
+
+  clashing = Row {
+    paints: [:solid(:green), :solid(:red), :lightened(:red, 20, [0, 0, 0])],
+    parts: [:plain, :locked_lettering, :plain],
+    links: [:back, :forward],
+  }
+
   with_server(() => {
-    olga = log_in("olga")
-    library = new_library(olga)
-    var model = Model {}
-    opening: List<Step> = [:map(model.targets), :draw(:first, row), :sign_off(:first)]
-    for step in opening + steps {
-      model.take_step(step, olga, library)
-      var file = json.decode<Download>(olga.get("{library}/download").body)
-      file.exceptions.retain(listed => listed.status != "accepted")
-      expect file == model.download()
-    }
+    seen = follow_steps(plan, [
+      :draw(:first, inexact),
+      :draw(:second, clashing),
+      :sign_off(:first),
+      :sign_off(:second),
+      :map(Plan { ..plan, leeway: :nothing }),
+      :map(plan),
+      :erase(:first),
+      :draw(:first, inexact),
+    ])
+
+    remarks = seen.flat_map(shown => shown.replacements + shown.holds + shown.warnings)
+    expect Set.of(remarks.filter_map(it => it.likeness)) == Set<Text>.of(["exact", "near", "tint"])
+    expect Set.of(seen.map(it => it.status)) == Set<Text>.of(["ready", "held", "accepted"])
+    expect Set.of(remarks.filter_map(it => it.kind)) == Set<Text>.of([
+      "merged", "low_contrast", "locked", "unmatched", "ambiguous", "unchecked_lettering",
+    ])
   })
 }

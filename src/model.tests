@@ -1,6 +1,9 @@
 // A slow, plain model of what a mapping does to a variant, from the words of SPEC.md, NOTES.md and
 // README.md. It borrows the server's records for an upload, but calls none of its code.
-import ./color { Color, Tolerance, white }
+import json { Json }
+import ./artwork { Description }
+import ./color { Color, Contrast, Tolerance, white }
+import ./names { Name }
 import ./palette { Mapping, Replacement }
 import ./samples
 
@@ -70,6 +73,138 @@ pub fn also_fits(fill: Color, mapping: Mapping) -> Color? {
   readings(fill, mapping).first_where(other => other.to != best.to)?.old_color
 }
 
+fn luminance(color: Color) -> F64 {
+  [0, 1, 2].sum(i => {
+    value = F64(channels(color)[i]) / 255.0
+    linear = if value <= 0.04045 { value / 12.92 } else { ((value + 0.055) / 1.055).pow(2.4) }
+    [0.2126, 0.7152, 0.0722][i] * linear
+  })
+}
+
+// WCAG's ratio, rounded down. The small term keeps a float just under 21 from becoming 20.99.
+fn ratio(a: Color, b: Color) -> Contrast {
+  (first, second) = (luminance(a) + 0.05, luminance(b) + 0.05)
+  hundredths = 100.0 * max(first, second) / min(first, second) + 0.000000001
+  Contrast.units(hundredths.floor().to_int() else panic("a ratio is from 1 to 21"))
+}
+
+// Worked out by hand.
+expect ratio(Ink.red.color(), Ink.green.color()) == 2.91
+expect ratio(Ink.red.color(), Ink.blue.color()) == 2.14
+expect ratio(Ink.green.color(), Ink.blue.color()) == 6.26
+
+// A replacement, a hold or a warning, as a client reads it. Each kind has some of these fields.
+pub data Remark is Json {
+  shape: Text,
+  kind: Text? = none,
+  from: Color? = none,
+  to: Color? = none,
+  old_color: Color? = none,
+  likeness: Text? = none,
+  strength: Int? = none,
+  touches: Text? = none,
+  fill: Color? = none,
+  contrast: Contrast? = none,
+  was: Contrast? = none,
+  limit: Contrast? = none,
+  taken_for: Color? = none,
+  also_fits: Color? = none,
+}
+
+// A variant under one mapping and one limit.
+pub data Outcome {
+  shapes: List<Description>,
+  replacements: List<Remark> = [],
+  holds: List<Remark> = [],
+  warnings: List<Remark> = [],
+}
+
+pub fn outcome(shapes: [Description], mapping: Mapping, limit: Contrast) -> Outcome {
+  var outcome = Outcome { shapes: copy shapes }
+  for at, given in shapes {
+    if best_reading(given.fill, mapping) is some(best)
+        and not given.locked
+        and best.to != given.fill {
+      outcome.shapes[at].fill = best.to
+      outcome.replacements.push(Remark {
+        shape: given.name,
+        from: given.fill,
+        to: best.to,
+        old_color: best.old_color,
+        likeness: best.likeness,
+        strength: best.strength,
+      })
+    }
+  }
+
+  pairs = touching(shapes, outcome.shapes)
+  outcome.holds = pairs.flat_map(pair => pair.holds(limit))
+  for given in shapes {
+    if fill_warning(given, mapping) is some(warning) { outcome.warnings.push(warning) }
+    is_checked = pairs.any(pair => (pair.a == given or pair.b == given) and not pair.is_joined())
+    if given.lettering and not is_checked {
+      outcome.warnings.push(Remark { shape: given.name, kind: "unchecked_lettering" })
+    }
+  }
+
+  outcome
+}
+
+fn fill_warning(given: Description, mapping: Mapping) -> Remark? {
+  warning = Remark { shape: given.name, fill: given.fill }
+  best = best_reading(given.fill, mapping) else {
+    return if given.locked { none } else { Remark { ..warning, kind: "unmatched" } }
+  }
+
+  if given.locked {
+    return if best.to == given.fill { none } else { Remark { ..warning, kind: "locked" } }
+  }
+
+  other = try also_fits(given.fill, mapping)
+  Remark { ..warning, kind: "ambiguous", taken_for: best.old_color, also_fits: other }
+}
+
+// Two shapes that touch, with their new fills. `a` is the first of them to list the other.
+data Touching { a: Description, b: Description, new_a: Color, new_b: Color }
+
+fn touching(before: [Description], after: [Description]) -> List<Touching> {
+  var pairs = List<Touching>()
+  for i, a in before {
+    for j, b in before {
+      if a.touches.has(b.name) and not pairs.any(pair => pair.a == b and pair.b == a) {
+        pairs.push(Touching { a, b, new_a: after[i].fill, new_b: after[j].fill })
+      }
+    }
+  }
+
+  pairs
+}
+
+fn Touching.is_joined(self) -> Bool {
+  @a.lettering and @b.lettering and @a.fill == @b.fill and @new_a == @new_b
+}
+
+fn Touching.holds(self, limit: Contrast) -> List<Remark> {
+  var holds = List<Remark>()
+  if @a.fill != @b.fill and @new_a == @new_b {
+    holds.push(Remark { shape: @a.name, kind: "merged", touches: @b.name, fill: @new_a })
+  }
+
+  (letters, backdrop) = if @a.lettering { (@a, @b) } else { (@b, @a) }
+  if letters.lettering and not @is_joined() and ratio(@new_a, @new_b) < limit {
+    holds.push(Remark {
+      shape: letters.name,
+      kind: "low_contrast",
+      touches: backdrop.name,
+      contrast: ratio(@new_a, @new_b),
+      was: ratio(@a.fill, @b.fill),
+      limit,
+    })
+  }
+
+  holds
+}
+
 // The old colors that tests draw from. There are few, so that they often meet. Scarlet is near red,
 // rose is a tint of it, and cream looks the same at several strengths.
 pub table Ink | code: Str {
@@ -129,4 +264,28 @@ pub fn Plan.mapping(self) -> Mapping {
   }
 
   samples.mapping_of(pairs + [(samples.black, samples.black)], @leeway.tolerance)
+}
+
+pub type Part = plain | lettering | locked | locked_lettering
+
+// Which of two neighbors lists the other.
+pub type Link = forward | back | both | apart
+
+// Three shapes in a row.
+pub data Row { paints: [Paint; 3], parts: [Part; 3], links: [Link; 2] }
+
+pub fn Row.shapes(self) -> List<Description> {
+  names: List<Name> = ["left", "middle", "right"]
+  List.filled_by(3, i => {
+    var touches = List<Name>()
+    if i > 0 and @links[i - 1] is :back | :both { touches.push(names[i - 1]) }
+    if i < 2 and @links[i] is :forward | :both { touches.push(names[i + 1]) }
+    Description {
+      name: names[i],
+      fill: @paints[i].color(),
+      touches,
+      locked: @parts[i] is :locked | :locked_lettering,
+      lettering: @parts[i] is :lettering | :locked_lettering,
+    }
+  })
 }
