@@ -49,3 +49,20 @@ test "an acceptance counts only while the colors are the same, and pass the limi
   longer = Rollover { mapping: mapping_of([(gold, black), (navy, teal)]), limit: 3 }
   expect variant.review(longer).status is :accepted
 }
+
+test "a fingerprint changes with each thing that an art director sees" {
+  (field, word) = (shape("field", navy), lettering("word", white, ["field"]))
+  changed = each(
+    Description { ..word, name: "name" },
+    Description { ..word, fill: gold },
+    Description { ..word, touches: [] },
+    Description { ..word, locked: true },
+    Description { ..word, lettering: false },
+  )
+
+  seen = logo().fingerprint([teal, white])
+  expect Variant { artwork: Artwork([field, word]) }.fingerprint([teal, white]) == seen
+  expect Variant { artwork: Artwork([field, changed]) }.fingerprint([teal, white]) != seen
+  expect Variant { artwork: Artwork([word, field]) }.fingerprint([white, teal]) != seen
+  expect logo().fingerprint([teal, gold]) != seen and logo().fingerprint([gold, white]) != seen
+}
