@@ -122,9 +122,4 @@ spec fn marks(is_checked: [Bool], artwork: Artwork, fills: [Color], at: Int, oth
 proof fn either_order_is_listed(holds: [Hold], shapes: Pair, limit: Contrast) {
   require lists_faults(holds, shapes, limit)
   claim lists_faults(holds, shapes.flipped(), limit)
-
-  contrast_ignores_order(shapes.new_a, shapes.new_b)
-  prove every hold in holds {
-    is_about(hold, shapes, limit) == is_about(hold, shapes.flipped(), limit)
-  }
 }

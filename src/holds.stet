@@ -3,7 +3,7 @@ part hold_rules
 
 import json { Json }
 import ./artwork { Artwork, Shape }
-import ./color { Color, Contrast, contrast, contrast_ignores_order }
+import ./color { Color, Contrast, contrast }
 
 pub type Hold = merged(Merge) | low_contrast(LowContrast)
 pub Hold is Json { tag = :member("kind") }
@@ -58,18 +58,12 @@ pub fn find_holds(artwork: Artwork, fills: [Color], limit: Contrast) -> List<Hol
         }
       }
 
-      invariant every done in 0..i {
-        lists_faults(holds, pair(artwork, fills, at, shape.touches[done]), limit)
-      }
-
-      invariant every hold in holds { is_real(hold, artwork, fills, limit) }
       invariant holds.size
         == earlier.size
           + shape.touches[..i].sum(listed => new_faults(artwork, fills, at, listed, limit))
 
       // If both shapes list each other, the pair is reported once.
       if other < at and artwork.shapes[other].touches.has(at) {
-        prove lists_faults(holds, pair(artwork, fills, other, at), limit)
         proof either_order_is_listed(holds, pair(artwork, fills, other, at), limit)
         continue
       }

@@ -104,7 +104,6 @@ spec fn channel_error(fill: u8, base: u8, strength: Strength) -> Int {
   (ink(fill) - (ink(base) * strength + 50) / 100).abs()
 }
 
-// The strength cancels out, when each channel's error is multiplied by the other's ink.
 proof fn errors_cover_disproportion(
   fill_a: Int,
   fill_b: Int,
@@ -121,9 +120,12 @@ proof fn errors_cover_disproportion(
 
   claim 100 * (fill_a * base_b - fill_b * base_a).abs() <= (100 * error + 50) * (base_a + base_b)
 
+  // The strength cancels out, when each channel's error is multiplied by the other's ink.
   prove 100 * (fill_a * base_b - fill_b * base_a) == off_a * base_b - off_b * base_a
+
+  // Each of those terms is limited by the error, plus the half that a tint is rounded by.
   prove (off_a * base_b).abs() <= (100 * error + 50) * base_b
-  prove (off_b * base_a).abs() <= (100 * error + 50) * base_a
+    and (off_b * base_a).abs() <= (100 * error + 50) * base_a
 }
 
 // Keeps the strengths at which each channel of the tint may be within `slack` of the fill, plus
