@@ -5,7 +5,7 @@ import ./color { Color, Strength, Tolerance, ink, white }
 // The strengths from `low` to `high`.
 data Span { low: Strength, high: Strength } where low <= high
 
-spec fn holds(span: Span?, strength: Int) -> Bool {
+spec fn spans(span: Span?, strength: Int) -> Bool {
   span is some(kept) and kept.low <= strength <= kept.high
 }
 
@@ -133,12 +133,12 @@ proof fn errors_cover_disproportion(
 fn Span.near(self, fill: Color, base: Color, slack: Size, fading: Tolerance) -> Span? {
   claim every strength: Strength {
     off = 100 * fill.distance(base.tint(strength))
-    if holds(self, strength) and off <= 100 * slack + fading * strength { holds(result, strength) }
+    if spans(self, strength) and off <= 100 * slack + fading * strength { spans(result, strength) }
   }
 
   claim every strength: Strength {
-    if holds(result, strength) {
-      holds(self, strength) and (fading > 0 or fill.distance(base.tint(strength)) <= slack)
+    if spans(result, strength) {
+      spans(self, strength) and (fading > 0 or fill.distance(base.tint(strength)) <= slack)
     }
   }
 
@@ -157,7 +157,7 @@ fn Span.near_channel(self, fill: u8, base: u8, slack: Size, fading: Tolerance) -
 fn Span.at_least(self, rate: Int, least: Int) -> Span? {
   require rate >= 0
   claim every strength: Strength {
-    holds(result, strength) == (holds(self, strength) and rate * strength >= least)
+    spans(result, strength) == (spans(self, strength) and rate * strength >= least)
   }
 
   if rate * @high < least { return none }
@@ -167,7 +167,7 @@ fn Span.at_least(self, rate: Int, least: Int) -> Span? {
 // Keeps the strengths for which `rate * strength <= most`.
 fn Span.at_most(self, rate: Int, most: Size) -> Span? {
   claim every strength: Strength {
-    holds(result, strength) == (holds(self, strength) and rate * strength <= most)
+    spans(result, strength) == (spans(self, strength) and rate * strength <= most)
   }
 
   if rate * @low > most { return none }
