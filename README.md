@@ -108,23 +108,39 @@ These hold for every variant, mapping and limit:
 - Each fill is mapped once from its original. An old color becomes just what the mapping says, so
   two can be swapped, and a near match becomes the new color of the nearest old one. A locked shape
   keeps its fill.
+- Any other fill is taken for a tint exactly when NOTES.md allows it to be one. It gets the old color
+  and strength with the smallest error, and becomes the new color at that strength. White is never
+  taken for a tint. Colors are mixed, and their distance is measured, as NOTES.md says.
 - A variant is held exactly when touching shapes that differed would become identical, or lettering
   would be below the limit against a shape that it touches, apart from joined letters of one color.
-  A held variant is never released for download.
+  Each such fault has one hold, with the right shapes, fill and ratios, and there are no others. A
+  held variant is never released for download.
+- A variant's replacements are just the fills that change, each with its old and new color and how it
+  was recognized. None is for a locked mark.
+- A variant has each warning that applies to one of its shapes, and no others.
 - A variant is released only with the very fills that were accepted. Accepting it succeeds exactly
   when it isn't held and the fingerprint is the current one.
-- A variant that isn't released gets an exception, and a preview lists every fill that's replaced.
-- Reading a variant's shapes keeps each one's fill, lock, lettering and touches.
+- A released shape is as it was uploaded, apart from its fill. It keeps its name, its place, its
+  lock, its lettering and its touches.
+- A variant gets an exception exactly when it isn't released or has warnings. The exception has its
+  status and all of its holds and warnings.
+- A variant's shapes are read exactly when no two have one name, and each lists only other shapes
+  that are there, once each.
 - No route lets a designer accept a variant, edit one and keep its acceptance, or set the limit.
+
+The last is proved of every route, and assumes that Stet's store works as it says. The others are
+proved of the functions that the routes call, for calls that return, and stop there.
 
 ## What's only tested
 
-- That the contrast ratio is WCAG's, that the distance between colors is measured correctly, that
-  tints are found and mixed correctly, and the warnings.
-- That a released shape keeps its lock, lettering and touches, and the JSON that's sent.
+- That the contrast ratio is WCAG's. The proofs about holds use the same formula as the code.
+- Which of two equally good strengths is taken for one old color, and that a tie between old colors
+  finally goes to the first.
+- The order of holds and warnings, and that no warning is repeated.
 - That the fingerprint changes with the shapes and their colors.
-- That the routes pass the right rows to the proved functions and send all of their answers. The
-  download is compared with a plain model, over generated steps.
+- That the routes pass the right rows to the proved functions and send all of their answers, and the
+  JSON that's read and sent. The previews and the download are compared with a plain model
+  (src/model.tests), over generated steps that have near matches, tints, holds and warnings.
 - Logins and the other roles' limits, requests that race, and crashes and disk faults.
 - The largest variants, by test/rollover.py. `slow/largest.sh tmp/main` takes the largest library, of
   a million shapes, through a whole rollover in about a minute.
