@@ -27,6 +27,12 @@ test "a fill that fits two old colors is mentioned" {
     == [:ambiguous(Guess { shape: "rule", fill: silver, taken_for: gray, also_fits: black })]
 }
 
+test "so is a near match of one old color that's a tint of another" {
+  (mist, cream) = (hex("#eeeeee"), hex("#ffe9c0"))
+  expect warnings_for([shape("haze", navy.tint(10))], [(navy, teal), (mist, cream)])
+    == [:ambiguous(Guess { shape: "haze", fill: navy.tint(10), taken_for: mist, also_fits: navy })]
+}
+
 test "lettering is mentioned if there's nothing to read it against" {
   shapes: Descriptions = [
     shape("field", gold, ["listed"]),
