@@ -68,9 +68,13 @@ pub fn best_reading(fill: Color, mapping: Mapping) -> Reading? {
   readings(fill, mapping).min_by(reading => (reading.error, -reading.strength))
 }
 
+// The first old color that would give another result, if it were alone in the mapping.
 pub fn also_fits(fill: Color, mapping: Mapping) -> Color? {
   best = try best_reading(fill, mapping)
-  readings(fill, mapping).first_where(other => other.to != best.to)?.old_color
+  if best.old_color == fill { return none }
+  mapping.colors
+    .filter_map(entry => best_reading(fill, Mapping { ..mapping, colors: [entry] }))
+    .first_where(other => other.to != best.to)?.old_color
 }
 
 fn luminance(color: Color) -> F64 {

@@ -151,3 +151,14 @@ pub proof fn white_stays_white(mapping: Mapping) {
   require every entry in mapping.colors { white.distance(entry.from) > mapping.tolerance }
   claim mapping.recognize(white) is none
 }
+
+// A third is a guess that nobody is told of. If a fill isn't listed itself, and would come out
+// differently with one old color alone in the mapping, then it has a rival.
+pub proof fn no_guess_is_silent(mapping: Mapping, alone: Mapping, fill: Color) {
+  require alone.colors.size == 1 and mapping.colors.has(alone.colors[0])
+  require alone.tolerance == mapping.tolerance
+  require every entry in mapping.colors { entry.from != fill }
+  claim if mapping.recognize(fill) is some(chosen) and alone.recognize(fill) is some(other) {
+    other.new_fill() == chosen.new_fill() or mapping.rival(fill, chosen) is not none
+  }
+}
