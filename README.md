@@ -95,7 +95,8 @@ Each of the `replacements` has a `likeness`, and the first of these that fits is
 
 - `locked`: a partner's mark keeps a color that would have been replaced.
 - `unmatched`: the fill is like no old color, and stays. Map it to itself to say that's intended.
-- `ambiguous`: the fill also fits another old color, which would give a different result.
+- `ambiguous`: the fill also fits another old color, as a near match or a tint, and that would give
+  a different result. A fill that's listed in the mapping is never ambiguous.
 - `unchecked_lettering`: the lettering touches nothing to be read against.
 
 The download's `exceptions` list each variant that was left out or has warnings, with its `status`,

@@ -88,8 +88,8 @@ pub fn Mapping.recognize(self, fill: Color) -> Match? {
     else @tints(fill).min_by(tint => (tint.error, -tint.strength))
 }
 
-// Returns another old color that fits `fill` in the same way as `chosen`, but would turn it into a
-// different color. Someone should look at such a guess.
+// Returns another old color that `fill` is near or is a tint of, and that would turn it into a
+// different color. Someone should look at such a guess. An exact match isn't a guess.
 pub fn Mapping.rival(self, fill: Color, chosen: Match) -> Color? {
   claim (result is not none) == any entry in @colors { is_rival(entry, fill, chosen, @tolerance) }
   claim if result is some(other) {
@@ -98,22 +98,19 @@ pub fn Mapping.rival(self, fill: Color, chosen: Match) -> Color? {
     }
   }
 
-  candidates = match chosen.likeness {
-    :exact => return none
-    :near => @colors.filter_map(entry => match_near(entry, fill, @tolerance))
-    :tint => @tints(fill)
-  }
+  if chosen.likeness is :exact { return none }
+  candidates = @colors.filter_map(entry => {
+    match_near(entry, fill, @tolerance) else match_tint(entry, fill, @tolerance)
+  })
 
   candidates.first_where(other => other.new_fill() != chosen.new_fill())?.from
 }
 
 spec fn is_rival(entry: Replacement, fill: Color, chosen: Match, tolerance: Tolerance) -> Bool {
-  match chosen.likeness {
-    :exact => false
-    :near => fill.distance(entry.from) <= tolerance and entry.to != chosen.new_fill()
-    :tint => best_fit(fill, entry.from, tolerance) is some(fit)
-      and entry.to.tint(fit.strength) != chosen.new_fill()
-  }
+  if chosen.likeness is :exact { return false }
+  if fill.distance(entry.from) <= tolerance { return entry.to != chosen.new_fill() }
+  best_fit(fill, entry.from, tolerance) is some(fit)
+    and entry.to.tint(fit.strength) != chosen.new_fill()
 }
 
 fn Mapping.tints(self, fill: Color) -> List<Match> {

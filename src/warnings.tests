@@ -33,6 +33,11 @@ test "so is a near match of one old color that's a tint of another" {
     == [:ambiguous(Guess { shape: "haze", fill: navy.tint(10), taken_for: mist, also_fits: navy })]
 }
 
+test "a fill isn't ambiguous if it's listed itself, or fits just one old color in two ways" {
+  pairs = [(navy, teal), (navy.tint(50), gold)]
+  expect warnings_for([shape("haze", each(navy.tint(50), navy.tint(98)))], pairs).is_empty()
+}
+
 test "lettering is mentioned if there's nothing to read it against" {
   shapes: Descriptions = [
     shape("field", gold, ["listed"]),
