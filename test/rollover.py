@@ -4,41 +4,12 @@
 PROGRAM is the server, PORT is a free port and URL is its address. The optional argument is the
 number of variants, for slow/largest.sh.
 """
-import json
-import os
-import subprocess
 import sys
-import time
-import urllib.request
+
+from client import call, log_in, start, timed
 
 COUNT = int(sys.argv[1]) if len(sys.argv) > 1 else 100
 BATCH = 32  # as many of these variants as fit in one upload
-OWNER = {"name": "olga", "password": "a long password"}
-token = ""
-
-
-def start():
-    settings = {"OWNER_NAME": OWNER["name"], "OWNER_PASSWORD": OWNER["password"]}
-    server = subprocess.Popen([os.environ["PROGRAM"]], env=os.environ | settings, stdout=subprocess.PIPE)
-    assert server.stdout.readline(), "the server didn't start"
-    return server
-
-
-def call(method, path, body=None):
-    headers = {"content-type": "application/json"}
-    if token:
-        headers["authorization"] = f"Bearer {token}"
-    data = None if body is None else json.dumps(body).encode()
-    request = urllib.request.Request(os.environ["URL"] + path, data, headers, method=method)
-    with urllib.request.urlopen(request, timeout=600) as reply:
-        return json.loads(reply.read() or "null")
-
-
-def timed(what, work):
-    began = time.monotonic()
-    result = work()
-    print(f"{what}: {time.monotonic() - began:.2f} s", flush=True)
-    return result
 
 
 def tint(color, strength):
@@ -91,7 +62,7 @@ variants = [{"name": f"{i:080}", "shapes": kinds[i % 2]} for i in range(COUNT)]
 
 server = start()
 try:
-    token = call("POST", "/login", OWNER)["token"]
+    log_in()
     call("PUT", "/studio", {"contrast_limit": 21})
     library = "/libraries/" + call("POST", "/libraries", {"name": "Acme"})["id"]
     timed("upload", lambda: upload(library, variants))
