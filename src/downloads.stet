@@ -58,6 +58,14 @@ fn exception(name: Str, variant: Variant, rollover: Rollover) -> Exception? {
 // The largest library is too big to hold as one response, so this sends a variant at a time. Both
 // lists come from one snapshot, or a variant that's accepted meanwhile could be on neither.
 fn download(_: Designer, edit out: http.Stream, request: Request, id: Str) {
+  // A stream is stopped if it computes for too long without sending anything. So however many
+  // variants a list leaves out, something is sent between the work on one and on the next.
+  claim before http.Request.compute {
+    after http.Request.compute returned _ {
+      any http.BodyWriter.add_now(_, sent) returned _ { sent.size > 0 }
+    }
+  }
+
   state = database.state()
   rollover = state.rollover(id)
   keys = state.variants.keys_in(:under(id))
