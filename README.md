@@ -145,5 +145,6 @@ proved of the functions that the routes call, for calls that return, and stop th
 - Logins and the other roles' limits, requests that race, and crashes and disk faults.
 - The largest variants, by test/rollover.py. `slow/largest.sh tmp/main` takes the largest library, of
   a million shapes, through a whole rollover in about a minute.
+  `slow/slowest_mapping.py tmp/main` downloads one whose fills are slow to match.
 
 The limits on sizes are checked at run time.

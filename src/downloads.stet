@@ -94,10 +94,13 @@ fn add_list(
   body.add("[")
   var is_first = true
   for (_, name) in keys {
-    item = encode(name) else continue
-    if not is_first { body.add(",") }
-    body.add(item)
-    is_first = false
+    if encode(name) is some(item) {
+      if not is_first { body.add(",") }
+      body.add(item)
+      is_first = false
+    }
+
+    body.add_now(" ")  // This restarts the stream's CPU limit, and JSON ignores it.
   }
 
   body.add("]")
