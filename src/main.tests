@@ -156,13 +156,16 @@ test "a variant can be reached by any name that it may have" {
       "v1.2..",
       "%2F",
       "%2e%2e",
+      "logo;.svg",
+      "Caf\u{fffd}",
     ] {
       expect upload(olga, library, [Logo { ..badge, name }]).status() == 200
       expect olga.get("{library}/variants/{name.percent_encode()}").text_at("name") == name
     }
 
-    // The server refuses some paths whose parts begin with a dot, such as "..;".
-    for name in [".hidden", "...", "..;", "\u{85}"] {
+    // The server refuses some paths whose parts begin with a dot, such as "..;", and it takes a
+    // lone U+FFFD for a part that it couldn't decode.
+    for name in [".hidden", "...", "..;", "\u{85}", "logo;.", "a;..;b", "\u{fffd}"] {
       expect upload(olga, library, [Logo { ..badge, name }]).status() == 400
     }
   })
