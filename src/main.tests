@@ -171,6 +171,23 @@ test "a variant can be reached by any name that it may have" {
   })
 }
 
+test "each short name of awkward characters is either refused or can be reached" {
+  set_time_limit(120s)
+  pieces: List<Text> = ["", "a", ".", "..", ";", " ", "?", "#", "%2e", "/", "\\", "\u{fffd}"]
+  names = Set.of(pieces.flat_map(a => pieces.flat_map(b => pieces.map(c => "{a}{b}{c}"))))
+  with_server(() => {
+    olga = log_in("olga")
+    library = new_library(olga)
+    for name in names {
+      status = upload(olga, library, [Logo { name, shapes: [shape("dot", navy)] }]).status()
+      if status == 400 { continue }
+      expect olga.delete("{library}/variants/{name.percent_encode()}").status() == 204
+    }
+
+    expect olga.get(library).int_at("variants.size") == 0
+  })
+}
+
 fn set_mapping(caller: TestClient, library: Str, pairs: [(Color, Color)]) {
   expect caller.put("{library}/mapping", json.encode(mapping_of(pairs))).status() == 200
 }
