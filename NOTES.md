@@ -30,6 +30,8 @@
 - Two shapes touch if either lists the other. An upload that lists an unknown shape, the shape itself
   or one shape twice is refused, and so is an unknown field or a repeated name.
 - Names are compared exactly. A variant's name can't have a slash or a backslash, or begin with a dot.
+  Nor can it be just U+FFFD, or have a part, split at semicolons, that's just `.` or `..`, since no
+  address could reach it.
 - A mapping can't list an old color twice. It may send several to one new color.
 - A tint may be off by 1 on each channel, plus the tolerance scaled by its strength and rounded
   down. Darker shades aren't recognized, so a tint has to be lighter than its old color on some
