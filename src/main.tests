@@ -318,6 +318,26 @@ test "an art director accepts variants one at a time, and not a held one" {
   })
 }
 
+test "a preview says when a variant was accepted, and by whom, only while that counts" {
+  with_server(() => {
+    olga = log_in("olga")
+    library = new_library(olga)
+    _ = upload(olga, library, [wordmark])
+    set_mapping(olga, library, [(navy, teal)])
+    scenarios.wait(3h)  // A scene begins at 09:00.
+    expect accept(olga, library, "wordmark").status() == 204
+
+    scenarios.wait(3h)
+    path = "{library}/variants/wordmark/preview"
+    expect olga.get(path).text_at("accepted_at").starts_with("2027-03-01T12:00:")
+
+    set_mapping(olga, library, [(navy, each(black, gold))])
+    shown = olga.get(path)
+    expect shown.text_at("status") is "ready" | "held"
+    expect not shown.contains("accepted_by") and not shown.contains("accepted_at")
+  })
+}
+
 test "a variant has to be accepted again only if its own colors or shapes change" {
   with_server(() => {
     olga = log_in("olga")
