@@ -13,6 +13,11 @@
 - **How near is a near match, and what is a tint?** A near match is within 6 of an old color on each
   of red, green and blue, unless the mapping sets another tolerance. A tint is an old color mixed
   with white, at 5% to 99% strength.
+- **Should a near match of a pale old color be trusted?** It is, with no warning. If `#fafafa` becomes
+  navy, so does pure white, and an 80% tint of the cream `#f5f0e1` gets its new color at full
+  strength. The preview lists both. A lower tolerance, or an entry for that fill, prevents it.
+- **Should a color that's mapped to itself leave its near matches and tints alone?** It doesn't. If
+  white and black are kept, `#fafafa` becomes white, and `#808080` becomes the 50% tint `#7f7f7f`.
 - **Does one server hold several studios?** No. Everyone who has an account sees every library.
 
 ## Rules that must always hold
@@ -46,6 +51,7 @@
   accepted again, unless the mapping is put back first. A higher limit can hold an accepted variant.
 - Uploading a variant again ends its acceptance, unless nothing in it changed.
 - A download shows the library as it was when the download began, and may take ten minutes at most.
-- Removing someone keeps their uploads and their acceptances.
+- Removing someone keeps their uploads and their acceptances. A download that they had begun goes on
+  for up to 30 seconds.
 - The owner chooses each person's first password, so they should change it. An owner can't be
   removed.

@@ -95,6 +95,7 @@ Each of the `replacements` has a `likeness`, and the first of these that fits is
 
 - `locked`: a partner's mark keeps a color that would have been replaced.
 - `unmatched`: the fill is like no old color, and stays. Map it to itself to say that's intended.
+  That makes it an old color, so its own near matches and tints are then recognized too.
 - `ambiguous`: the fill also fits another old color, as a near match or a tint, and that would give
   a different result. A fill that's listed in the mapping is never ambiguous.
 - `unchecked_lettering`: the lettering touches nothing to be read against.
@@ -118,7 +119,8 @@ These hold for every variant, mapping and limit:
   held variant is never released for download.
 - A variant's replacements are just the fills that change, each with its old and new color and how it
   was recognized. None is for a locked mark.
-- A variant has each warning that applies to one of its shapes, and no others.
+- A variant has each warning that applies to one of its shapes, and no others. An unlocked fill that
+  isn't in the mapping is called ambiguous whenever two old colors would give it different results.
 - A variant is released only with the very fills that were accepted. Accepting it succeeds exactly
   when it isn't held and the fingerprint is the current one.
 - A released shape is as it was uploaded, apart from its fill. It keeps its name, its place, its
@@ -127,10 +129,11 @@ These hold for every variant, mapping and limit:
   status and all of its holds and warnings.
 - A variant's shapes are read exactly when no two have one name, and each lists only other shapes
   that are there, once each.
+- A download sends something between one variant and the next, so its CPU limit is for one variant.
 - No route lets a designer accept a variant, edit one and keep its acceptance, or set the limit.
 
-The last is proved of every route, and assumes that Stet's store works as it says. The others are
-proved of the functions that the routes call, for calls that return, and stop there.
+The last two are proved of the routes, and assume that Stet's server works as it says. The others
+are proved of the functions that the routes call, for calls that return, and stop there.
 
 ## What's only tested
 
@@ -139,6 +142,8 @@ proved of the functions that the routes call, for calls that return, and stop th
   finally goes to the first.
 - The order of holds and warnings, and that no warning is repeated.
 - That the fingerprint changes with the shapes and their colors.
+- That a variant can be reached by any name that it may have, and that its preview says who accepted
+  it and when.
 - That the routes pass the right rows to the proved functions and send all of their answers, and the
   JSON that's read and sent. The previews and the download are compared with a plain model
   (src/model.tests), over generated steps that have near matches, tints, holds and warnings.
