@@ -7,7 +7,7 @@ import server/scenarios { Reply, TestClient, anonymous, as_user, kill, start }
 import ./artwork { Description }
 import ./color { Color, Contrast, white }
 import ./model { Plan, Remark, Row }
-import ./samples { black, gold, lettering, mapping_of, navy, shape, teal }
+import ./samples { black, gold, hex, lettering, mapping_of, navy, shape, teal }
 
 with scenarios
 
@@ -405,6 +405,32 @@ test "a download has the accepted variants, and lists the rest as exceptions" {
     expect file.json_at("exceptions.1")
       == `{"variant":"spare","status":"ready","holds":[],"warnings":[]}`
     expect file.text_at("exceptions.2.holds.0.kind") == "low_contrast"
+  })
+}
+
+test "keeping white and black leaves their near matches and tints as they were uploaded" {
+  with_server(() => {
+    olga = log_in("olga")
+    library = new_library(olga)
+    card = Logo {
+      name: "card",
+      shapes: [
+        shape("paper", white),
+        shape("panel", hex("#fafafa"), ["paper"]),
+        shape("rule", hex("#808080")),
+        Description { name: "partner", fill: hex("#050505"), locked: true },
+      ],
+    }
+
+    _ = upload(olga, library, [card])
+    set_mapping(olga, library, [(white, white), (black, black)])
+    shown = olga.get("{library}/variants/card/preview")
+    expect shown.text_at("status") == "ready"
+    expect shown.json_at("replacements") == "[]" and shown.json_at("warnings") == "[]"
+
+    expect accept(olga, library, "card").status() == 204
+    file = olga.get("{library}/download")
+    expect file.json_at("variants") == json.encode([card]) and file.json_at("exceptions") == "[]"
   })
 }
 

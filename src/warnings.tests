@@ -38,6 +38,21 @@ test "a fill isn't ambiguous if it's listed itself, or fits just one old color i
   expect warnings_for([shape("haze", each(navy.tint(50), navy.tint(98)))], pairs).is_empty()
 }
 
+test "a fill that stays with a kept color is ambiguous if another old color would replace it" {
+  (fill, other) = (hex("#1d3c6d"), hex("#203f70"))
+  pairs = [(navy, navy), (other, teal)]
+  expect recolor.new_fills(Artwork([shape("dot", fill)]), mapping_of(pairs)) == [fill]
+  expect warnings_for([shape("dot", fill)], pairs)
+    == [:ambiguous(Guess { shape: "dot", fill, taken_for: navy, also_fits: other })]
+}
+
+test "a kept color's result is the uploaded fill, in judging what's ambiguous" {
+  (fill, other) = (hex("#1d3c6d"), hex("#203f70"))
+  expect warnings_for([shape("dot", fill)], [(navy, navy), (other, each(other, fill))]).is_empty()
+  expect warnings_for([shape("dot", fill)], [(navy, other), (other, other)])
+    == [:ambiguous(Guess { shape: "dot", fill, taken_for: navy, also_fits: other })]
+}
+
 test "lettering is mentioned if there's nothing to read it against" {
   shapes: Descriptions = [
     shape("field", gold, ["listed"]),
