@@ -1,13 +1,21 @@
 // What a mapping does to a variant's fills.
 import json { Json }
 import ./artwork { Artwork, Shape }
-import ./color { Color, Strength }
+import ./color { Color, Strength, Tolerance }
 import ./palette { Likeness, Mapping }
+import ./tints { is_tint }
 
 // Returns each shape's new fill. The artwork itself is never changed, so no fill is mapped twice.
 pub fn new_fills(artwork: Artwork, mapping: Mapping) -> List<Color> {
   claim result.size == artwork.shapes.size
   claim every at, shape in artwork.shapes { is_mapped_once(shape, mapping, result[at]) }
+
+  // A fill changes only if it's like a color that the client is giving up.
+  claim every at, shape in artwork.shapes {
+    result[at] == shape.fill or any entry in mapping.colors {
+      entry.to != entry.from and is_like(shape.fill, entry.from, mapping.tolerance)
+    }
+  }
 
   artwork.shapes.map(shape => new_fill(shape, mapping))
 }
@@ -18,6 +26,11 @@ pub spec fn is_mapped_once(shape: Shape, mapping: Mapping, fill: Color) -> Bool 
     and every entry in mapping.colors {
       if entry.from == shape.fill { fill == entry.to }
     }
+}
+
+spec fn is_like(fill: Color, base: Color, tolerance: Tolerance) -> Bool {
+  fill.distance(base) <= tolerance
+    or any strength: Strength { is_tint(fill, base, strength, tolerance) }
 }
 
 fn new_fill(shape: Shape, mapping: Mapping) -> Color {

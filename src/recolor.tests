@@ -1,5 +1,7 @@
 import ./artwork { Description }
 import ./color { white }
+import ./model { Ink, Paint, Plan }
+import ./palette { Replacement }
 import ./samples { gold, hex, mapping_of, navy, shape, teal }
 
 test "two colors are swapped, with their tints, and a partner's mark is left alone" {
@@ -37,4 +39,19 @@ test "a change says how its fill was recognized" {
       strength: 40,
     },
   ]
+}
+
+test "keeping one more color gives no fill a color that it wouldn't have had" (
+  plan: Plan,
+  kept: Ink,
+  paint: Paint,
+) {
+  (color, planned) = (kept.color(), plan.mapping())
+  others = planned.colors.filter(entry => entry.from != color)
+  keeping = Mapping { ..planned, colors: others + [Replacement { from: color, to: color }] }
+
+  artwork = Artwork([shape("dot", paint.color())])
+  expect new_fills(artwork, keeping) is [fill]
+    and (fill == paint.color()
+      or [fill] == new_fills(artwork, Mapping { ..planned, colors: others }))
 }
