@@ -16,8 +16,6 @@
 - **Should a near match of a pale old color be trusted?** It is, with no warning. If `#fafafa` becomes
   navy, so does pure white, and an 80% tint of the cream `#f5f0e1` gets its new color at full
   strength. The preview lists both. A lower tolerance, or an entry for that fill, prevents it.
-- **Should a color that's mapped to itself leave its near matches and tints alone?** It doesn't. If
-  white and black are kept, `#fafafa` becomes white, and `#808080` becomes the 50% tint `#7f7f7f`.
 - **Does one server hold several studios?** No. Everyone who has an account sees every library.
 
 ## Rules that must always hold
@@ -29,6 +27,7 @@
 5. Only what an art director accepted goes out, in exactly the colors that they saw.
 6. No variant goes missing: each is in the download, or on its list of exceptions.
 7. Only the studio's people can see or change its work.
+8. A color that's mapped to itself changes no fill.
 
 ## Other rules
 

@@ -86,6 +86,9 @@ Each of the `replacements` has a `likeness`, and the first of these that fits is
 - `near`: it's within the tolerance of an old color on each channel, and becomes the new one.
 - `tint`: it's an old color mixed with white, and becomes the new one at the same `strength`.
 
+A color that's mapped to itself is kept. A fill that's taken for a near match or a tint of it stays
+as it was uploaded, and has no replacement.
+
 `holds` keep a variant from being accepted or downloaded:
 
 - `merged`: two shapes that touch had different fills, and would have the same.
@@ -95,9 +98,10 @@ Each of the `replacements` has a `likeness`, and the first of these that fits is
 
 - `locked`: a partner's mark keeps a color that would have been replaced.
 - `unmatched`: the fill is like no old color, and stays. Map it to itself to say that's intended.
-  That makes it an old color, so its own near matches and tints are then recognized too.
+  That makes it an old color, so its own near matches and tints are recognized, and stay too.
 - `ambiguous`: the fill also fits another old color, as a near match or a tint, and that would give
-  a different result. A fill that's listed in the mapping is never ambiguous.
+  a different result. A kept color's result is the uploaded fill. A fill that's listed in the
+  mapping is never ambiguous.
 - `unchecked_lettering`: the lettering touches nothing to be read against.
 
 The download's `exceptions` list each variant that was left out or has warnings, with its `status`,
@@ -113,6 +117,8 @@ These hold for every variant, mapping and limit:
 - Any other fill is taken for a tint exactly when NOTES.md allows it to be one. It gets the old color
   and strength with the smallest error, and becomes the new color at that strength. White is never
   taken for a tint. Colors are mixed, and their distance is measured, as NOTES.md says.
+- The exception is a fill that's taken for a kept color, which stays as it was uploaded. A fill
+  changes only if it's like an old color that's mapped to a different one.
 - A variant is held exactly when touching shapes that differed would become identical, or lettering
   would be below the limit against a shape that it touches, apart from joined letters of one color.
   Each such fault has one hold, with the right shapes, fill and ratios, and there are no others. A

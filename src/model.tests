@@ -65,7 +65,9 @@ fn readings(fill: Color, mapping: Mapping) -> List<Reading> {
 }
 
 pub fn best_reading(fill: Color, mapping: Mapping) -> Reading? {
-  readings(fill, mapping).min_by(reading => (reading.error, -reading.strength))
+  best = try readings(fill, mapping).min_by(reading => (reading.error, -reading.strength))
+  is_kept = mapping.colors.has(Replacement { from: best.old_color, to: best.old_color })
+  if is_kept { Reading { ..best, to: fill } } else { best }
 }
 
 // The first old color that would give another result, if it were alone in the mapping.

@@ -21,9 +21,19 @@ pub type Likeness = exact | near | tint
 
 // A fill that's recognized as `from` at some strength, which is 100 unless it's a tint. `error` is
 // how far the fill is from that.
-pub data Match { from: Color, to: Color, likeness: Likeness, strength: Strength, error: Int }
+pub data Match {
+  fill: Color,
+  from: Color,
+  to: Color,
+  likeness: Likeness,
+  strength: Strength,
+  error: Int,
+}
 
-pub fn Match.new_fill(self) -> Color { @to.tint(@strength) }
+// A color that's mapped to itself is kept, and so is whatever is taken for it.
+pub fn Match.new_fill(self) -> Color {
+  if @to == @from { @fill } else { @to.tint(@strength) }
+}
 
 // Returns the old color that explains `fill` best. A near match comes before any tint, so that a
 // brand color that has drifted lighter is corrected, and isn't kept as a 98% tint.
@@ -35,11 +45,11 @@ pub fn Mapping.recognize(self, fill: Color) -> Match? {
     if entry.from == fill { result is some(found) and found.new_fill() == entry.to }
   }
 
-  // A near match becomes the new color of the nearest old one.
+  // A near match becomes the new color of the nearest old one, unless that's kept.
   claim every entry in @colors {
     if fill.distance(entry.from) <= @tolerance {
       result is some(found)
-        and found.new_fill() == found.to
+        and (found.to == found.from or found.new_fill() == found.to)
         and fill.distance(found.from) <= fill.distance(entry.from)
     }
   }
@@ -50,9 +60,13 @@ pub fn Mapping.recognize(self, fill: Color) -> Match? {
       and fill.distance(found.from.tint(found.strength)) <= @tolerance + 1
   }
 
-  // A tint becomes the new color at the same strength.
+  // A fill that's taken for a kept color stays as it is.
+  claim if result is some(found) and found.to == found.from { found.new_fill() == fill }
+
+  // A tint of any other becomes the new color at the same strength.
   claim if result is some(found) and found.likeness is :tint {
-    5 <= found.strength <= 99 and found.new_fill() == found.to.tint(found.strength)
+    5 <= found.strength <= 99
+      and (found.to == found.from or found.new_fill() == found.to.tint(found.strength))
   }
 
   // A tint is always found, unless the fill is a near match. It's the one with the smallest error.
@@ -108,9 +122,13 @@ pub fn Mapping.rival(self, fill: Color, chosen: Match) -> Color? {
 
 spec fn is_rival(entry: Replacement, fill: Color, chosen: Match, tolerance: Tolerance) -> Bool {
   if chosen.likeness is :exact { return false }
-  if fill.distance(entry.from) <= tolerance { return entry.to != chosen.new_fill() }
+  is_kept = entry.to == entry.from
+  if fill.distance(entry.from) <= tolerance {
+    return chosen.new_fill() != if is_kept { fill } else { entry.to }
+  }
+
   best_fit(fill, entry.from, tolerance) is some(fit)
-    and entry.to.tint(fit.strength) != chosen.new_fill()
+    and chosen.new_fill() != if is_kept { fill } else { entry.to.tint(fit.strength) }
 }
 
 fn Mapping.tints(self, fill: Color) -> List<Match> {
@@ -121,12 +139,12 @@ fn match_near(entry: Replacement, fill: Color, tolerance: color.Tolerance) -> Ma
   error = fill.distance(entry.from)
   if error > tolerance { return none }
   likeness: Likeness = if error == 0 { :exact } else { :near }
-  Match { from: entry.from, to: entry.to, likeness, strength: 100, error }
+  Match { fill, from: entry.from, to: entry.to, likeness, strength: 100, error }
 }
 
 fn match_tint(entry: Replacement, fill: Color, tolerance: color.Tolerance) -> Match? {
   Fit { strength, error } = try best_fit(fill, entry.from, tolerance)
-  Match { from: entry.from, to: entry.to, likeness: :tint, strength, error }
+  Match { fill, from: entry.from, to: entry.to, likeness: :tint, strength, error }
 }
 
 pub proof fn two_colors_can_be_swapped(mapping: Mapping, a: Color, b: Color) {
