@@ -46,6 +46,13 @@ test "white, grays, shades and the faintest tints are left alone" {
   expect mapping_of([(navy, teal), (gold, black)]).recognize(fill) is none
 }
 
+test "white is an old color only if it's listed, and then it has near matches" {
+  (snow, tolerance) = (hex("#fafafa"), each(6, 32))
+  expect mapping_of([(snow, each(navy, snow))], tolerance).recognize(white) is none
+  expect mapping_of([(snow, navy), (white, gold)], tolerance).turns(white) == gold
+  expect mapping_of([(white, gold)], tolerance).turns(snow) == gold
+}
+
 test "a tint that has its own entry follows that" {
   expect mapping_of([(navy, teal), (navy.tint(50), gold)]).turns(navy.tint(50)) == gold
 }

@@ -21,6 +21,18 @@ test "a fill that isn't recognized is mentioned, unless it's mapped to itself" {
   expect warnings_for(shapes, [(navy, teal), (white, white)]).is_empty()
 }
 
+test "pure white is unmatched beside an old off-white, whose other near matches are replaced" {
+  (snow, frost) = (hex("#fafafa"), hex("#fcfcfc"))
+  shapes: Descriptions = [shape("paper", white), shape("panel", snow), shape("edge", frost)]
+  expect recolor.new_fills(Artwork(shapes), mapping_of([(snow, navy)])) == [white, navy, navy]
+  expect warnings_for(shapes, [(snow, navy)]) == [:unmatched(Kept { shape: "paper", fill: white })]
+}
+
+test "a locked white mark isn't mentioned because of an old off-white" {
+  mark = Description { name: "partner", fill: white, locked: true }
+  expect warnings_for([mark], [(hex("#fafafa"), navy)]).is_empty()
+}
+
 test "a fill that fits two old colors is mentioned" {
   (gray, silver) = (hex("#7f7f7f"), hex("#bfbfbf"))
   expect warnings_for([shape("rule", silver)], [(black, teal), (gray, gold)])
