@@ -671,7 +671,11 @@ test "the previews and the download agree with the model after every step" (
 
 // A short run of generated steps may miss a kind, so these reach all of them.
 test "they agree on every kind of match, hold and warning" {
-  plan = Plan { targets: [:green, :red, :unlisted, :blue, :blue, :blue, :itself], leeway: :usual }
+  plan = Plan {
+    targets: [:green, :red, :unlisted, :blue, :blue, :blue, :itself, :unlisted, :unlisted],
+    leeway: :usual,
+  }
+
   inexact = Row {
     paints: [:drifted(:red, [-2, 1, 1]), :lightened(:plum, 33, [2, 2, -1]), :solid(:blue)],
     parts: [:plain, :plain, :lettering],

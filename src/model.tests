@@ -31,7 +31,7 @@ pub data Reading { old_color: Color, to: Color, likeness: Text, strength: Int, e
 
 fn as_near(fill: Color, entry: Replacement, tolerance: Int) -> Reading? {
   error = gap(fill, entry.from)
-  if error > tolerance { return none }
+  if error > tolerance or (fill == white and entry.from != white) { return none }
   likeness = if error == 0 { "exact" } else { "near" }
   Reading { old_color: entry.from, to: entry.to, likeness, strength: 100, error }
 }
@@ -212,7 +212,7 @@ fn Touching.holds(self, limit: Contrast) -> List<Remark> {
 }
 
 // The old colors that tests draw from. There are few, so that they often meet. Scarlet is near red,
-// rose is a tint of it, and cream looks the same at several strengths.
+// rose is a tint of it, cream looks the same at several strengths, and snow is near paper.
 pub table Ink | code: Str {
   red         | "#ff0000"
   green       | "#00ff00"
@@ -221,6 +221,8 @@ pub table Ink | code: Str {
   rose        | "#ff7f7f"
   plum        | "#742549"
   cream       | "#f5f0e1"
+  snow        | "#fafafa"
+  paper       | "#ffffff"
 }
 
 pub fn Ink.color(self) -> Color { samples.hex(@code) }
@@ -253,7 +255,7 @@ pub table Leeway | tolerance: Tolerance {
 }
 
 // It has a target for each ink. Black is always listed, since a mapping can't be empty.
-pub data Plan { targets: [Target; 7], leeway: Leeway }
+pub data Plan { targets: [Target; 9], leeway: Leeway }
 
 pub fn Plan.mapping(self) -> Mapping {
   var pairs = List<(Color, Color)>()

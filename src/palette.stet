@@ -163,7 +163,7 @@ pub proof fn no_tint_is_left_behind(mapping: Mapping, entry: Replacement, streng
 
 // Another is a white background that takes on a color which nobody asked for.
 pub proof fn white_stays_white(mapping: Mapping) {
-  require every entry in mapping.colors { white.distance(entry.from) > mapping.tolerance }
+  require every entry in mapping.colors { entry.from != white }
   claim mapping.recognize(white) is none
 }
 
