@@ -13,9 +13,9 @@
 - **How near is a near match, and what is a tint?** A near match is within 6 of an old color on each
   of red, green and blue, unless the mapping sets another tolerance. A tint is an old color mixed
   with white, at 5% to 99% strength.
-- **Should a near match of a pale old color be trusted?** It is, with no warning. If `#fafafa` becomes
-  navy, so does pure white, and an 80% tint of the cream `#f5f0e1` gets its new color at full
-  strength. The preview lists both. A lower tolerance, or an entry for that fill, prevents it.
+- **Should a near match of a pale old color be trusted?** It is, with no warning. An 80% tint of the
+  cream `#f5f0e1` gets its new color at full strength, and the preview lists it. A lower tolerance,
+  or an entry for that fill, prevents it.
 - **Does one server hold several studios?** No. Everyone who has an account sees every library.
 
 ## Rules that must always hold
@@ -27,7 +27,8 @@
 5. Only what an art director accepted goes out, in exactly the colors that they saw.
 6. No variant goes missing: each is in the download, or on its list of exceptions.
 7. Only the studio's people can see or change its work.
-8. A color that's mapped to itself changes no fill.
+8. A color that's mapped to itself changes no fill, and pure white changes only if the mapping
+   lists it.
 
 ## Other rules
 

@@ -84,6 +84,7 @@ Each of the `replacements` has a `likeness`, and the first of these that fits is
 
 - `exact`: the fill is an old color, and becomes its new one.
 - `near`: it's within the tolerance of an old color on each channel, and becomes the new one.
+  Pure white is never a near match, though other fills may be near matches of it.
 - `tint`: it's an old color mixed with white, and becomes the new one at the same `strength`.
 
 A color that's mapped to itself is kept. A fill that's taken for a near match or a tint of it stays
@@ -115,10 +116,11 @@ These hold for every variant, mapping and limit:
   two can be swapped, and a near match becomes the new color of the nearest old one. A locked shape
   keeps its fill.
 - Any other fill is taken for a tint exactly when NOTES.md allows it to be one. It gets the old color
-  and strength with the smallest error, and becomes the new color at that strength. White is never
-  taken for a tint. Colors are mixed, and their distance is measured, as NOTES.md says.
+  and strength with the smallest error, and becomes the new color at that strength. Colors are
+  mixed, and their distance is measured, as NOTES.md says.
 - The exception is a fill that's taken for a kept color, which stays as it was uploaded. A fill
   changes only if it's like an old color that's mapped to a different one.
+- Pure white is like no old color, and so stays white, unless the mapping lists it.
 - A variant is held exactly when touching shapes that differed would become identical, or lettering
   would be below the limit against a shape that it touches, apart from joined letters of one color.
   Each such fault has one hold, with the right shapes, fill and ratios, and there are no others. A

@@ -47,7 +47,7 @@ pub fn Mapping.recognize(self, fill: Color) -> Match? {
 
   // A near match becomes the new color of the nearest old one, unless that's kept.
   claim every entry in @colors {
-    if fill.distance(entry.from) <= @tolerance {
+    if is_near(fill, entry.from, @tolerance) {
       result is some(found)
         and (found.to == found.from or found.new_fill() == found.to)
         and fill.distance(found.from) <= fill.distance(entry.from)
@@ -102,6 +102,11 @@ pub fn Mapping.recognize(self, fill: Color) -> Match? {
     else @tints(fill).min_by(tint => (tint.error, -tint.strength))
 }
 
+// The fill is this old color, or a near match of it.
+pub spec fn is_near(fill: Color, base: Color, tolerance: Tolerance) -> Bool {
+  fill == base or (fill != white and fill.distance(base) <= tolerance)
+}
+
 // Returns another old color that `fill` is near or is a tint of, and that would turn it into a
 // different color. Someone should look at such a guess. An exact match isn't a guess.
 pub fn Mapping.rival(self, fill: Color, chosen: Match) -> Color? {
@@ -123,7 +128,7 @@ pub fn Mapping.rival(self, fill: Color, chosen: Match) -> Color? {
 spec fn is_rival(entry: Replacement, fill: Color, chosen: Match, tolerance: Tolerance) -> Bool {
   if chosen.likeness is :exact { return false }
   is_kept = entry.to == entry.from
-  if fill.distance(entry.from) <= tolerance {
+  if is_near(fill, entry.from, tolerance) {
     return chosen.new_fill() != if is_kept { fill } else { entry.to }
   }
 
@@ -138,6 +143,9 @@ fn Mapping.tints(self, fill: Color) -> List<Match> {
 fn match_near(entry: Replacement, fill: Color, tolerance: color.Tolerance) -> Match? {
   error = fill.distance(entry.from)
   if error > tolerance { return none }
+
+  // White is usually the paper, and not an off-white that has drifted.
+  if fill == white and error > 0 { return none }
   likeness: Likeness = if error == 0 { :exact } else { :near }
   Match { fill, from: entry.from, to: entry.to, likeness, strength: 100, error }
 }

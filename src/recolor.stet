@@ -2,7 +2,7 @@
 import json { Json }
 import ./artwork { Artwork, Shape }
 import ./color { Color, Strength, Tolerance }
-import ./palette { Likeness, Mapping }
+import ./palette { Likeness, Mapping, is_near }
 import ./tints { is_tint }
 
 // Returns each shape's new fill. The artwork itself is never changed, so no fill is mapped twice.
@@ -29,7 +29,7 @@ pub spec fn is_mapped_once(shape: Shape, mapping: Mapping, fill: Color) -> Bool 
 }
 
 spec fn is_like(fill: Color, base: Color, tolerance: Tolerance) -> Bool {
-  fill.distance(base) <= tolerance
+  is_near(fill, base, tolerance)
     or any strength: Strength { is_tint(fill, base, strength, tolerance) }
 }
 
