@@ -116,6 +116,45 @@ fn positions_by_name(descriptions: [Description]) -> Map<Text, Size> {
   positions
 }
 
+// The positions of each two shapes that touch.
+pub fn Artwork.contacts(self) -> List<(Size, Size)> {
+  claim every (at, other) in result { @is_first_to_list(at, other) }
+  claim every at, shape in @shapes {
+    every other in shape.touches { result.has((at, other)) or result.has((other, at)) }
+  }
+
+  // An upload can't list a shape twice, so no pair is repeated.
+  spec has_no_repeats = every shape in @shapes { shape.touches.all_distinct(it => it) }
+  claim if has_no_repeats { result.all_distinct(it => it) }
+
+  var pairs = List<(Size, Size)>()
+  for at, shape in @shapes {
+    invariant every (first, _) in pairs { first < at }
+    invariant if has_no_repeats { pairs.all_distinct(it => it) }
+
+    for i, other in shape.touches {
+      invariant every (first, second) in pairs {
+        first < at or (first == at and shape.touches[..i].has(second))
+      }
+
+      invariant if has_no_repeats { pairs.all_distinct(it => it) }
+
+      is_listed = other < at and @shapes[other].touches.has(at)
+      if not is_listed { pairs.push((at, other)) }
+    }
+  }
+
+  pairs
+}
+
+// The shape at `at` lists the other, which isn't an earlier shape that lists it back.
+pub spec fn Artwork.is_first_to_list(self, at: Int, other: Int) -> Bool {
+  0 <= at < @shapes.size
+    and 0 <= other < @shapes.size
+    and @shapes[at].touches.has(other)
+    and not (other < at and @shapes[other].touches.has(at))
+}
+
 pub fn Artwork.as_uploaded(self) -> List<Description> {
   @describe(@shapes.map(shape => shape.fill))
 }

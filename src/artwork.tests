@@ -13,6 +13,17 @@ test "an artwork is described just as it was uploaded" {
   expect artwork.describe([gold, navy, gold]).map(it => it.fill) == [gold, navy, gold]
 }
 
+test "two shapes that touch are one contact, under the first of them to list the other" {
+  artwork = Artwork([
+    shape("field", navy, ["ring", "sun"]),
+    shape("sun", gold, ["field"]),
+    shape("ring", gold, ["sun"]),
+    shape("dot", navy),
+  ])
+
+  expect artwork.contacts() == [(0, 2), (0, 1), (2, 1)]
+}
+
 test "a shape that can't be placed is refused" {
   field = shape("field", navy)
   expect Artwork([field, field]) fails BadShape { at: 1, fault: :repeated_name }

@@ -34,6 +34,12 @@ spec fn pair(artwork: Artwork, fills: [Color], at: Int, other: Int) -> Pair {
   Pair { a: artwork.shapes[at], b: artwork.shapes[other], new_a: fills[at], new_b: fills[other] }
 }
 
+spec fn pairs(artwork: Artwork, fills: [Color]) -> [Pair] {
+  require fills.size == artwork.shapes.size
+
+  artwork.contacts().map(((at, other)) => pair(artwork, fills, at, other))
+}
+
 spec fn Pair.flipped(self) -> Pair { Pair { a: @b, b: @a, new_a: @new_b, new_b: @new_a } }
 
 spec fn Pair.merges(self) -> Bool { @a.fill != @b.fill and @new_a == @new_b }
@@ -85,20 +91,6 @@ spec fn Pair.fault_count(self, limit: Contrast) -> Int {
   (if @merges() { 1 } else { 0 }) + (if @is_too_faint(limit) { 1 } else { 0 })
 }
 
-spec fn faults_listed_by(artwork: Artwork, fills: [Color], at: Int, limit: Contrast) -> Int {
-  require fills.size == artwork.shapes.size and 0 <= at < fills.size
-
-  artwork.shapes[at].touches.sum(other => new_faults(artwork, fills, at, other, limit))
-}
-
-// Two shapes that list each other count under the first of them.
-spec fn new_faults(artwork: Artwork, fills: [Color], at: Int, other: Int, limit: Contrast) -> Int {
-  require fills.size == artwork.shapes.size and 0 <= at < fills.size and 0 <= other < fills.size
-
-  is_counted = other < at and artwork.shapes[other].touches.has(at)
-  if is_counted { 0 } else { pair(artwork, fills, at, other).fault_count(limit) }
-}
-
 // This shape is lettering, and touches something that isn't joined to it.
 pub spec fn has_backdrop(artwork: Artwork, fills: [Color], at: Int) -> Bool {
   require fills.size == artwork.shapes.size and 0 <= at < fills.size
@@ -117,9 +109,4 @@ spec fn marks(is_checked: [Bool], artwork: Artwork, fills: [Color], at: Int, oth
   shapes.is_joined()
     or ((not shapes.a.lettering or is_checked.get(at) == true)
       and (not shapes.b.lettering or is_checked.get(other) == true))
-}
-
-proof fn either_order_is_listed(holds: [Hold], shapes: Pair, limit: Contrast) {
-  require lists_faults(holds, shapes, limit)
-  claim lists_faults(holds, shapes.flipped(), limit)
 }

@@ -35,42 +35,10 @@ pub fn find_holds(artwork: Artwork, fills: [Color], limit: Contrast) -> List<Hol
   claim every hold in result { is_real(hold, artwork, fills, limit) }
 
   // There's just one for each fault.
-  claim result.size
-    == range_list(0, fills.size).sum(at => faults_listed_by(artwork, fills, at, limit))
+  claim result.size == pairs(artwork, fills).sum(shapes => shapes.fault_count(limit))
 
   var holds = List<Hold>()
-  for at, shape in artwork.shapes {
-    invariant every done in 0..at {
-      every other in artwork.shapes[done].touches {
-        lists_faults(holds, pair(artwork, fills, done, other), limit)
-      }
-    }
-
-    invariant every hold in holds { is_real(hold, artwork, fills, limit) }
-    invariant holds.size
-      == range_list(0, at).sum(done => faults_listed_by(artwork, fills, done, limit))
-
-    spec earlier = holds
-    for i, other in shape.touches {
-      invariant every done in 0..at {
-        every listed in artwork.shapes[done].touches {
-          lists_faults(holds, pair(artwork, fills, done, listed), limit)
-        }
-      }
-
-      invariant holds.size
-        == earlier.size
-          + shape.touches[..i].sum(listed => new_faults(artwork, fills, at, listed, limit))
-
-      // If both shapes list each other, the pair is reported once.
-      if other < at and artwork.shapes[other].touches.has(at) {
-        proof either_order_is_listed(holds, pair(artwork, fills, other, at), limit)
-        continue
-      }
-
-      add_holds(edit holds, artwork, fills, at, other, limit)
-    }
-  }
+  for (at, other) in artwork.contacts() { add_holds(edit holds, artwork, fills, at, other, limit) }
 
   holds
 }
