@@ -104,6 +104,9 @@ as it was uploaded, and has no replacement.
   a different result. A kept color's result is the uploaded fill. A fill that's listed in the
   mapping is never ambiguous.
 - `unchecked_lettering`: the lettering touches nothing to be read against.
+- `nearly_merged`: two shapes that touch differed by more than 6 on some channel, and would differ by
+  at most 6 on each, without being the same. It has their new fills as `fill` and `other_fill`. The
+  6 isn't the tolerance, and locked shapes count.
 
 The download's `exceptions` list each variant that was left out or has warnings, with its `status`,
 `holds` and `warnings`.

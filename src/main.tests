@@ -7,7 +7,7 @@ import server/scenarios { Reply, TestClient, anonymous, as_user, kill, start }
 import ./artwork { Description }
 import ./color { Color, Contrast, white }
 import ./model { Plan, Remark, Row }
-import ./samples { black, gold, hex, lettering, mapping_of, navy, shape, teal }
+import ./samples { black, gold, hex, lettering, mapping_of, navy, red, shape, teal }
 
 with scenarios
 
@@ -434,6 +434,27 @@ test "keeping white and black leaves their near matches and tints as they were u
   })
 }
 
+test "shapes that all but merge go out, and the exceptions say so" {
+  with_server(() => {
+    olga = log_in("olga")
+    library = new_library(olga)
+    target = Logo { name: "target", shapes: [shape("ring", navy, ["dot"]), shape("dot", red)] }
+    _ = upload(olga, library, [target])
+    set_mapping(olga, library, [(navy, teal), (red, hex("#0b5d60"))])
+    path = "{library}/variants/target/preview"
+    warnings = `[{"kind":"nearly_merged","shape":"ring","touches":"dot","fill":"#0b5d5a","other_fill":"#0b5d60"}]`
+    shown = olga.get(path)
+    expect shown.text_at("status") == "ready" and shown.json_at("warnings") == warnings
+
+    expect accept(olga, library, "target").status() == 204
+    file = olga.get("{library}/download")
+    expect file.int_at("variants.size") == 1 and file.json_at("exceptions.0.warnings") == warnings
+
+    set_mapping(olga, library, [(navy, teal), (red, hex("#0b5d61"))])
+    expect olga.get(path).json_at("warnings") == "[]"
+  })
+}
+
 test "raising the limit takes an accepted variant out of the download" {
   with_server(() => {
     olga = log_in("olga")
@@ -688,6 +709,12 @@ test "they agree on every kind of match, hold and warning" {
     links: [:back, :forward],
   }
 
+  blurred = Row {
+    paints: [:solid(:plum), :drifted(:blue, [3, 0, 0]), :solid(:green)],
+    parts: [:plain, :plain, :plain],
+    links: [:both, :apart],
+  }
+
   with_server(() => {
     seen = follow_steps(plan, [
       :draw(:first, inexact),
@@ -698,6 +725,8 @@ test "they agree on every kind of match, hold and warning" {
       :map(plan),
       :erase(:first),
       :draw(:first, inexact),
+      :draw(:second, blurred),
+      :sign_off(:second),
     ])
 
     remarks = seen.flat_map(shown => shown.replacements + shown.holds + shown.warnings)
@@ -705,6 +734,7 @@ test "they agree on every kind of match, hold and warning" {
     expect Set.of(seen.map(it => it.status)) == Set<Text>.of(["ready", "held", "accepted"])
     expect Set.of(remarks.filter_map(it => it.kind)) == Set<Text>.of([
       "merged", "low_contrast", "locked", "unmatched", "ambiguous", "unchecked_lettering",
+      "nearly_merged",
     ])
   })
 }

@@ -110,6 +110,7 @@ pub data Remark is Json {
   strength: Int? = none,
   touches: Text? = none,
   fill: Color? = none,
+  other_fill: Color? = none,
   contrast: Contrast? = none,
   was: Contrast? = none,
   limit: Contrast? = none,
@@ -153,6 +154,7 @@ pub fn outcome(shapes: [Description], mapping: Mapping, limit: Contrast) -> Outc
     }
   }
 
+  outcome.warnings += pairs.filter_map(pair => pair.near_merge())
   outcome
 }
 
@@ -211,6 +213,17 @@ fn Touching.holds(self, limit: Contrast) -> List<Remark> {
   holds
 }
 
+fn Touching.near_merge(self) -> Remark? {
+  if gap(@a.fill, @b.fill) <= 6 or @new_a == @new_b or gap(@new_a, @new_b) > 6 { return none }
+  Remark {
+    shape: @a.name,
+    kind: "nearly_merged",
+    touches: @b.name,
+    fill: @new_a,
+    other_fill: @new_b,
+  }
+}
+
 // The old colors that tests draw from. There are few, so that they often meet. Scarlet is near red,
 // rose is a tint of it, cream looks the same at several strengths, and snow is near paper.
 pub table Ink | code: Str {
@@ -245,7 +258,7 @@ pub fn Paint.color(self) -> Color {
 }
 
 // What a mapping says of an ink.
-pub type Target = red | green | blue | itself | unlisted
+pub type Target = red | green | blue | scarlet | itself | unlisted
 
 pub table Leeway | tolerance: Tolerance {
   usual          | 6
@@ -264,6 +277,7 @@ pub fn Plan.mapping(self) -> Mapping {
       :red => Ink.red
       :green => Ink.green
       :blue => Ink.blue
+      :scarlet => Ink.scarlet
       :itself => ink
       :unlisted => continue
     }

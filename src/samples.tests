@@ -9,6 +9,7 @@ pub fn hex(text: Str) -> Color { Color.read(text) else panic("that isn't a color
 pub const navy = hex("#1b3a6b")
 pub const gold = hex("#f2b705")
 pub const teal = hex("#0b5d5a")
+pub const red = hex("#b3261e")
 pub const black = hex("#000000")
 
 pub fn mapping_of(pairs: [(Color, Color)], tolerance: color.Tolerance = 6) -> Mapping {

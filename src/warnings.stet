@@ -10,6 +10,7 @@ pub type Warning =
   | unmatched(Kept)  // The fill isn't like any old color, so it stays.
   | ambiguous(Guess)
   | unchecked_lettering(Unchecked)
+  | nearly_merged(NearMerge)
 
 pub Warning is Json { tag = :member("kind") }
 
@@ -18,6 +19,12 @@ pub data Guess { shape: Text, fill: Color, taken_for: Color, also_fits: Color }
 
 // Lettering that has nothing behind it, so that its contrast depends on where it's placed.
 pub data Unchecked { shape: Text }
+
+// Two touching shapes that could be told apart, and the new fills that make them look like one.
+pub data NearMerge { shape: Text, touches: Text, fill: Color, other_fill: Color }
+
+// Fills that are no further apart than this look the same, whatever the mapping's tolerance is.
+const alike_within = 6
 
 pub fn find_warnings(artwork: Artwork, mapping: Mapping, fills: [Color]) -> List<Warning> {
   require fills.size == artwork.shapes.size
@@ -40,7 +47,18 @@ pub fn find_warnings(artwork: Artwork, mapping: Mapping, fills: [Color]) -> List
     }
   }
 
-  warnings
+  warnings + find_near_merges(artwork, fills).map(near => Warning.nearly_merged(near))
+}
+
+fn find_near_merges(artwork: Artwork, fills: [Color]) -> List<NearMerge> {
+  require fills.size == artwork.shapes.size
+
+  artwork.contacts().filter_map(((at, other)) => {
+    (a, b) = (artwork.shapes[at], artwork.shapes[other])
+    was_distinct = a.fill.distance(b.fill) > alike_within
+    if not was_distinct or not 0 < fills[at].distance(fills[other]) <= alike_within { return none }
+    NearMerge { shape: a.name, touches: b.name, fill: fills[at], other_fill: fills[other] }
+  })
 }
 
 fn fill_warning(shape: Shape, mapping: Mapping) -> Warning? {
@@ -86,5 +104,13 @@ spec fn applies_to(
       and guess.also_fits == mapping.rival(fill, found)
     :unchecked_lettering(unchecked) =>
       unchecked.shape == name and lettering and not holds.has_backdrop(artwork, fills, at)
+    :nearly_merged(near) => any other in artwork.shapes[at].touches {
+      artwork.is_first_to_list(at, other)
+        and (near.shape, near.touches) == (name, artwork.shapes[other].name)
+        and (near.fill, near.other_fill) == (fills[at], fills[other])
+        and fill.distance(artwork.shapes[other].fill) > 6
+        and near.fill != near.other_fill
+        and near.fill.distance(near.other_fill) <= 6
+    }
   }
 }

@@ -1,7 +1,7 @@
 import ./artwork { Description, Descriptions }
 import ./color { white }
 import ./recolor
-import ./samples { black, gold, hex, lettering, mapping_of, navy, shape, teal }
+import ./samples { black, gold, hex, lettering, mapping_of, navy, red, shape, teal }
 
 fn warnings_for(shapes: Descriptions, pairs: [(Color, Color)]) -> List<Warning> {
   (artwork, mapping) = (Artwork(shapes), mapping_of(pairs))
@@ -77,4 +77,30 @@ test "lettering is mentioned if there's nothing to read it against" {
 
   expect warnings_for(shapes, [(navy, teal), (gold, white)])
     == ["alone", "f", "i"].map(name => Warning.unchecked_lettering(Unchecked { shape: name }))
+}
+
+test "shapes that all but merge are mentioned once, under the first of them to list the other" {
+  close = hex("#0b5d60")
+  pairs = [(navy, teal), (red, close)]
+  expect warnings_for([shape("ring", navy, ["dot"]), shape("dot", red, each([], ["ring"]))], pairs)
+    == [:nearly_merged(NearMerge { shape: "ring", touches: "dot", fill: teal, other_fill: close })]
+  expect warnings_for([shape("ring", navy), shape("dot", red, ["ring"])], pairs)
+    == [:nearly_merged(NearMerge { shape: "dot", touches: "ring", fill: close, other_fill: teal })]
+  expect warnings_for([shape("ring", navy), shape("dot", red)], pairs).is_empty()
+}
+
+test "a near merge goes from more than 6 apart to between 1 and 6, whatever the tolerance" {
+  (before, after) = (each(6, 7), each(0, 1, 6, 7))
+  (from, to) =
+    (Color { ..navy, red: u8(navy.red + before) }, Color { ..teal, blue: u8(teal.blue + after) })
+  artwork = Artwork([shape("ring", navy, ["dot"]), shape("dot", from)])
+  mapping = mapping_of([(navy, teal), (from, to)], tolerance: each(0, 6, 32))
+  expect find_warnings(artwork, mapping, [teal, to]).size
+    == if before == 7 and after is 1 | 6 { 1 } else { 0 }
+}
+
+test "a shape can all but merge with a locked one" {
+  mark = Description { name: "partner", fill: hex("#0b5d5b"), locked: true }
+  expect warnings_for([shape("ring", navy, ["partner"]), mark], [(navy, teal)])
+    is [:nearly_merged(_)]
 }
