@@ -93,7 +93,8 @@ as it was uploaded, and has no replacement.
 `holds` keep a variant from being accepted or downloaded:
 
 - `merged`: two shapes that touch had different fills, and would have the same.
-- `low_contrast`: lettering's WCAG 2 ratio against a shape that it touches is below the limit.
+- `low_contrast`: lettering's WCAG 2 ratio against a shape that it touches is below the limit,
+  apart from the two cases under `faint_lettering`.
 
 `warnings` don't:
 
@@ -107,6 +108,12 @@ as it was uploaded, and has no replacement.
 - `nearly_merged`: two shapes that touch differed by more than 6 on some channel, and would differ by
   at most 6 on each, without being the same. It has their new fills as `fill` and `other_fill`. The
   6 isn't the tolerance, and locked shapes count.
+- `faint_lettering`: it takes the place of `low_contrast`, with the same fields, in two cases. Either
+  both shapes are locked, or both are lettering and there's a shape that isn't lettering which both
+  touch, as in a two-tone wordmark. Each is still read against all else that it touches.
+
+Such letters are taken to stand side by side. An upload can't show whether they overlap instead, so
+faint letters that lie on top of other letters get only this warning, if both touch the same field.
 
 The download's `exceptions` list each variant that was left out or has warnings, with its `status`,
 `holds` and `warnings`.

@@ -37,7 +37,7 @@ fn exception(name: Str, variant: Variant, rollover: Rollover) -> Exception? {
 
   // It has all of the variant's holds and warnings, for the colors that the mapping gives it now.
   spec fills = new_fills(variant.artwork, rollover.mapping)
-  spec warned = find_warnings(variant.artwork, rollover.mapping, fills)
+  spec warned = find_warnings(variant.artwork, rollover.mapping, fills, rollover.limit)
   claim (result is none) == (released(name, variant, rollover) is not none and warned.is_empty())
   claim if result is some(listed) {
     listed.variant == name
@@ -50,7 +50,7 @@ fn exception(name: Str, variant: Variant, rollover: Rollover) -> Exception? {
   claim if result is some(listed) { (listed.status is :held) == (listed.holds.size > 0) }
 
   review = variant.review(rollover)
-  warnings = find_warnings(variant.artwork, rollover.mapping, review.fills)
+  warnings = find_warnings(variant.artwork, rollover.mapping, review.fills, rollover.limit)
   if review.status is :accepted and warnings.is_empty() { return none }
   Exception { variant: name, status: review.status, holds: review.holds, warnings }
 }

@@ -22,16 +22,46 @@ spec fn is_sound_pair(
   new_b = fills.get(other) else return false
   if new_a == new_b and a.fill != b.fill { return false }
   if new_a == new_b and a.lettering and b.lettering { return true }
+  if is_excused(artwork, at, other) { return true }
   not (a.lettering or b.lettering) or contrast(new_a, new_b) >= limit
 }
 
+// The two cases in which faint lettering gets a warning, and not a hold.
+pub spec fn is_excused(artwork: Artwork, at: Int, other: Int) -> Bool {
+  a = artwork.shapes.get(at) else return false
+  b = artwork.shapes.get(other) else return false
+  (a.locked and b.locked) or any ground in 0..artwork.shapes.size {
+    stands_on(artwork, at, ground) and stands_on(artwork, other, ground)
+  }
+}
+
+spec fn stands_on(artwork: Artwork, at: Int, ground: Int) -> Bool {
+  letters = artwork.shapes.get(at) else return false
+  shape = artwork.shapes.get(ground) else return false
+  letters.lettering
+    and not shape.lettering
+    and (letters.touches.has(ground) or shape.touches.has(at))
+}
+
+spec fn are_grounds(grounds: [List<Size>], artwork: Artwork) -> Bool {
+  grounds.size == artwork.shapes.size and every at in 0..grounds.size {
+    every ground: Size { grounds[at].has(ground) == stands_on(artwork, at, ground) }
+  }
+}
+
 // Two shapes, with their new fills.
-spec data Pair { a: Shape, b: Shape, new_a: Color, new_b: Color }
+spec data Pair { a: Shape, b: Shape, new_a: Color, new_b: Color, is_excused: Bool }
 
 spec fn pair(artwork: Artwork, fills: [Color], at: Int, other: Int) -> Pair {
   require fills.size == artwork.shapes.size and 0 <= at < fills.size and 0 <= other < fills.size
 
-  Pair { a: artwork.shapes[at], b: artwork.shapes[other], new_a: fills[at], new_b: fills[other] }
+  Pair {
+    a: artwork.shapes[at],
+    b: artwork.shapes[other],
+    new_a: fills[at],
+    new_b: fills[other],
+    is_excused: is_excused(artwork, at, other),
+  }
 }
 
 spec fn pairs(artwork: Artwork, fills: [Color]) -> [Pair] {
@@ -40,7 +70,7 @@ spec fn pairs(artwork: Artwork, fills: [Color]) -> [Pair] {
   artwork.contacts().map(((at, other)) => pair(artwork, fills, at, other))
 }
 
-spec fn Pair.flipped(self) -> Pair { Pair { a: @b, b: @a, new_a: @new_b, new_b: @new_a } }
+spec fn Pair.flipped(self) -> Pair { Pair { ..self, a: @b, b: @a, new_a: @new_b, new_b: @new_a } }
 
 spec fn Pair.merges(self) -> Bool { @a.fill != @b.fill and @new_a == @new_b }
 
@@ -52,18 +82,26 @@ spec fn Pair.is_too_faint(self, limit: Contrast) -> Bool {
   (@a.lettering or @b.lettering) and not @is_joined() and contrast(@new_a, @new_b) < limit
 }
 
+spec fn Pair.is_held_as_faint(self, limit: Contrast) -> Bool {
+  @is_too_faint(limit) and not @is_excused
+}
+
+// `a` is lettering, and this gives its contrast against `b`.
+spec fn Pair.has_contrast(self, low: LowContrast, limit: Contrast) -> Bool {
+  @a.lettering
+    and low.shape == @a.name
+    and low.touches == @b.name
+    and low.contrast == contrast(@new_a, @new_b)
+    and low.was == contrast(@a.fill, @b.fill)
+    and low.limit == limit
+}
+
 // The hold is about `a` against `b`, and all that it says of them is true.
 spec fn Pair.has_hold(self, hold: Hold, limit: Contrast) -> Bool {
   match hold {
     :merged(merge) =>
       @merges() and merge.shape == @a.name and merge.touches == @b.name and merge.fill == @new_a
-    :low_contrast(low) => @is_too_faint(limit)
-      and @a.lettering
-      and low.shape == @a.name
-      and low.touches == @b.name
-      and low.contrast == contrast(@new_a, @new_b)
-      and low.was == contrast(@a.fill, @b.fill)
-      and low.limit == limit
+    :low_contrast(low) => @is_held_as_faint(limit) and @has_contrast(low, limit)
   }
 }
 
@@ -75,7 +113,7 @@ spec fn is_about(hold: Hold, shapes: Pair, limit: Contrast) -> Bool {
 spec fn lists_faults(holds: [Hold], shapes: Pair, limit: Contrast) -> Bool {
   (not shapes.merges()
       or any hold in holds { hold is :merged(_) and is_about(hold, shapes, limit) })
-    and (not shapes.is_too_faint(limit)
+    and (not shapes.is_held_as_faint(limit)
       or any hold in holds { hold is :low_contrast(_) and is_about(hold, shapes, limit) })
 }
 
@@ -88,7 +126,23 @@ spec fn is_real(hold: Hold, artwork: Artwork, fills: [Color], limit: Contrast) -
 }
 
 spec fn Pair.fault_count(self, limit: Contrast) -> Int {
-  (if @merges() { 1 } else { 0 }) + (if @is_too_faint(limit) { 1 } else { 0 })
+  (if @merges() { 1 } else { 0 }) + (if @is_held_as_faint(limit) { 1 } else { 0 })
+}
+
+// The two shapes are let out though they're too faint, and `low` says so.
+pub spec fn is_faint_lettering(
+  low: LowContrast,
+  artwork: Artwork,
+  fills: [Color],
+  at: Int,
+  other: Int,
+  limit: Contrast,
+) -> Bool {
+  require fills.size == artwork.shapes.size and 0 <= at < fills.size and 0 <= other < fills.size
+
+  shapes = pair(artwork, fills, at, other)
+  letters_first = if shapes.a.lettering { shapes } else { shapes.flipped() }
+  shapes.is_too_faint(limit) and shapes.is_excused and letters_first.has_contrast(low, limit)
 }
 
 // This shape is lettering, and touches something that isn't joined to it.

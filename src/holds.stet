@@ -1,4 +1,5 @@
 // The reasons to hold a recolored variant back: shapes that merge, and lettering that's too faint.
+// It also finds the faint lettering that's let out with a warning.
 part hold_rules
 
 import json { Json }
@@ -37,10 +38,47 @@ pub fn find_holds(artwork: Artwork, fills: [Color], limit: Contrast) -> List<Hol
   // There's just one for each fault.
   claim result.size == pairs(artwork, fills).sum(shapes => shapes.fault_count(limit))
 
+  grounds = find_grounds(artwork)
   var holds = List<Hold>()
-  for (at, other) in artwork.contacts() { add_holds(edit holds, artwork, fills, at, other, limit) }
+  for (at, other) in artwork.contacts() {
+    add_holds(edit holds, artwork, grounds, fills, at, other, limit)
+  }
 
   holds
+}
+
+// Returns the lettering that's below the limit, and isn't held for it.
+pub fn find_faint_lettering(
+  artwork: Artwork,
+  fills: [Color],
+  limit: Contrast,
+) -> List<LowContrast> {
+  require fills.size == artwork.shapes.size
+  claim every low in result {
+    any (at, other) in artwork.contacts() {
+      is_faint_lettering(low, artwork, fills, at, other, limit)
+    }
+  }
+
+  claim every (at, other) in artwork.contacts() {
+    every low: LowContrast {
+      if is_faint_lettering(low, artwork, fills, at, other, limit) { result.has(low) }
+    }
+  }
+
+  // There's just one for each such pair.
+  claim result.size
+    == pairs(artwork, fills).count(shapes => shapes.is_too_faint(limit) and shapes.is_excused)
+
+  grounds = find_grounds(artwork)
+  var faint = List<LowContrast>()
+  for (at, other) in artwork.contacts() {
+    if not may_be_faint(artwork, grounds, at, other) { continue }
+    (a, b) = (layer(artwork, fills, at), layer(artwork, fills, other))
+    if low_contrast(a, b, limit) is some(low) { faint.push(low) }
+  }
+
+  faint
 }
 
 fn layer(artwork: Artwork, fills: [Color], at: Size) -> Layer {
@@ -51,12 +89,14 @@ fn layer(artwork: Artwork, fills: [Color], at: Size) -> Layer {
 fn add_holds(
   edit holds: List<Hold>,
   artwork: Artwork,
+  grounds: [List<Size>],
   fills: [Color],
   at: Size,
   other: Size,
   limit: Contrast,
 ) {
   require fills.size == artwork.shapes.size and at < fills.size and other < fills.size
+  proved require are_grounds(grounds, artwork)
   spec shapes = pair(artwork, fills, at, other)
   claim holds.size == (old holds).size + shapes.fault_count(limit)
   claim lists_faults(holds, shapes, limit)
@@ -68,12 +108,52 @@ fn add_holds(
     holds.push(:merged(Merge { shape: a.name, touches: b.name, fill: a.after }))
   }
 
-  if not is_read_against(a, b) and not is_read_against(b, a) { return }
+  if may_be_faint(artwork, grounds, at, other) { return }
+  if low_contrast(a, b, limit) is some(low) { holds.push(:low_contrast(low)) }
+}
+
+fn low_contrast(a: Layer, b: Layer, limit: Contrast) -> LowContrast? {
+  if not is_read_against(a, b) and not is_read_against(b, a) { return none }
   ratio = contrast(a.after, b.after)
-  if ratio >= limit { return }
+  if ratio >= limit { return none }
   (shape, touches) = if a.lettering { (a.name, b.name) } else { (b.name, a.name) }
-  was = contrast(a.before, b.before)
-  holds.push(:low_contrast(LowContrast { shape, touches, contrast: ratio, was, limit }))
+  LowContrast { shape, touches, contrast: ratio, was: contrast(a.before, b.before), limit }
+}
+
+// A partner's mark isn't ours to change, and letters on one ground are taken to stand side by side.
+fn may_be_faint(artwork: Artwork, grounds: [List<Size>], at: Size, other: Size) -> Bool {
+  require at < artwork.shapes.size and other < artwork.shapes.size
+  proved require are_grounds(grounds, artwork)
+  claim result == is_excused(artwork, at, other)
+
+  (artwork.shapes[at].locked and artwork.shapes[other].locked)
+    or grounds[at].any(ground => grounds[other].has(ground))
+}
+
+// Lists each shape's grounds. Only lettering has any: the shapes that it touches and that aren't
+// lettering.
+fn find_grounds(artwork: Artwork) -> List<List<Size>> {
+  claim are_grounds(result, artwork)
+
+  var grounds = List.filled(artwork.shapes.size, List<Size>())
+  contacts = artwork.contacts()
+  for i, (at, other) in contacts {
+    invariant grounds.size == artwork.shapes.size
+    invariant every letters in 0..grounds.size {
+      every ground in grounds[letters] { stands_on(artwork, letters, ground) }
+    }
+
+    invariant every (first, second) in contacts[..i] {
+      (not stands_on(artwork, first, second) or grounds[first].has(second))
+        and (not stands_on(artwork, second, first) or grounds[second].has(first))
+    }
+
+    (a, b) = (artwork.shapes[at], artwork.shapes[other])
+    if a.lettering and not b.lettering { grounds[at].push(other) }
+    if b.lettering and not a.lettering { grounds[other].push(at) }
+  }
+
+  grounds
 }
 
 // Letters of one color that touch, as in a script face, are read as one figure.

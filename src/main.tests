@@ -434,6 +434,28 @@ test "keeping white and black leaves their near matches and tints as they were u
   })
 }
 
+test "a two-tone wordmark goes out, and the exceptions say that its halves are faint" {
+  with_server(() => {
+    olga = log_in("olga")
+    library = new_library(olga)
+    shapes: List<Description> = [
+      shape("field", white),
+      lettering("Ac", navy, ["field", "me"]),
+      lettering("me", red, ["field"]),
+    ]
+    _ = upload(olga, library, [Logo { name: "acme", shapes }])
+    set_mapping(olga, library, [(white, white), (navy, teal), (red, hex("#7a1f5c"))])
+    warnings = `[{"kind":"faint_lettering","shape":"Ac","touches":"me","contrast":1.25,"was":1.72,"limit":4.50}]`
+    shown = olga.get("{library}/variants/acme/preview")
+    expect shown.text_at("status") == "ready" and shown.json_at("warnings") == warnings
+
+    expect accept(olga, library, "acme").status() == 204
+    file = olga.get("{library}/download")
+    expect file.text_at("variants.0.name") == "acme"
+    expect file.json_at("exceptions.0.warnings") == warnings
+  })
+}
+
 test "shapes that all but merge go out, and the exceptions say so" {
   with_server(() => {
     olga = log_in("olga")
@@ -700,19 +722,25 @@ test "they agree on every kind of match, hold and warning" {
   inexact = Row {
     paints: [:drifted(:red, [-2, 1, 1]), :lightened(:plum, 33, [2, 2, -1]), :solid(:blue)],
     parts: [:plain, :plain, :lettering],
-    links: [:both, :apart],
+    links: [:both, :apart, :apart],
   }
 
   clashing = Row {
     paints: [:solid(:green), :solid(:red), :lightened(:red, 20, [0, 0, 0])],
     parts: [:plain, :locked_lettering, :plain],
-    links: [:back, :forward],
+    links: [:back, :forward, :apart],
   }
 
   blurred = Row {
     paints: [:solid(:plum), :drifted(:blue, [3, 0, 0]), :solid(:green)],
     parts: [:plain, :plain, :plain],
-    links: [:both, :apart],
+    links: [:both, :apart, :apart],
+  }
+
+  two_tone = Row {
+    paints: [:solid(:green), :solid(:paper), :solid(:plum)],
+    parts: [:lettering, :plain, :lettering],
+    links: [:forward, :forward, :both],
   }
 
   with_server(() => {
@@ -727,6 +755,10 @@ test "they agree on every kind of match, hold and warning" {
       :draw(:first, inexact),
       :draw(:second, blurred),
       :sign_off(:second),
+      :draw(:first, two_tone),
+      :set_limit(3),
+      :sign_off(:first),
+      :set_limit(2),
     ])
 
     remarks = seen.flat_map(shown => shown.replacements + shown.holds + shown.warnings)
@@ -734,7 +766,7 @@ test "they agree on every kind of match, hold and warning" {
     expect Set.of(seen.map(it => it.status)) == Set<Text>.of(["ready", "held", "accepted"])
     expect Set.of(remarks.filter_map(it => it.kind)) == Set<Text>.of([
       "merged", "low_contrast", "locked", "unmatched", "ambiguous", "unchecked_lettering",
-      "nearly_merged",
+      "nearly_merged", "faint_lettering",
     ])
   })
 }

@@ -155,6 +155,12 @@ pub fn outcome(shapes: [Description], mapping: Mapping, limit: Contrast) -> Outc
   }
 
   outcome.warnings += pairs.filter_map(pair => pair.near_merge())
+  for pair in pairs {
+    if pair.is_let_off and pair.low_contrast(limit) is some(low) {
+      outcome.warnings.push(Remark { ..low, kind: "faint_lettering" })
+    }
+  }
+
   outcome
 }
 
@@ -173,20 +179,27 @@ fn fill_warning(given: Description, mapping: Mapping) -> Remark? {
 }
 
 // Two shapes that touch, with their new fills. `a` is the first of them to list the other.
-data Touching { a: Description, b: Description, new_a: Color, new_b: Color }
+data Touching { a: Description, b: Description, new_a: Color, new_b: Color, is_let_off: Bool }
 
 fn touching(before: [Description], after: [Description]) -> List<Touching> {
   var pairs = List<Touching>()
   for i, a in before {
     for j, b in before {
       if a.touches.has(b.name) and not pairs.any(pair => pair.a == b and pair.b == a) {
-        pairs.push(Touching { a, b, new_a: after[i].fill, new_b: after[j].fill })
+        is_let_off = (a.locked and b.locked) or are_side_by_side(a, b, before)
+        pairs.push(Touching { a, b, new_a: after[i].fill, new_b: after[j].fill, is_let_off })
       }
     }
   }
 
   pairs
 }
+
+fn are_side_by_side(a: Description, b: Description, shapes: [Description]) -> Bool {
+  a.lettering and b.lettering and shapes.any(c => not c.lettering and touch(a, c) and touch(b, c))
+}
+
+fn touch(a: Description, b: Description) -> Bool { a.touches.has(b.name) or b.touches.has(a.name) }
 
 fn Touching.is_joined(self) -> Bool {
   @a.lettering and @b.lettering and @a.fill == @b.fill and @new_a == @new_b
@@ -198,19 +211,21 @@ fn Touching.holds(self, limit: Contrast) -> List<Remark> {
     holds.push(Remark { shape: @a.name, kind: "merged", touches: @b.name, fill: @new_a })
   }
 
-  (letters, backdrop) = if @a.lettering { (@a, @b) } else { (@b, @a) }
-  if letters.lettering and not @is_joined() and ratio(@new_a, @new_b) < limit {
-    holds.push(Remark {
-      shape: letters.name,
-      kind: "low_contrast",
-      touches: backdrop.name,
-      contrast: ratio(@new_a, @new_b),
-      was: ratio(@a.fill, @b.fill),
-      limit,
-    })
-  }
-
+  if not @is_let_off and @low_contrast(limit) is some(low) { holds.push(low) }
   holds
+}
+
+fn Touching.low_contrast(self, limit: Contrast) -> Remark? {
+  (letters, backdrop) = if @a.lettering { (@a, @b) } else { (@b, @a) }
+  if not letters.lettering or @is_joined() or ratio(@new_a, @new_b) >= limit { return none }
+  Remark {
+    shape: letters.name,
+    kind: "low_contrast",
+    touches: backdrop.name,
+    contrast: ratio(@new_a, @new_b),
+    was: ratio(@a.fill, @b.fill),
+    limit,
+  }
 }
 
 fn Touching.near_merge(self) -> Remark? {
@@ -293,15 +308,19 @@ pub type Part = plain | lettering | locked | locked_lettering
 // Which of two neighbors lists the other.
 pub type Link = forward | back | both | apart
 
-// Three shapes in a row.
-pub data Row { paints: [Paint; 3], parts: [Part; 3], links: [Link; 2] }
+// Three shapes in a row. The last link joins its two ends.
+pub data Row { paints: [Paint; 3], parts: [Part; 3], links: [Link; 3] }
 
 pub fn Row.shapes(self) -> List<Description> {
   names: List<Name> = ["left", "middle", "right"]
   List.filled_by(3, i => {
     var touches = List<Name>()
-    if i > 0 and @links[i - 1] is :back | :both { touches.push(names[i - 1]) }
-    if i < 2 and @links[i] is :forward | :both { touches.push(names[i + 1]) }
+    for other in 0..3 {
+      lists_next = other == (i + 1) % 3 and @links[i] is :forward | :both
+      lists_previous = i == (other + 1) % 3 and @links[other] is :back | :both
+      if lists_next or lists_previous { touches.push(names[other]) }
+    }
+
     Description {
       name: names[i],
       fill: @paints[i].color(),

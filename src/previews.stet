@@ -5,9 +5,8 @@ import server/verbs { Verbs }
 import ./access { Designer }
 import ./holds { Hold }
 import ./names { VariantName }
-import ./palette { Mapping }
 import ./recolor { Change }
-import ./review { Review, Status, Variant }
+import ./review { Review, Rollover, Status, Variant }
 import ./state { database }
 import ./warnings { Warning, find_warnings }
 
@@ -29,7 +28,7 @@ data Preview is Json {
   warnings: List<Warning>,
 }
 
-fn preview(name: Str, variant: Variant, mapping: Mapping, review: Review) -> Preview {
+fn preview(name: Str, variant: Variant, rollover: Rollover, review: Review) -> Preview {
   acceptance = if review.status is :accepted { variant.acceptance } else { none }
   Preview {
     name,
@@ -37,16 +36,16 @@ fn preview(name: Str, variant: Variant, mapping: Mapping, review: Review) -> Pre
     accepted_by: acceptance?.by,
     accepted_at: acceptance?.at,
     fingerprint: variant.fingerprint(review.fills),
-    replacements: recolor.changes(variant.artwork, mapping),
+    replacements: recolor.changes(variant.artwork, rollover.mapping),
     holds: review.holds,
-    warnings: find_warnings(variant.artwork, mapping, review.fills),
+    warnings: find_warnings(variant.artwork, rollover.mapping, review.fills, rollover.limit),
   }
 }
 
 fn show(_: Designer, request: Request, id: Str, name: VariantName) -> Preview {
   database.read(request, state => {
     (variant, rollover) = (state.variant(id, name), state.rollover(id))
-    preview(name, variant, rollover.mapping, variant.review(rollover))
+    preview(name, variant, rollover, variant.review(rollover))
   })
 }
 
@@ -60,7 +59,7 @@ fn list(_: Designer, request: Request, id: Str, wanted: Wanted) -> Previews {
     page = state.variants.all().under(id).page(wanted.from, wanted.limit, ((_, name), variant) => {
       review = variant.review(rollover)
       if wanted.status is some(status) and status != review.status { return none }
-      preview(name, variant, rollover.mapping, review)
+      preview(name, variant, rollover, review)
     })
 
     Previews { variants: page.items, next: page.next }

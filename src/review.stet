@@ -97,7 +97,8 @@ pub fn Variant.release(self, rollover: Rollover) -> List<Description>? {
   claim if result is some(out) {
     every at, shape in @artwork.shapes {
       every other in shape.touches {
-        if shape.lettering != @artwork.shapes[other].lettering {
+        are_locked = shape.locked and @artwork.shapes[other].locked
+        if shape.lettering != @artwork.shapes[other].lettering and not are_locked {
           contrast(out[at].fill, out[other].fill) >= rollover.limit
         }
       }

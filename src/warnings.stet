@@ -1,8 +1,8 @@
 // What someone should know about a recolored variant, though it's no reason to hold it.
 import json { Json }
 import ./artwork { Artwork, Shape }
-import ./color { Color }
-import ./holds
+import ./color { Color, Contrast }
+import ./holds { LowContrast }
 import ./palette { Mapping }
 
 pub type Warning =
@@ -11,6 +11,7 @@ pub type Warning =
   | ambiguous(Guess)
   | unchecked_lettering(Unchecked)
   | nearly_merged(NearMerge)
+  | faint_lettering(LowContrast)
 
 pub Warning is Json { tag = :member("kind") }
 
@@ -26,15 +27,31 @@ pub data NearMerge { shape: Text, touches: Text, fill: Color, other_fill: Color 
 // Fills that are no further apart than this look the same, whatever the mapping's tolerance is.
 const alike_within = 6
 
-pub fn find_warnings(artwork: Artwork, mapping: Mapping, fills: [Color]) -> List<Warning> {
+pub fn find_warnings(
+  artwork: Artwork,
+  mapping: Mapping,
+  fills: [Color],
+  limit: Contrast,
+) -> List<Warning> {
+  require fills.size == artwork.shapes.size
+  claim every warning: Warning {
+    result.has(warning) == applies(warning, artwork, mapping, fills, limit)
+  }
+
+  near_merges = find_near_merges(artwork, fills).map(near => Warning.nearly_merged(near))
+  faint = holds.find_faint_lettering(artwork, fills, limit).map(low => Warning.faint_lettering(low))
+  shape_warnings(artwork, mapping, fills) + near_merges + faint
+}
+
+fn shape_warnings(artwork: Artwork, mapping: Mapping, fills: [Color]) -> List<Warning> {
   require fills.size == artwork.shapes.size
   claim every warning in result {
-    any at in 0..fills.size { applies_to(warning, artwork, mapping, fills, at) }
+    any at in 0..fills.size { applies_to_shape(warning, artwork, mapping, fills, at) }
   }
 
   claim every at in 0..fills.size {
     every warning: Warning {
-      if applies_to(warning, artwork, mapping, fills, at) { result.has(warning) }
+      if applies_to_shape(warning, artwork, mapping, fills, at) { result.has(warning) }
     }
   }
 
@@ -47,11 +64,24 @@ pub fn find_warnings(artwork: Artwork, mapping: Mapping, fills: [Color]) -> List
     }
   }
 
-  warnings + find_near_merges(artwork, fills).map(near => Warning.nearly_merged(near))
+  warnings
 }
 
 fn find_near_merges(artwork: Artwork, fills: [Color]) -> List<NearMerge> {
   require fills.size == artwork.shapes.size
+  claim every near in result {
+    any (at, other) in artwork.contacts() { is_near_merge(near, artwork, fills, at, other) }
+  }
+
+  claim every (at, other) in artwork.contacts() {
+    every near: NearMerge {
+      if is_near_merge(near, artwork, fills, at, other) { result.has(near) }
+    }
+  }
+
+  // There's just one for each such pair.
+  claim result.size
+    == artwork.contacts().count(((at, other)) => nearly_merge(artwork, fills, at, other))
 
   artwork.contacts().filter_map(((at, other)) => {
     (a, b) = (artwork.shapes[at], artwork.shapes[other])
@@ -78,8 +108,28 @@ fn fill_warning(shape: Shape, mapping: Mapping) -> Warning? {
   }
 }
 
-// What README.md says of each warning, for the shape at one position.
-spec fn applies_to(
+// What README.md says of each warning.
+spec fn applies(
+  warning: Warning,
+  artwork: Artwork,
+  mapping: Mapping,
+  fills: [Color],
+  limit: Contrast,
+) -> Bool {
+  require fills.size == artwork.shapes.size
+
+  match warning {
+    :nearly_merged(near) => any (at, other) in artwork.contacts() {
+      is_near_merge(near, artwork, fills, at, other)
+    }
+    :faint_lettering(low) => any (at, other) in artwork.contacts() {
+      holds.is_faint_lettering(low, artwork, fills, at, other, limit)
+    }
+    else => any at in 0..fills.size { applies_to_shape(warning, artwork, mapping, fills, at) }
+  }
+}
+
+spec fn applies_to_shape(
   warning: Warning,
   artwork: Artwork,
   mapping: Mapping,
@@ -104,13 +154,28 @@ spec fn applies_to(
       and guess.also_fits == mapping.rival(fill, found)
     :unchecked_lettering(unchecked) =>
       unchecked.shape == name and lettering and not holds.has_backdrop(artwork, fills, at)
-    :nearly_merged(near) => any other in artwork.shapes[at].touches {
-      artwork.is_first_to_list(at, other)
-        and (near.shape, near.touches) == (name, artwork.shapes[other].name)
-        and (near.fill, near.other_fill) == (fills[at], fills[other])
-        and fill.distance(artwork.shapes[other].fill) > 6
-        and near.fill != near.other_fill
-        and near.fill.distance(near.other_fill) <= 6
-    }
+    :nearly_merged(_) | :faint_lettering(_) => false
   }
+}
+
+spec fn nearly_merge(artwork: Artwork, fills: [Color], at: Int, other: Int) -> Bool {
+  before = artwork.shapes.get(at) else return false
+  other_before = artwork.shapes.get(other) else return false
+  after = fills.get(at) else return false
+  other_after = fills.get(other) else return false
+  before.fill.distance(other_before.fill) > 6
+    and after != other_after
+    and after.distance(other_after) <= 6
+}
+
+spec fn is_near_merge(
+  near: NearMerge,
+  artwork: Artwork,
+  fills: [Color],
+  at: Int,
+  other: Int,
+) -> Bool {
+  nearly_merge(artwork, fills, at, other)
+    and (near.shape, near.touches) == (artwork.shapes[at].name, artwork.shapes[other].name)
+    and (near.fill, near.other_fill) == (fills[at], fills[other])
 }

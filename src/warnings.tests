@@ -1,11 +1,18 @@
 import ./artwork { Description, Descriptions }
 import ./color { white }
+import ./model { Plan, Remark, Row }
+import ./names { Name }
 import ./recolor
 import ./samples { black, gold, hex, lettering, mapping_of, navy, red, shape, teal }
 
 fn warnings_for(shapes: Descriptions, pairs: [(Color, Color)]) -> List<Warning> {
   (artwork, mapping) = (Artwork(shapes), mapping_of(pairs))
-  find_warnings(artwork, mapping, recolor.new_fills(artwork, mapping))
+  find_warnings(artwork, mapping, recolor.new_fills(artwork, mapping), 4.5)
+}
+
+fn holds_for(shapes: Descriptions, pairs: [(Color, Color)]) -> List<holds.Hold> {
+  artwork = Artwork(shapes)
+  holds.find_holds(artwork, recolor.new_fills(artwork, mapping_of(pairs)), 4.5)
 }
 
 test "a locked mark is mentioned only if it would have changed" {
@@ -95,7 +102,7 @@ test "a near merge goes from more than 6 apart to between 1 and 6, whatever the 
     (Color { ..navy, red: u8(navy.red + before) }, Color { ..teal, blue: u8(teal.blue + after) })
   artwork = Artwork([shape("ring", navy, ["dot"]), shape("dot", from)])
   mapping = mapping_of([(navy, teal), (from, to)], tolerance: each(0, 6, 32))
-  expect find_warnings(artwork, mapping, [teal, to]).size
+  expect find_warnings(artwork, mapping, [teal, to], 4.5).size
     == if before == 7 and after is 1 | 6 { 1 } else { 0 }
 }
 
@@ -103,4 +110,65 @@ test "a shape can all but merge with a locked one" {
   mark = Description { name: "partner", fill: hex("#0b5d5b"), locked: true }
   expect warnings_for([shape("ring", navy, ["partner"]), mark], [(navy, teal)])
     is [:nearly_merged(_)]
+}
+
+const plum = hex("#7a1f5c")
+
+// A two-tone wordmark, whose first half touches the field.
+fn acme(me_touches: List<Name>) -> Descriptions {
+  [shape("field", white), lettering("Ac", navy, ["field", "me"]), lettering("me", red, me_touches)]
+}
+
+test "letters are held for their contrast with each other, unless both touch one other shape" {
+  pairs = [(white, white), (navy, teal), (red, plum)]
+  low = LowContrast { shape: "Ac", touches: "me", contrast: 1.25, was: 1.72, limit: 4.5 }
+  expect holds_for(acme([]), pairs) == [:low_contrast(low)]
+  expect warnings_for(acme([]), pairs).is_empty()
+
+  on_field = acme(each(["field"], ["field", "Ac"]))
+  expect holds_for(on_field, pairs).is_empty()
+  expect warnings_for(on_field, pairs) == [:faint_lettering(low)]
+}
+
+test "letters aren't side by side if they're on different shapes, or on other lettering" {
+  pairs = [(white, white), (navy, teal), (red, plum)]
+  shapes: Descriptions = each(
+    acme(["band"]) + [shape("band", white)],
+    acme([]) + [lettering("outline", white, ["Ac", "me"])],
+  )
+
+  expect holds_for(shapes, pairs) is [:low_contrast(low)] and low.touches == "me"
+  expect warnings_for(shapes, pairs).is_empty()
+}
+
+test "letters that are side by side are still held if they merge, or are faint on their field" {
+  merging = [(white, white), (navy, teal), (red, teal)]
+  expect holds_for(acme(["field"]), merging) is [:merged(_)]
+  expect warnings_for(acme(["field"]), merging) is [:faint_lettering(faint)] and faint.contrast == 1
+
+  fading = [(white, white), (navy, teal), (red, gold)]
+  expect holds_for(acme(["field"]), fading) is [:low_contrast(low)] and low.touches == "field"
+}
+
+test "a partner's faint lettering is mentioned, and is held only against a shape that isn't locked" {
+  disc = shape("disc", hex("#ff5f00"))
+  word = Description { ..lettering("word", white, ["disc"]), locked: true }
+  low = LowContrast { shape: "word", touches: "disc", contrast: 3.04, was: 3.04, limit: 4.5 }
+  mark: Descriptions = [Description { ..disc, locked: true }, word]
+  expect holds_for(mark, [(navy, teal)]).is_empty()
+  expect warnings_for(mark, [(navy, teal)]) == [:faint_lettering(low)]
+
+  expect holds_for([disc, word], [(navy, teal)]) == [:low_contrast(low)]
+  expect warnings_for([disc, word], [(navy, teal)])
+    == [:unmatched(Kept { shape: "disc", fill: disc.fill })]
+}
+
+test "holds and warnings are as the model says" (plan: Plan, row: Row, limit: Contrast) {
+  (artwork, mapping) = (Artwork(row.shapes()), plan.mapping())
+  fills = recolor.new_fills(artwork, mapping)
+  expected = model.outcome(row.shapes(), mapping, limit)
+  expect json.decode<List<Remark>>(json.encode(holds.find_holds(artwork, fills, limit)))
+    == expected.holds
+  expect json.decode<List<Remark>>(json.encode(find_warnings(artwork, mapping, fills, limit)))
+    == expected.warnings
 }
