@@ -132,13 +132,17 @@ These hold for every variant, mapping and limit:
   changes only if it's like an old color that's mapped to a different one.
 - Pure white is like no old color, and so stays white, unless the mapping lists it.
 - A variant is held exactly when touching shapes that differed would become identical, or lettering
-  would be below the limit against a shape that it touches, apart from joined letters of one color.
-  Each such fault has one hold, with the right shapes, fill and ratios, and there are no others. A
-  held variant is never released for download.
+  would be below the limit against a shape that it touches, apart from joined letters of one color
+  and the two cases of `faint_lettering`. Each such fault has one hold, with the right shapes, fill
+  and ratios, and there are no others. A held variant is never released for download.
+- In a variant that isn't held, lettering is below the limit only as joined letters of one color, or
+  in those two cases, where a `faint_lettering` warning names both shapes. Touching shapes that were
+  more than 6 apart end up within 6 only if a `nearly_merged` warning names both.
 - A variant's replacements are just the fills that change, each with its old and new color and how it
   was recognized. None is for a locked mark.
-- A variant has each warning that applies to one of its shapes, and no others. An unlocked fill that
-  isn't in the mapping is called ambiguous whenever two old colors would give it different results.
+- A variant has each warning that applies to one of its shapes or to two that touch, and no others.
+  An unlocked fill that isn't in the mapping is called ambiguous whenever two old colors would give
+  it different results.
 - A variant is released only with the very fills that were accepted. Accepting it succeeds exactly
   when it isn't held and the fingerprint is the current one.
 - A released shape is as it was uploaded, apart from its fill. It keeps its name, its place, its

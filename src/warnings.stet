@@ -1,7 +1,7 @@
 // What someone should know about a recolored variant, though it's no reason to hold it.
 import json { Json }
 import ./artwork { Artwork, Shape }
-import ./color { Color, Contrast }
+import ./color { Color, Contrast, contrast }
 import ./holds { LowContrast }
 import ./palette { Mapping }
 
@@ -178,4 +178,101 @@ spec fn is_near_merge(
   nearly_merge(artwork, fills, at, other)
     and (near.shape, near.touches) == (artwork.shapes[at].name, artwork.shapes[other].name)
     and (near.fill, near.other_fill) == (fills[at], fills[other])
+}
+
+// The harms that a client would see in a variant that isn't held, stated apart from the rules above
+// and those for holds. One is lettering that can't be read, and that nobody is told of.
+pub proof fn no_faint_lettering_is_silent(
+  artwork: Artwork,
+  mapping: Mapping,
+  fills: [Color],
+  limit: Contrast,
+  at: Size,
+  other: Size,
+) {
+  spec shapes = artwork.shapes
+
+  require fills.size == shapes.size and holds.find_holds(artwork, fills, limit).is_empty()
+  require artwork.contacts() returns _ and touch(shapes, at, other)
+
+  spec a = shapes[at]
+  spec b = shapes[other]
+
+  require a.lettering and contrast(fills[at], fills[other]) < limit
+  require not (b.lettering and a.fill == b.fill and fills[at] == fills[other])
+
+  claim (a.locked and b.locked)
+    or (b.lettering and any field, shape in shapes {
+      not shape.lettering and touch(shapes, at, field) and touch(shapes, other, field)
+    })
+
+  claim any warning in find_warnings(artwork, mapping, fills, limit) {
+    warning is :faint_lettering(low) and are_named(a, b, low.shape, low.touches)
+  }
+
+  // The warning is one of these two, by which shape lists the other.
+  low = LowContrast {
+    shape: a.name,
+    touches: b.name,
+    contrast: contrast(fills[at], fills[other]),
+    was: contrast(a.fill, b.fill),
+    limit,
+  }
+
+  flipped = LowContrast { ..low, shape: b.name, touches: a.name }
+  prove artwork.contacts().has((at, other)) or artwork.contacts().has((other, at))
+  prove holds.is_faint_lettering(low, artwork, fills, at, other, limit)
+  prove holds.is_faint_lettering(
+    if b.lettering { flipped } else { low },
+    artwork,
+    fills,
+    other,
+    at,
+    limit,
+  )
+  prove applies(:faint_lettering(low), artwork, mapping, fills, limit)
+    or applies(:faint_lettering(flipped), artwork, mapping, fills, limit)
+}
+
+// Another is two shapes that now look like one.
+pub proof fn no_near_merge_is_silent(
+  artwork: Artwork,
+  mapping: Mapping,
+  fills: [Color],
+  limit: Contrast,
+  at: Size,
+  other: Size,
+) {
+  spec shapes = artwork.shapes
+
+  require fills.size == shapes.size and holds.find_holds(artwork, fills, limit).is_empty()
+  require artwork.contacts() returns _ and touch(shapes, at, other)
+
+  spec a = shapes[at]
+  spec b = shapes[other]
+
+  require a.fill.distance(b.fill) > 6 and fills[at].distance(fills[other]) <= 6
+
+  claim any warning in find_warnings(artwork, mapping, fills, limit) {
+    warning is :nearly_merged(near) and are_named(a, b, near.shape, near.touches)
+  }
+
+  near = NearMerge { shape: a.name, touches: b.name, fill: fills[at], other_fill: fills[other] }
+  flipped = NearMerge { shape: b.name, touches: a.name, fill: fills[other], other_fill: fills[at] }
+  prove artwork.contacts().has((at, other)) or artwork.contacts().has((other, at))
+  prove fills[at] != fills[other]
+  prove is_near_merge(near, artwork, fills, at, other)
+  prove is_near_merge(flipped, artwork, fills, other, at)
+  prove applies(:nearly_merged(near), artwork, mapping, fills, limit)
+    or applies(:nearly_merged(flipped), artwork, mapping, fills, limit)
+}
+
+spec fn touch(shapes: [Shape], at: Int, other: Int) -> Bool {
+  shapes.get(at) is some(a)
+    and shapes.get(other) is some(b)
+    and (a.touches.has(other) or b.touches.has(at))
+}
+
+spec fn are_named(a: Shape, b: Shape, first: Str, second: Str) -> Bool {
+  (a.name == first and b.name == second) or (a.name == second and b.name == first)
 }
