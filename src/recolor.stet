@@ -65,11 +65,13 @@ pub fn changes(artwork: Artwork, mapping: Mapping) -> List<Change> {
 
   // Nobody is told that a partner's mark will change, or of a color that won't go out.
   claim every change in result {
-    any at, shape in artwork.shapes {
-      shape.name == change.shape
-        and not shape.locked
-        and change.to != shape.fill
-        and change.to == new_fills(artwork, mapping)[at]
+    if new_fills(artwork, mapping) returns fills {
+      any at, shape in artwork.shapes {
+        shape.name == change.shape
+          and not shape.locked
+          and change.to != shape.fill
+          and change.to == fills[at]
+      }
     }
   }
 
