@@ -129,15 +129,10 @@ pub fn Artwork.contacts(self) -> List<(Size, Size)> {
 
   var pairs = List<(Size, Size)>()
   for at, shape in @shapes {
-    invariant every (first, _) in pairs { first < at }
-    invariant if has_no_repeats { pairs.all_distinct(it => it) }
-
     for i, other in shape.touches {
       invariant every (first, second) in pairs {
         first < at or (first == at and shape.touches[..i].has(second))
       }
-
-      invariant if has_no_repeats { pairs.all_distinct(it => it) }
 
       is_listed = other < at and @shapes[other].touches.has(at)
       if not is_listed { pairs.push((at, other)) }

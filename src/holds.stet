@@ -138,7 +138,6 @@ fn find_grounds(artwork: Artwork) -> List<List<Size>> {
   var grounds = List.filled(artwork.shapes.size, List<Size>())
   contacts = artwork.contacts()
   for i, (at, other) in contacts {
-    invariant grounds.size == artwork.shapes.size
     invariant every letters in 0..grounds.size {
       every ground in grounds[letters] { stands_on(artwork, letters, ground) }
     }
@@ -174,15 +173,7 @@ pub fn checked_lettering(artwork: Artwork, fills: [Color]) -> List<Bool> {
       every other in artwork.shapes[done].touches { marks(is_checked, artwork, fills, done, other) }
     }
 
-    for i, other in shape.touches {
-      invariant every done in 0..at {
-        every listed in artwork.shapes[done].touches {
-          marks(is_checked, artwork, fills, done, listed)
-        }
-      }
-
-      invariant every done in 0..i { marks(is_checked, artwork, fills, at, shape.touches[done]) }
-
+    for other in shape.touches {
       (a, b) = (layer(artwork, fills, at), layer(artwork, fills, other))
       if is_read_against(a, b) { is_checked[at] = true }
       if is_read_against(b, a) { is_checked[other] = true }

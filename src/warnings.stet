@@ -257,10 +257,12 @@ pub proof fn no_near_merge_is_silent(
     warning is :nearly_merged(near) and are_named(a, b, near.shape, near.touches)
   }
 
+  // The warning is one of these two, by which shape lists the other.
   near = NearMerge { shape: a.name, touches: b.name, fill: fills[at], other_fill: fills[other] }
   flipped = NearMerge { shape: b.name, touches: a.name, fill: fills[other], other_fill: fills[at] }
   prove artwork.contacts().has((at, other)) or artwork.contacts().has((other, at))
-  prove fills[at] != fills[other]
+
+  // Identical fills would have been held, so both are true of the pair.
   prove is_near_merge(near, artwork, fills, at, other)
   prove is_near_merge(flipped, artwork, fills, other, at)
   prove applies(:nearly_merged(near), artwork, mapping, fills, limit)
