@@ -170,8 +170,8 @@ are proved of the functions that the routes call, for calls that return, and sto
   JSON that's read and sent. The previews and the download are compared with a plain model
   (src/model.tests), over generated steps that have near matches, tints, holds and warnings.
 - Logins and the other roles' limits, requests that race, and crashes and disk faults.
-- The largest variants, by test/rollover.py. `slow/largest.sh tmp/main` takes the largest library, of
-  a million shapes, through a whole rollover in about a minute.
+- The largest variants, by test/rollover.py and test/most_warnings.py. `slow/largest.sh tmp/main`
+  takes the largest library, of a million shapes, through a whole rollover in about a minute.
   `slow/slowest_mapping.py tmp/main` downloads one whose fills are slow to match.
 
 The limits on sizes are checked at run time.

@@ -1,5 +1,5 @@
 import ./color { white }
-import ./samples { black, gold, lettering, mapping_of, navy, shape, teal }
+import ./samples { black, gold, hex, lettering, mapping_of, navy, shape, teal }
 
 fn logo() -> Variant {
   Variant { artwork: Artwork([shape("field", navy), lettering("word", white, ["field"])]) }
@@ -48,6 +48,13 @@ test "an acceptance counts only while the colors are the same, and pass the limi
 
   longer = Rollover { mapping: mapping_of([(gold, black), (navy, teal)]), limit: 3 }
   expect variant.review(longer).status is :accepted
+}
+
+test "a saved acceptance doesn't count if it has a color that the same mapping no longer gives" {
+  artwork = Artwork([shape("rule", hex("#808080"))])
+  acceptance = Acceptance { fills: [hex("#7f7f7f")], by: "ada", at: Moment.epoch() }
+  keep_black = Rollover { mapping: mapping_of([(black, black)]), limit: 4.5 }
+  expect Variant { artwork, acceptance }.review(keep_black).status is :ready
 }
 
 test "a fingerprint changes with each thing that an art director sees" {
