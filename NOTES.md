@@ -38,7 +38,7 @@ None.
   that's nearest to the best fit by least squares.
 - If a fill fits several old colors, the smallest error wins, then the strongest tint, and then the
   first in the mapping.
-- Shapes are held for merging only if their new fills are identical. Being close gets a warning.
+- Shapes are held for merging only if their new fills are identical. Rule 9 covers close ones.
 - Lettering is read against every shape that it touches, apart from other lettering that has its
   color both before and after, as joined letters do.
 - Outside the cases in rule 4, lettering that was already too faint is held too.

@@ -128,8 +128,8 @@ These hold for every variant, mapping and limit:
 - Any other fill is taken for a tint exactly when NOTES.md allows it to be one. It gets the old color
   and strength with the smallest error, and becomes the new color at that strength. Colors are
   mixed, and their distance is measured, as NOTES.md says.
-- The exception is a fill that's taken for a kept color, which stays as it was uploaded. A fill
-  changes only if it's like an old color that's mapped to a different one.
+- But a fill that's taken for a kept color stays as it was uploaded. A fill changes only if it's
+  like an old color that's mapped to a different one.
 - Pure white is like no old color, and so stays white, unless the mapping lists it.
 - A variant is held exactly when touching shapes that differed would become identical, or lettering
   would be below the limit against a shape that it touches, apart from joined letters of one color
