@@ -6,8 +6,9 @@ None.
 
 ## Rules that must always hold
 
-1. Each fill is mapped once, from the color that was uploaded, so swapping two colors works.
-2. A locked partner mark never changes.
+1. Each fill that isn't touched up is mapped once, from the color that was uploaded, so swapping two
+   colors works.
+2. A locked partner mark never changes, by a mapping or by a touch-up.
 3. Touching shapes that differed never go out in one color.
 4. Lettering goes out below the studio's contrast limit only as joined letters of one color, or in
    two cases that the exceptions always mention: both shapes are locked, or both are lettering and
@@ -16,9 +17,14 @@ None.
 6. No variant goes missing: each is in the download, or on its list of exceptions.
 7. Only the studio's people can see or change its work.
 8. A color that's mapped to itself changes no fill, and pure white changes only if the mapping
-   lists it.
+   lists it or the shape is touched up.
 9. Touching shapes that were more than 6 apart on some channel never go out within 6 of each other
    on every channel, unless the exceptions say so.
+10. A touched-up shape goes out in exactly the chosen color, only once an art director has accepted
+    that, and the exceptions always say so.
+11. No touch-up gets a variant past rules 2, 3 and 4, whatever is uploaded later.
+12. A suggested color, once applied, leaves just `holds_left` holds, none naming that shape. No
+    palette color that would do so is left out.
 
 ## Other rules
 
@@ -42,13 +48,20 @@ None.
 - Lettering is read against every shape that it touches, apart from other lettering that has its
   color both before and after, as joined letters do.
 - Outside the cases in rule 4, lettering that was already too faint is held too.
-- Nobody may overrule a hold. The mapping, the variant or the limit has to change.
+- In rule 4, any shape that isn't lettering will do, even a thin underline, and there may be several.
+- Nobody may overrule a hold. The mapping, the variant, its touch-ups or the limit has to change.
 - A pair of shapes gets each hold or warning once. Its `shape` is the first of them to list the
   other, except that for contrast it's the lettering, if only one of them is.
+- Warnings about single shapes come first, in the order of the shapes, and then those about pairs.
+  A shape's `touched_up` comes before its `off_palette`.
 - Contrast is rounded down to two places, and a ratio that equals the limit passes.
-- A new mapping leaves a variant accepted if its colors come out the same. Otherwise it has to be
-  accepted again, unless the mapping is put back first. A higher limit can hold an accepted variant.
+- A new mapping leaves a variant accepted if its colors come out the same, even if it gains a warning.
+  Otherwise it has to be accepted again, unless the mapping is put back first. A higher limit can
+  hold an accepted variant.
 - Uploading a variant again ends its acceptance, unless nothing in it changed.
+- Any change to a variant's touch-ups ends its acceptance, and putting them back doesn't restore it.
+  It changes the fingerprint too, even if every color stays the same.
+- If a list of touch-ups names a shape twice, the second is the one at fault, even with the same fill.
 - A download shows the library as it was when the download began, and may take ten minutes at most.
 - A server has one studio, so everyone who has an account sees every library. A designer may delete
   any variant, even an accepted one.
