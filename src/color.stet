@@ -6,6 +6,7 @@ import colors
 pub data Color { red: u8, green: u8, blue: u8 }
 
 pub const white = Color { red: 255, green: 255, blue: 255 }
+pub const black = Color { red: 0, green: 0, blue: 0 }
 
 pub Color is Shown {
   fn text(self) -> Text { "#{codec.hex([@red, @green, @blue])}" }

@@ -1,4 +1,4 @@
-import ./samples { black, gold, hex, navy }
+import ./samples { gold, hex, navy }
 
 test "a color is read in either case, and written in lower case" {
   expect Color.read("#1B3a6B") == Color { red: 0x1b, green: 0x3a, blue: 0x6b }

@@ -1,6 +1,6 @@
 // A mapping from an old palette to a new one, and how a fill is recognized as an old color.
 import json { Json }
-import ./color { Color, Strength, Tolerance, white }
+import ./color { Color, Strength, Tolerance, black, white }
 import ./tints { Fit, best_fit, is_tint }
 
 pub data Replacement is Json { from: Color, to: Color }
@@ -16,6 +16,22 @@ fn has_no_repeats(colors: [Replacement]) -> Bool {
 }
 
 pub data Mapping is Json { colors: Replacements, tolerance: color.Tolerance = 6 }
+
+// The colors that a designer is offered for a touch-up.
+pub fn Mapping.palette(self) -> List<Color> {
+  claim every color: Color { result.has(color) == @is_in_palette(color) }
+  claim result.all_distinct(it => it)
+
+  var palette = List<Color>()
+  for entry in @colors { palette.push_unique(entry.to) }
+  palette.push_unique(white)
+  palette.push_unique(black)
+  palette
+}
+
+pub fn Mapping.is_in_palette(self, color: Color) -> Bool {
+  color == white or color == black or @colors.any(entry => entry.to == color)
+}
 
 pub type Likeness = exact | near | tint
 

@@ -1,6 +1,6 @@
 import ./color { white }
 import ./model { Paint, Plan, Reading }
-import ./samples { black, gold, hex, mapping_of, navy, teal }
+import ./samples { gold, hex, mapping_of, navy, teal }
 
 fn Mapping.turns(self, fill: Color) -> Color? { @recognize(fill).map(found => found.new_fill()) }
 
@@ -120,4 +120,11 @@ test "so is any color's tint" (
 ) {
   if other == from { return }
   check_against_model(mapping_of([(other, gold), (from, teal)], tolerance), from.tint(strength))
+}
+
+test "the palette is the new colors, then white and black, each at its first place only" {
+  expect mapping_of([(navy, teal)]).palette() == [teal, white, black]
+  expect mapping_of([(navy, gold), (gold, navy), (teal, gold), (white, white)]).palette()
+    == [gold, navy, white, black]
+  expect mapping_of([(navy, black), (gold, teal)]).palette() == [black, teal, white]
 }

@@ -10,7 +10,7 @@ pub const navy = hex("#1b3a6b")
 pub const gold = hex("#f2b705")
 pub const teal = hex("#0b5d5a")
 pub const red = hex("#b3261e")
-pub const black = hex("#000000")
+pub const black = color.black
 
 pub fn mapping_of(pairs: [(Color, Color)], tolerance: color.Tolerance = 6) -> Mapping {
   Mapping { colors: pairs.map(((from, to)) => Replacement { from, to }), tolerance }
