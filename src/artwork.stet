@@ -1,4 +1,6 @@
 // One variant's shapes, as they're described in JSON and as they're kept.
+part retouch
+
 import json { Json }
 import ./color { Color }
 import ./names { Name }
@@ -20,8 +22,16 @@ pub type Descriptions = List<Description>
     it.sum(shape => i128(shape.touches.size)) <= max_touches,
     "can list at most 2,000 touches in all"
 
-// `touches` has positions in the artwork's shapes.
-pub data Shape { name: Name, fill: Color, touches: List<Size>, locked: Bool, lettering: Bool }
+// `touches` has positions in the artwork's shapes. `fill` is always the uploaded one, and `touchup`
+// is the new fill, if a designer has chosen it.
+pub data Shape {
+  name: Name,
+  fill: Color,
+  touches: List<Size>,
+  locked: Bool,
+  lettering: Bool,
+  touchup: Color? = none,
+} where touchup is none or not locked
 
 // The shapes are in the order of their layers, as they were uploaded.
 pub data Artwork { shapes: List<Shape> }
@@ -59,7 +69,7 @@ pub fn Artwork.new(descriptions: Descriptions) -> Artwork {
       touches.push(other)
     }
 
-    shapes.push(Shape { name, fill, touches, locked, lettering })
+    shapes.push(Shape { name, fill, touches, locked, lettering, touchup: none })
   }
 
   Artwork { shapes }
@@ -69,6 +79,7 @@ spec fn is_read_from(shape: Shape, descriptions: [Description], at: Int) -> Bool
   descriptions.get(at) is some(given)
     and (shape.name, shape.fill) == (given.name, given.fill)
     and (shape.locked, shape.lettering) == (given.locked, given.lettering)
+    and shape.touchup is none
     and shape.touches.size == given.touches.size
     and every i in 0..given.touches.size {
       descriptions.get(shape.touches[i])?.name == given.touches[i]

@@ -1,4 +1,4 @@
-import ./samples { gold, navy, shape }
+import ./samples { gold, navy, shape, teal, touchup }
 
 test "an artwork is described just as it was uploaded" {
   uploaded: Descriptions = [
@@ -46,4 +46,29 @@ test "a variant has 1 to 500 shapes, and at most 2,000 touches" {
   expect Descriptions.of(List.filled(501, shape("dot", gold))) is none
   expect Descriptions.of(List.filled(499, dot) + [shape("dot", gold, ["a", "b", "c", "d", "e"])])
     is none
+}
+
+const badge: Descriptions = [
+  shape("ring", navy, ["dot"]),
+  shape("dot", gold),
+  Description { name: "partner", fill: gold, locked: true },
+]
+
+test "touch-ups replace the earlier ones, and are listed in the order of the shapes" {
+  (ring, dot) = (touchup("ring", teal), touchup("dot", gold))
+  both = Artwork(badge).with_touchups([dot, ring])
+  expect both.touchups() == [ring, dot] and both.as_uploaded() == badge
+  expect both.with_touchups([dot]).touchups() == [dot]
+  expect both.with_touchups([]) == Artwork(badge)
+}
+
+test "a touch-up can't name an unknown shape, a locked one, or one that's already listed" {
+  (name, fault) = each(
+    ("Ring", TouchupFault.unknown_shape),
+    ("partner", TouchupFault.locked_shape),
+    ("dot", TouchupFault.repeated_shape),
+  )
+
+  expect Artwork(badge)
+    .with_touchups([touchup("dot", gold), touchup(name, gold)]) fails BadTouchup { at: 1, fault }
 }

@@ -33,7 +33,8 @@ pub fn Mapping.is_in_palette(self, color: Color) -> Bool {
   color == white or color == black or @colors.any(entry => entry.to == color)
 }
 
-pub type Likeness = exact | near | tint
+// How a fill came by its new color. A mapping finds only the first three.
+pub type Likeness = exact | near | tint | touchup
 
 // A fill that's recognized as `from` at some strength, which is 100 unless it's a tint. `error` is
 // how far the fill is from that.
@@ -110,6 +111,7 @@ pub fn Mapping.recognize(self, fill: Color) -> Match? {
       :near => found.strength == 100 and 0 < found.error <= @tolerance
       :tint => is_tint(fill, found.from, found.strength, @tolerance)
         and every entry in @colors { fill.distance(entry.from) > @tolerance }
+      :touchup => false
     }
   }
 

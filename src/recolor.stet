@@ -1,4 +1,4 @@
-// What a mapping does to a variant's fills.
+// What a mapping and a designer's touch-ups do to a variant's fills.
 import json { Json }
 import ./artwork { Artwork, Shape }
 import ./color { Color, Strength, Tolerance }
@@ -10,9 +10,9 @@ pub fn new_fills(artwork: Artwork, mapping: Mapping) -> List<Color> {
   claim result.size == artwork.shapes.size
   claim every at, shape in artwork.shapes { is_mapped_once(shape, mapping, result[at]) }
 
-  // A fill changes only if it's like a color that the client is giving up.
+  // Unless it's touched up, a fill changes only if it's like a color that the client is giving up.
   claim every at, shape in artwork.shapes {
-    result[at] == shape.fill or any entry in mapping.colors {
+    shape.touchup is not none or result[at] == shape.fill or any entry in mapping.colors {
       entry.to != entry.from and is_like(shape.fill, entry.from, mapping.tolerance)
     }
   }
@@ -22,6 +22,7 @@ pub fn new_fills(artwork: Artwork, mapping: Mapping) -> List<Color> {
 
 pub spec fn is_mapped_once(shape: Shape, mapping: Mapping, fill: Color) -> Bool {
   if shape.locked { return fill == shape.fill }
+  if shape.touchup is some(chosen) { return fill == chosen }
   fill == (mapping.recognize(shape.fill).map(found => found.new_fill()) else shape.fill)
     and every entry in mapping.colors {
       if entry.from == shape.fill { fill == entry.to }
@@ -34,19 +35,24 @@ spec fn is_like(fill: Color, base: Color, tolerance: Tolerance) -> Bool {
 }
 
 fn new_fill(shape: Shape, mapping: Mapping) -> Color {
+  shape.touchup else mapped_fill(shape, mapping)
+}
+
+// The fill that a shape gets if it isn't touched up.
+pub fn mapped_fill(shape: Shape, mapping: Mapping) -> Color {
   if shape.locked { return shape.fill }
   found = mapping.recognize(shape.fill) else return shape.fill
   found.new_fill()
 }
 
-// A fill that's replaced, and the old color that it was recognized as.
+// A fill that's replaced, and the old color that it was recognized as, unless it's touched up.
 pub data Change is Json {
   shape: Text,
   from: Color,
   to: Color,
-  old_color: Color,
+  old_color: Color? = none,
   likeness: Likeness,
-  strength: Strength,
+  strength: Strength? = none,
 }
 
 pub fn changes(artwork: Artwork, mapping: Mapping) -> List<Change> {
@@ -78,6 +84,10 @@ pub fn changes(artwork: Artwork, mapping: Mapping) -> List<Change> {
   artwork.shapes.filter_map(shape => {
     to = new_fill(shape, mapping)
     if to == shape.fill { return none }
+    if shape.touchup is not none {
+      return Change { shape: shape.name, from: shape.fill, to, likeness: :touchup }
+    }
+
     found = mapping.recognize(shape.fill) else panic("only a recognized fill is replaced")
     Change {
       shape: shape.name,
@@ -91,15 +101,21 @@ pub fn changes(artwork: Artwork, mapping: Mapping) -> List<Change> {
 }
 
 spec fn is_replaced(shape: Shape, mapping: Mapping) -> Bool {
+  if shape.touchup is some(chosen) { return chosen != shape.fill }
   not shape.locked
     and mapping.recognize(shape.fill) is some(found)
     and found.new_fill() != shape.fill
 }
 
 spec fn is_change_of(change: Change, shape: Shape, mapping: Mapping) -> Bool {
+  if shape.touchup is some(to) {
+    return change == Change { shape: shape.name, from: shape.fill, to, likeness: :touchup }
+  }
+
   mapping.recognize(shape.fill) is some(found)
     and change.shape == shape.name
     and (change.from, change.to) == (shape.fill, found.new_fill())
-    and (change.old_color, change.likeness, change.strength)
-      == (found.from, found.likeness, found.strength)
+    and change.old_color == found.from
+    and change.likeness == found.likeness
+    and change.strength == found.strength
 }

@@ -2,7 +2,7 @@ import ./artwork { Description }
 import ./color { white }
 import ./model { Ink, Paint, Plan }
 import ./palette { Replacement }
-import ./samples { gold, hex, mapping_of, navy, shape, teal }
+import ./samples { gold, hex, mapping_of, navy, shape, teal, touchup }
 
 test "two colors are swapped, with their tints, and a partner's mark is left alone" {
   artwork = Artwork([
@@ -54,4 +54,14 @@ test "keeping one more color gives no fill a color that it wouldn't have had" (
   expect new_fills(artwork, keeping) is [fill]
     and (fill == paint.color()
       or [fill] == new_fills(artwork, Mapping { ..planned, colors: others }))
+}
+
+test "a touch-up is never mapped, and is a replacement unless it's the uploaded fill" {
+  artwork = Artwork([shape("field", navy), shape("cloud", white), shape("sun", gold)])
+    .with_touchups([touchup("field", navy), touchup("cloud", gold)])
+  swap = mapping_of([(navy, gold), (gold, navy)])
+  expect new_fills(artwork, swap) == [navy, gold, navy]
+  expect changes(artwork, swap) is [cloud, sun]
+    and sun.likeness is :exact
+    and cloud == Change { shape: "cloud", from: white, to: gold, likeness: :touchup }
 }

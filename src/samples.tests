@@ -1,5 +1,5 @@
 // Values that several modules' tests share.
-import ./artwork { Description }
+import ./artwork { Description, Touchup }
 import ./color { Color }
 import ./names { Name }
 import ./palette { Mapping, Replacement }
@@ -23,3 +23,5 @@ pub fn shape(name: Name, fill: Color, touches: List<Name> = []) -> Description {
 pub fn lettering(name: Name, fill: Color, touches: List<Name> = []) -> Description {
   Description { name, fill, touches, lettering: true }
 }
+
+pub fn touchup(shape_name: Name, fill: Color) -> Touchup { Touchup { shape: shape_name, fill } }
