@@ -4,11 +4,14 @@ import ./artwork { Artwork, Shape }
 import ./color { Color, Contrast, contrast }
 import ./holds { LowContrast }
 import ./palette { Mapping }
+import ./recolor { is_mapped_once, mapped_fill }
 
 pub type Warning =
   | locked(Kept)     // A partner's mark keeps a color that the mapping would have replaced.
   | unmatched(Kept)  // The fill isn't like any old color, so it stays.
   | ambiguous(Guess)
+  | touched_up(Choice)
+  | off_palette(Kept)  // The touch-up isn't one of the palette's colors.
   | unchecked_lettering(Unchecked)
   | nearly_merged(NearMerge)
   | faint_lettering(LowContrast)
@@ -17,6 +20,9 @@ pub Warning is Json { tag = :member("kind") }
 
 pub data Kept { shape: Text, fill: Color }
 pub data Guess { shape: Text, fill: Color, taken_for: Color, also_fits: Color }
+
+// A touch-up, and the fill that its shape would get without it.
+pub data Choice { shape: Text, fill: Color, instead_of: Color }
 
 // Lettering that has nothing behind it, so that its contrast depends on where it's placed.
 pub data Unchecked { shape: Text }
@@ -59,6 +65,10 @@ fn shape_warnings(artwork: Artwork, mapping: Mapping, fills: [Color]) -> List<Wa
   var warnings = List<Warning>()
   for at, shape in artwork.shapes {
     if fill_warning(shape, mapping) is some(warning) { warnings.push(warning) }
+    if shape.touchup is some(fill) and not mapping.is_in_palette(fill) {
+      warnings.push(:off_palette(Kept { shape: shape.name, fill }))
+    }
+
     if shape.lettering and not is_checked[at] {
       warnings.push(:unchecked_lettering(Unchecked { shape: shape.name }))
     }
@@ -92,7 +102,15 @@ fn find_near_merges(artwork: Artwork, fills: [Color]) -> List<NearMerge> {
 }
 
 fn fill_warning(shape: Shape, mapping: Mapping) -> Warning? {
-  Shape { name, fill, locked, .. } = shape
+  Shape { name, fill, locked, touchup, .. } = shape
+  if touchup is some(chosen) {
+    return :touched_up(Choice {
+      shape: name,
+      fill: chosen,
+      instead_of: mapped_fill(shape, mapping),
+    })
+  }
+
   match mapping.recognize(fill) {
     none if locked => none
     none => :unmatched(Kept { shape: name, fill })
@@ -138,20 +156,28 @@ spec fn applies_to_shape(
 ) -> Bool {
   require fills.size == artwork.shapes.size and 0 <= at < fills.size
 
-  Shape { name, fill, locked, lettering, .. } = artwork.shapes[at]
+  Shape { name, fill, locked, lettering, touchup, .. } = artwork.shapes[at]
   match warning {
     :locked(kept) => kept == Kept { shape: name, fill }
       and locked
       and mapping.recognize(fill) is some(found)
       and found.new_fill() != fill
-    :unmatched(kept) =>
-      kept == Kept { shape: name, fill } and not locked and mapping.recognize(fill) is none
+    :unmatched(kept) => kept == Kept { shape: name, fill }
+      and not locked
+      and touchup is none
+      and mapping.recognize(fill) is none
     :ambiguous(guess) => guess.shape == name
       and guess.fill == fill
       and not locked
+      and touchup is none
       and mapping.recognize(fill) is some(found)
       and guess.taken_for == found.from
       and guess.also_fits == mapping.rival(fill, found)
+    :touched_up(choice) => choice.shape == name
+      and choice.fill == touchup
+      and is_mapped_once(Shape { ..artwork.shapes[at], touchup: none }, mapping, choice.instead_of)
+    :off_palette(kept) =>
+      kept.shape == name and kept.fill == touchup and not mapping.is_in_palette(kept.fill)
     :unchecked_lettering(unchecked) =>
       unchecked.shape == name and lettering and not holds.has_backdrop(artwork, fills, at)
     :nearly_merged(_) | :faint_lettering(_) => false

@@ -1,12 +1,15 @@
-import ./artwork { Description, Descriptions }
+import ./artwork { Description, Descriptions, Touchup }
 import ./color { white }
 import ./model { Plan, Remark, Row }
 import ./names { Name }
-import ./recolor
-import ./samples { black, gold, hex, lettering, mapping_of, navy, red, shape, teal }
+import ./samples { black, gold, hex, lettering, mapping_of, navy, red, shape, teal, touchup }
 
-fn warnings_for(shapes: Descriptions, pairs: [(Color, Color)]) -> List<Warning> {
-  (artwork, mapping) = (Artwork(shapes), mapping_of(pairs))
+fn warnings_for(
+  shapes: Descriptions,
+  pairs: [(Color, Color)],
+  touchups: [Touchup] = [],
+) -> List<Warning> {
+  (artwork, mapping) = (Artwork(shapes).with_touchups(touchups), mapping_of(pairs))
   find_warnings(artwork, mapping, recolor.new_fills(artwork, mapping), 4.5)
 }
 
@@ -70,6 +73,29 @@ test "a kept color's result is the uploaded fill, in judging what's ambiguous" {
   expect warnings_for([shape("dot", fill)], [(navy, navy), (other, each(other, fill))]).is_empty()
   expect warnings_for([shape("dot", fill)], [(navy, other), (other, other)])
     == [:ambiguous(Guess { shape: "dot", fill, taken_for: navy, also_fits: other })]
+}
+
+test "a touched-up shape is always mentioned, and never as unmatched or ambiguous" {
+  (gray, silver) = (hex("#7f7f7f"), hex("#bfbfbf"))
+  (uploaded, instead_of) = each((black, teal), (red, red), (silver, gold.tint(50)), (white, white))
+  fill = each(teal, gold, white, black)
+  pairs = [(black, teal), (gray, gold)]
+  expect warnings_for([shape("rule", uploaded)], pairs, [touchup("rule", fill)])
+    == [:touched_up(Choice { shape: "rule", fill, instead_of })]
+}
+
+test "an old color, and a near match or a tint of a new one, are off the palette" {
+  fill = each(navy, hex("#0b5d5b"), teal.tint(50))
+  expect warnings_for([shape("dot", navy)], [(navy, teal)], [touchup("dot", fill)]) == [
+    :touched_up(Choice { shape: "dot", fill, instead_of: teal }),
+    :off_palette(Kept { shape: "dot", fill }),
+  ]
+}
+
+test "a touch-up can make two shapes all but merge" {
+  shapes: Descriptions = [shape("ring", navy, ["dot"]), shape("dot", red)]
+  expect warnings_for(shapes, [(navy, teal)], [touchup("dot", hex("#0b5d5b"))])
+    is [:touched_up(_), :off_palette(_), :nearly_merged(_)]
 }
 
 test "lettering is mentioned if there's nothing to read it against" {
