@@ -17,6 +17,7 @@ import ./libraries
 import ./previews
 import ./state { database }
 import ./studio
+import ./touchups
 import ./variants
 
 fn add_routes(edit router: http.Router<Text>) {
@@ -24,6 +25,7 @@ fn add_routes(edit router: http.Router<Text>) {
   studio.add_routes(edit router)
   libraries.add_routes(edit router)
   variants.add_routes(edit router)
+  touchups.add_routes(edit router)
   previews.add_routes(edit router)
   acceptances.add_routes(edit router)
   downloads.add_routes(edit router)

@@ -4,10 +4,10 @@ import tasks
 import server/access_test { Customer }
 import server/request_search
 import server/scenarios { Reply, TestClient, anonymous, as_user, kill, start }
-import ./artwork { Description }
+import ./artwork { Description, Touchup }
 import ./color { Color, Contrast, white }
 import ./model { Plan, Remark, Row }
-import ./samples { black, gold, hex, lettering, mapping_of, navy, red, shape, teal }
+import ./samples { black, gold, hex, lettering, mapping_of, navy, red, shape, teal, touchup }
 
 with scenarios
 
@@ -516,6 +516,164 @@ test "a variant that's accepted during a download is on just one of its lists" {
   })
 }
 
+fn touch_up(caller: TestClient, library: Str, name: Str, touchups: List<Touchup>) -> Reply {
+  caller.put("{library}/variants/{name}/touchups", json.object().put("touchups", touchups).finish())
+}
+
+fn touchups_of(caller: TestClient, library: Str, name: Str) -> List<Touchup> {
+  json.decode<List<Touchup>>(caller.get("{library}/variants/{name}/touchups").json_at("touchups"))
+}
+
+// Its palette is gold, navy, white and black.
+const swap: List<(Color, Color)> = [(navy, gold), (gold, navy), (red, gold), (white, white)]
+
+// Runs the scene as a designer, with a library that has this logo and the mapping above.
+fn with_swapped(logo: Logo, scene: fn(TestClient, Str)) {
+  with_server(() => {
+    dan = hire("dan", "designer")
+    library = new_library(dan)
+    _ = upload(dan, library, [logo])
+    set_mapping(dan, library, swap)
+    scene(dan, library)
+  })
+}
+
+const word_in_navy = `{"kind":"touched_up","shape":"word","fill":"#1b3a6b","instead_of":"#ffffff"}`
+
+test "a touch-up lifts a hold, outlasts a crash, and goes out with a warning" {
+  with_swapped(wordmark, (dan, library) => {
+    path = "{library}/variants/wordmark"
+    expect dan.get("{path}/preview").json_at("holds.0.contrast") == "1.81"
+    expect touch_up(dan, library, "wordmark", [touchup("word", navy)]).status() == 204
+    shown = dan.get("{path}/preview")
+    expect shown.text_at("status") == "ready" and shown.json_at("warnings") == "[{word_in_navy}]"
+    expect shown.json_at("replacements")
+      == `[{"shape":"field","from":"#1b3a6b","to":"#f2b705","old_color":"#1b3a6b","likeness":"exact","strength":100},{"shape":"word","from":"#ffffff","to":"#1b3a6b","likeness":"touchup"}]`
+    expect dan.get("{library}/download").json_at("variants") == "[]"
+
+    expect accept(log_in("olga"), library, "wordmark").status() == 204
+    kill()
+    start([])
+    file = dan.get("{library}/download")
+    expect file.json_at("variants.0.shapes")
+      == json.encode([shape("field", gold), lettering("word", navy, ["field"])])
+    expect file.json_at("exceptions.0.warnings") == "[{word_in_navy}]"
+    expect dan.get(path).body == json.encode(wordmark)
+    expect dan.get("{path}/touchups").body == `{"touchups":[{"shape":"word","fill":"#1b3a6b"}]}`
+  })
+}
+
+test "a touch-up outlasts a new mapping, and changing it ends the acceptance for good" {
+  with_swapped(wordmark, (dan, library) => {
+    (olga, path) = (log_in("olga"), "{library}/variants/wordmark/preview")
+    _ = touch_up(dan, library, "wordmark", [touchup("word", navy)])
+    seen = fingerprint(olga, library, "wordmark")
+    _ = accept_as_seen(olga, library, "wordmark", seen)
+    expect touch_up(dan, library, "wordmark", [touchup("word", navy)]).status() == 204
+    expect status_of(dan, library, "wordmark") == "accepted"
+
+    set_mapping(dan, library, [(navy, gold), (gold, teal), (red, gold), (white, white)])
+    off_palette = `{"kind":"off_palette","shape":"word","fill":"#1b3a6b"}`
+    file = dan.get("{library}/download")
+    expect file.text_at("variants.0.shapes.1.fill") == "#1b3a6b"
+    expect file.json_at("exceptions.0.warnings") == "[{word_in_navy},{off_palette}]"
+
+    _ = touch_up(dan, library, "wordmark", [touchup("word", black)])
+    expect status_of(dan, library, "wordmark") == "ready"
+    expect accept_as_seen(olga, library, "wordmark", seen).text_at("error") == "preview_changed"
+    _ = touch_up(dan, library, "wordmark", [touchup("word", navy)])
+    expect status_of(dan, library, "wordmark") == "ready"
+    _ = touch_up(dan, library, "wordmark", [])
+    expect dan.get(path).json_at("holds.0.contrast") == "1.81"
+  })
+}
+
+test "the same touch-ups in another order keep the acceptance, and one more ends it" {
+  with_swapped(badge, (dan, library) => {
+    (olga, ring, sun) = (log_in("olga"), touchup("ring", gold), touchup("sun", navy))
+    _ = touch_up(dan, library, "badge", [ring])
+    seen = fingerprint(olga, library, "badge")
+    expect accept_as_seen(olga, library, "badge", seen).status() == 204
+
+    // The mapping already made the sun navy.
+    _ = touch_up(dan, library, "badge", [ring, sun])
+    expect status_of(dan, library, "badge") == "ready"
+    expect accept_as_seen(olga, library, "badge", seen).text_at("error") == "preview_changed"
+
+    _ = accept(olga, library, "badge")
+    expect touch_up(dan, library, "badge", [sun, ring]).status() == 204
+    expect status_of(dan, library, "badge") == "accepted"
+    expect touchups_of(dan, library, "badge") == [ring, sun]
+  })
+}
+
+test "a touch-up can cause a hold" {
+  with_swapped(wordmark, (dan, library) => {
+    path = "{library}/variants/wordmark/preview"
+    _ = touch_up(dan, library, "wordmark", [touchup("word", hex("#777777"))])
+    shown = dan.get(path)
+    expect shown.json_at("holds")
+      == `[{"kind":"low_contrast","shape":"word","touches":"field","contrast":2.46,"was":11.26,"limit":4.50}]`
+    expect kinds(shown, "warnings") == ["touched_up", "off_palette"]
+
+    _ = touch_up(dan, library, "wordmark", [touchup("word", gold)])
+    expect kinds(dan.get(path), "holds") == ["merged", "low_contrast"]
+    expect accept(log_in("olga"), library, "wordmark").text_at("error") == "held"
+  })
+}
+
+fn kinds(shown: Reply, list: Str) -> List<Text> {
+  List.filled_by(shown.int_at("{list}.size"), i => shown.text_at("{list}.{i}.kind"))
+}
+
+test "a shape can be touched up to its uploaded fill" {
+  with_swapped(wordmark, (dan, library) => {
+    _ = touch_up(dan, library, "wordmark", [touchup("field", navy)])
+    shown = dan.get("{library}/variants/wordmark/preview")
+    expect shown.text_at("status") == "ready" and shown.json_at("replacements") == "[]"
+    expect shown.json_at("warnings")
+      == `[{"kind":"touched_up","shape":"field","fill":"#1b3a6b","instead_of":"#f2b705"}]`
+  })
+}
+
+test "a list of touch-ups with a mistake saves nothing, and says where the mistake is" {
+  with_swapped(badge, (dan, library) => {
+    _ = touch_up(dan, library, "badge", [touchup("sun", white)])
+    for name in ["moon", "partner", "ring"] {
+      refused = touch_up(dan, library, "badge", [touchup("ring", navy), touchup(name, navy)])
+      expect refused.status() == 400 and refused.text_at("field") == "touchups[1].shape"
+    }
+
+    path = "{library}/variants/badge/touchups"
+    bad_color = dan.put(path, `{"touchups":[{"shape":"ring","fill":"navy"}]}`)
+    expect bad_color.status() == 400 and bad_color.text_at("field") == "touchups[0].fill"
+    for body in [`{}`, `{"touchups":null}`] { expect dan.put(path, body).status() == 400 }
+    expect touchups_of(dan, library, "badge") == [touchup("sun", white)]
+    expect touch_up(dan, library, "other", []).status() == 404
+  })
+}
+
+test "a touch-up needs no mapping, and goes when its variant is deleted" {
+  with_server(() => {
+    dan = hire("dan", "designer")
+    library = new_library(dan)
+    (lone, path) =
+      (Logo { name: "lone", shapes: [shape("stray", hex("#2e8b57"))] }, "{library}/variants/lone")
+    _ = upload(dan, library, [lone])
+    expect touch_up(dan, library, "lone", [touchup("stray", navy)]).status() == 204
+    expect touchups_of(dan, library, "lone") == [touchup("stray", navy)]
+
+    set_mapping(dan, library, swap)
+    expect dan.get("{path}/preview").json_at("warnings")
+      == `[{"kind":"touched_up","shape":"stray","fill":"#1b3a6b","instead_of":"#2e8b57"}]`
+
+    _ = dan.delete(path)
+    _ = upload(dan, library, [lone])
+    expect touchups_of(dan, library, "lone").is_empty()
+    expect kinds(dan.get("{path}/preview"), "warnings") == ["unmatched"]
+  })
+}
+
 // This runs many times, each with a crash, a power loss, a full disk or a failed sync somewhere.
 test "whatever fails, an upload is saved whole or not at all, and what's acknowledged is kept" {
   with_server(() => {
@@ -547,8 +705,9 @@ fn set_up_team(name: Str) -> Customer {
   library = "/libraries/{designer.post("/libraries", json.object().put("name", name).finish()).text_at("id")}"
   _ = upload(designer, library, [Logo { ..wordmark, name }, badge])
   set_mapping(designer, library, [(navy, teal)])
+  _ = touch_up(designer, library, name, [touchup("word", white)])
   _ = accept(director, library, name)
-  for path in ["", "/preview"] { _ = designer.get("{library}/variants/{name}{path}") }
+  for path in ["", "/preview", "/touchups"] { _ = designer.get("{library}/variants/{name}{path}") }
   passwords =
     json.object().put("old_password", "{name}.spare password").put("password", "only mine now")
   _ = hire("{name}.spare", "designer").put("/password", passwords.finish())

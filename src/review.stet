@@ -44,12 +44,18 @@ pub fn Variant.review(self, rollover: Rollover) -> Review {
   Review { fills, holds, status }
 }
 
-// Stands for the shapes and their colors, before and after. A preview shows it, and an art director
-// sends it back, so that they can't accept something that changed after they looked.
+// Stands for the shapes, their touch-ups and their colors, before and after. A preview shows it,
+// and an art director sends it back, so that they can't accept something that changed after they
+// looked.
 pub fn Variant.fingerprint(self, fills: [Color]) -> Text {
   require fills.size == @artwork.shapes.size
 
-  codec.hex(sha256.sha256(json.encode(@artwork.as_uploaded()) + json.encode(fills)))
+  var seen = json.encode(@artwork.as_uploaded()) + json.encode(fills)
+
+  // An empty list adds nothing, so that fingerprints from before there were touch-ups still hold.
+  touchups = @artwork.touchups()
+  if not touchups.is_empty() { seen.add(json.encode(touchups)) }
+  codec.hex(sha256.sha256(seen))
 }
 
 pub type Refusal = preview_changed | held

@@ -1,5 +1,6 @@
+import ./artwork { Touchup }
 import ./color { white }
-import ./samples { black, gold, hex, lettering, mapping_of, navy, shape, teal }
+import ./samples { black, gold, hex, lettering, mapping_of, navy, shape, teal, touchup }
 
 fn logo() -> Variant {
   Variant { artwork: Artwork([shape("field", navy), lettering("word", white, ["field"])]) }
@@ -72,4 +73,16 @@ test "a fingerprint changes with each thing that an art director sees" {
   expect Variant { artwork: Artwork([field, changed]) }.fingerprint([teal, white]) != seen
   expect Variant { artwork: Artwork([word, field]) }.fingerprint([white, teal]) != seen
   expect logo().fingerprint([teal, gold]) != seen and logo().fingerprint([gold, white]) != seen
+}
+
+test "a fingerprint changes with a touch-up, even one that changes no color" {
+  lists: List<List<Touchup>> = [[], [touchup("field", teal)], [touchup("word", white)]]
+  seen = lists.map(touchups => {
+    Variant { artwork: logo().artwork.with_touchups(touchups) }.seen_in(navy_to(teal))
+  })
+
+  expect Set.of(seen).size == 3
+
+  // This is what the build before touch-ups gave.
+  expect seen[0] == "3990c7bb39286e3f64571482e9e38597a1ee22808edff5614346516025c82307"
 }
