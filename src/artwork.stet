@@ -56,6 +56,7 @@ pub fn Artwork.new(descriptions: Descriptions) -> Artwork {
   }
 
   claim succeeds == is_well_formed(descriptions)
+  claim if succeeds { result.has_distinct_names() }
 
   positions = positions_by_name(descriptions)
   var shapes = List<Shape>()
@@ -99,6 +100,12 @@ spec fn is_well_formed(descriptions: [Description]) -> Bool {
 spec fn has_distinct_names(descriptions: [Description]) -> Bool {
   every at in 0..descriptions.size {
     every earlier in 0..at { descriptions[earlier].name != descriptions[at].name }
+  }
+}
+
+pub spec fn Artwork.has_distinct_names(self) -> Bool {
+  every at in 0..@shapes.size {
+    every earlier in 0..at { @shapes[earlier].name != @shapes[at].name }
   }
 }
 

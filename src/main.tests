@@ -102,10 +102,11 @@ test "variants are uploaded, replaced and removed by name, and outlast a crash" 
   with_server(() => {
     dan = hire("dan", "designer")
     library = new_library(dan)
-    expect upload(dan, library, [wordmark, badge]).body == `{"added":2,"replaced":0,"unchanged":0}`
+    expect upload(dan, library, [wordmark, badge]).body
+      == `{"added":2,"replaced":0,"unchanged":0,"dropped_touchups":0}`
     redrawn = Logo { ..badge, shapes: [shape("sun", gold)] }
     expect upload(dan, library, [wordmark, redrawn]).body
-      == `{"added":0,"replaced":1,"unchanged":1}`
+      == `{"added":0,"replaced":1,"unchanged":1,"dropped_touchups":0}`
 
     kill()
     start([])
@@ -671,6 +672,61 @@ test "a touch-up needs no mapping, and goes when its variant is deleted" {
     _ = upload(dan, library, [lone])
     expect touchups_of(dan, library, "lone").is_empty()
     expect kinds(dan.get("{path}/preview"), "warnings") == ["unmatched"]
+  })
+}
+
+test "an upload keeps a touch-up only while its shape is there, unlocked, with the same fill" {
+  with_swapped(wordmark, (dan, library) => {
+    (field, word, dot) =
+      (shape("field", navy), lettering("word", white, ["field"]), shape("dot", red))
+    (on_field, on_word) = (touchup("field", black), touchup("word", gold))
+    _ = touch_up(dan, library, "wordmark", [on_field, on_word])
+    expect dropped_by(dan, library, [word, field, dot]) == 0
+    expect touchups_of(dan, library, "wordmark") == [on_word, on_field]
+
+    expect dropped_by(dan, library, [Description { ..word, locked: true }, field, dot]) == 1
+    _ = accept(log_in("olga"), library, "wordmark")
+    expect dan.get("{library}/download").text_at("variants.0.shapes.0.fill") == "#ffffff"
+
+    expect dropped_by(dan, library, [word, shape("field", hex("#1c3a69")), dot]) == 1
+    expect touchups_of(dan, library, "wordmark").is_empty()
+  })
+}
+
+fn dropped_by(caller: TestClient, library: Str, shapes: List<Description>) -> Int {
+  upload(caller, library, [Logo { ..wordmark, shapes }]).int_at("dropped_touchups")
+}
+
+test "the same upload keeps touch-ups and their acceptance, and another counts all that it drops" {
+  with_swapped(wordmark, (dan, library) => {
+    _ = upload(dan, library, [badge])
+    _ = touch_up(dan, library, "wordmark", [touchup("word", navy)])
+    _ = touch_up(dan, library, "badge", [touchup("ring", white), touchup("sun", black)])
+    _ = accept(log_in("olga"), library, "wordmark")
+    expect upload(dan, library, [wordmark, badge]).body
+      == `{"added":0,"replaced":0,"unchanged":2,"dropped_touchups":0}`
+    expect status_of(dan, library, "wordmark") == "accepted"
+
+    renamed = [wordmark, badge].map(logo => Logo { ..logo, shapes: [shape("Word", white)] })
+    expect upload(dan, library, renamed).int_at("dropped_touchups") == 3
+  })
+}
+
+test "an acceptance never covers a touch-up that's made at the same time, and no upload loses it" {
+  with_swapped(wordmark, (dan, library) => {
+    olga = log_in("olga")
+    _ = touch_up(dan, library, "wordmark", [touchup("word", navy)])
+    seen = fingerprint(olga, library, "wordmark")
+    simulate(only: [], () => {
+      _ = tasks.map_index(3, i => match i {
+        0 => expect accept_as_seen(olga, library, "wordmark", seen).status() is 204 | 409
+        1 => expect touch_up(dan, library, "wordmark", [touchup("word", black)]).status() == 204
+        else => expect upload(dan, library, [wordmark]).int_at("unchanged") == 1
+      })
+    })
+
+    expect status_of(dan, library, "wordmark") == "ready"
+    expect touchups_of(dan, library, "wordmark") == [touchup("word", black)]
   })
 }
 

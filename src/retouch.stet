@@ -16,6 +16,8 @@ pub fn Artwork.touchups(self) -> List<Touchup> {
   @shapes.filter_map(shape => Touchup { shape: shape.name, fill: try shape.touchup })
 }
 
+pub fn Artwork.touchup_count(self) -> Int { @shapes.count(shape => shape.touchup is not none) }
+
 // Returns the artwork with these touch-ups in place of any that it had.
 pub fn Artwork.with_touchups(self, touchups: [Touchup]) -> Artwork {
   claim succeeds == every at in 0..touchups.size { @is_allowed(touchups, at) }
@@ -54,6 +56,44 @@ spec fn Artwork.is_allowed(self, touchups: [Touchup], at: Int) -> Bool {
     and (any shape in @shapes { shape.name == touchup.shape })
     and (every shape in @shapes { shape.name != touchup.shape or not shape.locked })
     and every earlier in 0..at { touchups[earlier].shape != touchup.shape }
+}
+
+// Returns a new upload with those of the earlier one's touch-ups that still fit.
+pub fn Artwork.with_touchups_of(self, earlier: Artwork) -> Artwork {
+  claim result.is_drawn_like(self)
+
+  // A touch-up never lands on another shape.
+  claim every shape in result.shapes {
+    shape.touchup is none
+      or any was in earlier.shapes { is_still(was, shape) and shape.touchup == was.touchup }
+  }
+
+  // None that fits is lost.
+  claim if earlier.has_distinct_names() {
+    every shape in result.shapes {
+      every was in earlier.shapes {
+        if is_still(was, shape) { shape.touchup == was.touchup }
+      }
+    }
+  }
+
+  var chosen = Map<Str, (Color, Color)>()
+  for was in earlier.shapes {
+    if was.touchup is some(fill) { chosen[was.name] = (was.fill, fill) }
+  }
+
+  shapes = @shapes.map(shape => match chosen.get(shape.name) {
+    some((uploaded, fill)) if uploaded == shape.fill and not shape.locked => {
+      Shape { ..shape, touchup: fill }
+    }
+    else => Shape { ..shape, touchup: none }
+  })
+
+  Artwork { shapes }
+}
+
+spec fn is_still(was: Shape, shape: Shape) -> Bool {
+  shape.name == was.name and shape.fill == was.fill and not shape.locked
 }
 
 // The two differ at most in their touch-ups.

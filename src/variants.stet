@@ -19,24 +19,30 @@ pub fn add_routes(edit router: http.Router<Text>) {
 
 data Described is Json { name: VariantName, shapes: Descriptions }
 data Upload is Json { variants: List<Described> }
-data Uploaded is Json { added: Int, replaced: Int, unchanged: Int }
+data Uploaded is Json { added: Int, replaced: Int, unchanged: Int, dropped_touchups: Int }
 
-// Saves all of the variants or none. One with a name that's in use replaces the old one.
+// Saves all of the variants or none. One with a name that's in use replaces the old one, and keeps
+// the touch-ups that still fit.
 fn upload(caller: Designer, request: Request, id: Str, given: Upload) -> Response {
   artworks = request.compute(() => read_artworks(given))
   database.write(request, caller, (state, _) => {
     _ = state.library(id)
-    var counts = Uploaded { added: 0, replaced: 0, unchanged: 0 }
-    for name, artwork in artworks {
-      match state.variants.get((id, name)) {
-        none => counts.added += 1
-        some(saved) if saved.artwork != artwork => counts.replaced += 1
-        some(_) => {
-          counts.unchanged += 1
-          continue  // It keeps its acceptance.
-        }
+    var counts = Uploaded { added: 0, replaced: 0, unchanged: 0, dropped_touchups: 0 }
+    for name, uploaded in artworks {
+      saved = state.variants.get((id, name)) else {
+        counts.added += 1
+        state.variants.put((id, name), Variant { artwork: uploaded })
+        continue
       }
 
+      artwork = uploaded.with_touchups_of(saved.artwork)
+      if artwork == saved.artwork {
+        counts.unchanged += 1
+        continue  // It keeps its acceptance.
+      }
+
+      counts.replaced += 1
+      counts.dropped_touchups += saved.artwork.touchup_count() - artwork.touchup_count()
       state.variants.put((id, name), Variant { artwork })
     }
 
