@@ -1,6 +1,6 @@
 // The reasons to hold a recolored variant back: shapes that merge, and lettering that's too faint.
 // It also finds the faint lettering that's let out with a warning.
-part hold_rules
+part hold_rules, suggestions
 
 import json { Json }
 import ./artwork { Artwork, Shape }

@@ -663,6 +663,8 @@ test "a touch-up needs no mapping, and goes when its variant is deleted" {
     _ = upload(dan, library, [lone])
     expect touch_up(dan, library, "lone", [touchup("stray", navy)]).status() == 204
     expect touchups_of(dan, library, "lone") == [touchup("stray", navy)]
+    refused = dan.get("{path}/suggestions")
+    expect refused.status() == 409 and refused.text_at("error") == "no_mapping"
 
     set_mapping(dan, library, swap)
     expect dan.get("{path}/preview").json_at("warnings")
@@ -730,6 +732,73 @@ test "an acceptance never covers a touch-up that's made at the same time, and no
   })
 }
 
+data Advice is json.Json { shape: Text, fills: List<Color>, holds_left: Int }
+
+fn advice(name: Str, fills: List<Color>, holds_left: Int = 0) -> Advice {
+  Advice { shape: name, fills, holds_left }
+}
+
+fn suggestions_for(caller: TestClient, library: Str, name: Str) -> List<Advice> {
+  reply = caller.get("{library}/variants/{name}/suggestions")
+  json.decode_strict<List<Advice>>(reply.json_at("suggestions"))
+}
+
+test "colors are suggested for both shapes of a hold, with the other as it's touched up now" {
+  with_swapped(wordmark, (dan, library) => {
+    expect suggestions_for(dan, library, "wordmark")
+      == [advice("field", [navy, black]), advice("word", [navy, black])]
+    expect touchups_of(dan, library, "wordmark").is_empty()
+
+    _ = touch_up(dan, library, "wordmark", [touchup("word", navy)])
+    expect dan.get("{library}/variants/wordmark/suggestions").body == `{"suggestions":[]}`
+
+    _ = touch_up(dan, library, "wordmark", [touchup("word", hex("#777777"))])
+    expect suggestions_for(dan, library, "wordmark")
+      == [advice("field", [black]), advice("word", [navy, black])]
+  })
+}
+
+test "a suggestion counts the holds that it would leave, and is never for a locked shape" {
+  partner = Description { name: "partner", fill: gold, locked: true }
+  logo = Logo {
+    ..badge,
+    shapes: [shape("ring", navy, ["dot", "partner"]), shape("dot", red), partner],
+  }
+
+  with_swapped(logo, (dan, library) => {
+    expect kinds(dan.get("{library}/variants/badge/preview"), "holds") == ["merged", "merged"]
+    expect suggestions_for(dan, library, "badge")
+      == [advice("ring", [navy, white, black]), advice("dot", [navy, white, black], holds_left: 1)]
+
+    _ = touch_up(dan, library, "badge", [touchup("dot", white)])
+    expect suggestions_for(dan, library, "badge") == [advice("ring", [navy, black])]
+    expect touch_up(dan, library, "badge", [touchup("ring", navy), touchup("partner", navy)])
+        .status()
+      == 400
+    expect touchups_of(dan, library, "badge") == [touchup("dot", white)]
+  })
+}
+
+test "no palette color may do, though another color does" {
+  shapes: List<Description> = [
+    shape("panel", navy),
+    Description { ..lettering("light", white, ["panel"]), locked: true },
+    Description { ..lettering("dark", black, ["panel"]), locked: true },
+  ]
+
+  with_swapped(Logo { name: "lockup", shapes }, (dan, library) => {
+    path = "{library}/variants/lockup/preview"
+    expect dan.get(path).json_at("holds")
+      == `[{"kind":"low_contrast","shape":"light","touches":"panel","contrast":1.81,"was":11.26,"limit":4.50}]`
+    expect suggestions_for(dan, library, "lockup") == [advice("panel", [])]
+
+    _ = touch_up(dan, library, "lockup", [touchup("panel", hex("#767676"))])
+    shown = dan.get(path)
+    expect shown.text_at("status") == "ready"
+    expect kinds(shown, "warnings") == ["touched_up", "off_palette"]
+  })
+}
+
 // This runs many times, each with a crash, a power loss, a full disk or a failed sync somewhere.
 test "whatever fails, an upload is saved whole or not at all, and what's acknowledged is kept" {
   with_server(() => {
@@ -763,7 +832,10 @@ fn set_up_team(name: Str) -> Customer {
   set_mapping(designer, library, [(navy, teal)])
   _ = touch_up(designer, library, name, [touchup("word", white)])
   _ = accept(director, library, name)
-  for path in ["", "/preview", "/touchups"] { _ = designer.get("{library}/variants/{name}{path}") }
+  for path in ["", "/preview", "/touchups", "/suggestions"] {
+    _ = designer.get("{library}/variants/{name}{path}")
+  }
+
   passwords =
     json.object().put("old_password", "{name}.spare password").put("password", "only mine now")
   _ = hire("{name}.spare", "designer").put("/password", passwords.finish())

@@ -4,7 +4,7 @@ import json { Json }
 import sha256
 import ./artwork { Artwork, Description, Descriptions }
 import ./color { Color, Contrast, contrast }
-import ./holds { Hold, find_holds, is_sound }
+import ./holds { Hold, Suggestion, find_holds, find_suggestions, is_sound }
 import ./palette { Mapping }
 import ./recolor { is_mapped_once, new_fills }
 
@@ -42,6 +42,11 @@ pub fn Variant.review(self, rollover: Rollover) -> Review {
   }
 
   Review { fills, holds, status }
+}
+
+pub fn Variant.suggestions(self, rollover: Rollover) -> List<Suggestion> {
+  fills = new_fills(@artwork, rollover.mapping)
+  find_suggestions(@artwork, fills, rollover.mapping.palette(), rollover.limit)
 }
 
 // Stands for the shapes, their touch-ups and their colors, before and after. A preview shows it,
