@@ -6,7 +6,7 @@ import server/request_search
 import server/scenarios { Reply, TestClient, anonymous, as_user, kill, start }
 import ./artwork { Description, Touchup }
 import ./color { Color, Contrast, white }
-import ./model { Plan, Remark, Row }
+import ./model { Advice, Plan, Remark, Retouch, Row }
 import ./samples { black, gold, hex, lettering, mapping_of, navy, red, shape, teal, touchup }
 
 with scenarios
@@ -732,8 +732,6 @@ test "an acceptance never covers a touch-up that's made at the same time, and no
   })
 }
 
-data Advice is json.Json { shape: Text, fills: List<Color>, holds_left: Int }
-
 fn advice(name: Str, fills: List<Color>, holds_left: Int = 0) -> Advice {
   Advice { shape: name, fills, holds_left }
 }
@@ -868,6 +866,9 @@ type WholeLimit = Int where 1 <= it <= 7
 
 type Step =
   | draw(Slot, Row)
+  | flip(Slot)
+  | toggle_lock(Slot)
+  | retouch(Slot, Retouch)
   | map(Plan)
   | set_limit(WholeLimit)
   | sign_off(Slot)
@@ -876,23 +877,54 @@ type Step =
 
 data Model {
   drawn: Map<Slot, List<Description>> = Map(),
+  touched: Map<Slot, List<Touchup>> = Map(),
   signed_off: Map<Slot, List<Description>> = Map(),
   plan: Plan,
   limit: Contrast = 4.5,
 }
 
+fn Model.touchups(self, slot: Slot) -> List<Touchup> { @touched.get(slot) else [] }
+
 fn Model.outcome(self, slot: Slot) -> model.Outcome? {
-  model.outcome(try @drawn.get(slot), @plan.mapping(), @limit)
+  model.outcome(try @drawn.get(slot), @touchups(slot), @plan.mapping(), @limit)
+}
+
+fn Model.draw(edit self, slot: Slot, shapes: List<Description>, caller: TestClient, library: Str) {
+  earlier = @drawn.get(slot) else []
+  kept = shapes.filter_map(given => {
+    if given.locked or not earlier.any(was => was.name == given.name and was.fill == given.fill) {
+      return none
+    }
+
+    @touchups(slot).first_where(it => it.shape == given.name)
+  })
+
+  expect upload(caller, library, [Logo { name: slot.name, shapes }]).int_at("dropped_touchups")
+    == @touchups(slot).size - kept.size
+  if earlier != shapes { _ = @signed_off.swap_remove(slot) }
+  @drawn[slot] = shapes
+  @touched[slot] = kept
 }
 
 // Takes the step in the model, and on the server.
 fn Model.take_step(edit self, step: Step, caller: TestClient, library: Str) {
   match step {
-    :draw(slot, row) => {
-      if @drawn.get(slot) != row.shapes() { _ = @signed_off.swap_remove(slot) }
-      @drawn[slot] = row.shapes()
-      expect upload(caller, library, [Logo { name: slot.name, shapes: row.shapes() }]).status()
-        == 200
+    :draw(slot, row) => @draw(slot, row.shapes(), caller, library)
+    :flip(slot) => {
+      shapes = @drawn.get(slot) else return
+      flipped = shapes.reversed().map(it => Description { ..it, touches: it.touches.reversed() })
+      @draw(slot, flipped, caller, library)
+    }
+    :toggle_lock(slot) => {
+      var shapes = copy @drawn.get(slot) else return
+      shapes[0].locked = not shapes[0].locked
+      @draw(slot, shapes, caller, library)
+    }
+    :retouch(slot, retouch) => {
+      touchups = retouch.of(@drawn.get(slot) else return)
+      if touchups != @touchups(slot) { _ = @signed_off.swap_remove(slot) }
+      @touched[slot] = touchups
+      expect touch_up(caller, library, slot.name, touchups.reversed()).status() == 204
     }
     :map(plan) => {
       @plan = plan
@@ -915,6 +947,7 @@ fn Model.take_step(edit self, step: Step, caller: TestClient, library: Str) {
       expect status == if @drawn.has(slot) { 204 } else { 404 }
     }
     :erase(slot) => {
+      _ = @touched.swap_remove(slot)
       _ = @signed_off.swap_remove(slot)
       status = caller.delete("{library}/variants/{slot.name}").status()
       expect status == if @drawn.swap_remove(slot) is none { 404 } else { 204 }
@@ -964,7 +997,7 @@ fn Model.replies(self) -> (Previews, Download) {
   (previews, file)
 }
 
-// Compares the previews and the download after every step, and returns all that the model showed.
+// Compares the replies after every step, and returns all the previews that the model showed.
 fn follow_steps(plan: Plan, steps: [Step]) -> List<Shown> {
   olga = log_in("olga")
 
@@ -982,6 +1015,13 @@ fn follow_steps(plan: Plan, steps: [Step]) -> List<Shown> {
     (previews, file) = expected.replies()
     expect json.decode<Previews>(olga.get("{library}/preview").body) == previews
     expect json.decode_strict<Download>(olga.get("{library}/download").body) == file
+    for slot, shapes in expected.drawn {
+      touchups = expected.touchups(slot)
+      expect touchups_of(olga, library, slot.name) == touchups
+      expect suggestions_for(olga, library, slot.name)
+        == model.suggestions(shapes, touchups, expected.plan.mapping(), expected.limit)
+    }
+
     seen.extend(previews.variants)
   }
 
@@ -1046,14 +1086,22 @@ test "they agree on every kind of match, hold and warning" {
       :set_limit(3),
       :sign_off(:first),
       :set_limit(2),
+      :retouch(:first, Retouch { paints: [:solid(:blue), :solid(:snow), none] }),
+      :sign_off(:first),
+      :draw(:first, two_tone),
+      :flip(:first),
+      :toggle_lock(:first),
+      :flip(:first),
+      :toggle_lock(:first),
     ])
 
     remarks = seen.flat_map(shown => shown.replacements + shown.holds + shown.warnings)
-    expect Set.of(remarks.filter_map(it => it.likeness)) == Set<Text>.of(["exact", "near", "tint"])
+    expect Set.of(remarks.filter_map(it => it.likeness))
+      == Set<Text>.of(["exact", "near", "tint", "touchup"])
     expect Set.of(seen.map(it => it.status)) == Set<Text>.of(["ready", "held", "accepted"])
     expect Set.of(remarks.filter_map(it => it.kind)) == Set<Text>.of([
       "merged", "low_contrast", "locked", "unmatched", "ambiguous", "unchecked_lettering",
-      "nearly_merged", "faint_lettering",
+      "nearly_merged", "faint_lettering", "touched_up", "off_palette",
     ])
   })
 }

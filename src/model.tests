@@ -1,7 +1,8 @@
-// A slow, plain model of what a mapping does to a variant, from the words of SPEC.md, NOTES.md and
-// README.md. It borrows the server's records for an upload, but calls none of its code.
+// A slow, plain model of what a mapping and touch-ups do to a variant, from the words of SPEC.md,
+// NOTES.md and README.md. It borrows the server's records for its input, but calls none of its
+// code.
 import json { Json }
-import ./artwork { Description }
+import ./artwork { Description, Touchup }
 import ./color { Color, Contrast, Tolerance, white }
 import ./names { Name }
 import ./palette { Mapping, Replacement }
@@ -116,6 +117,7 @@ pub data Remark is Json {
   limit: Contrast? = none,
   taken_for: Color? = none,
   also_fits: Color? = none,
+  instead_of: Color? = none,
 }
 
 // A variant under one mapping and one limit.
@@ -126,10 +128,29 @@ pub data Outcome {
   warnings: List<Remark> = [],
 }
 
-pub fn outcome(shapes: [Description], mapping: Mapping, limit: Contrast) -> Outcome {
+fn chosen_for(given: Description, touchups: [Touchup]) -> Color? {
+  touchups.last_where(touchup => touchup.shape == given.name)?.fill
+}
+
+pub fn outcome(
+  shapes: [Description],
+  touchups: [Touchup],
+  mapping: Mapping,
+  limit: Contrast,
+) -> Outcome {
   var outcome = Outcome { shapes: copy shapes }
   for at, given in shapes {
-    if best_reading(given.fill, mapping) is some(best)
+    if chosen_for(given, touchups) is some(to) {
+      outcome.shapes[at].fill = to
+      if to != given.fill {
+        outcome.replacements.push(Remark {
+          shape: given.name,
+          from: given.fill,
+          to,
+          likeness: "touchup",
+        })
+      }
+    } else if best_reading(given.fill, mapping) is some(best)
         and not given.locked
         and best.to != given.fill {
       outcome.shapes[at].fill = best.to
@@ -147,7 +168,17 @@ pub fn outcome(shapes: [Description], mapping: Mapping, limit: Contrast) -> Outc
   pairs = touching(shapes, outcome.shapes)
   outcome.holds = pairs.flat_map(pair => pair.holds(limit))
   for given in shapes {
-    if fill_warning(given, mapping) is some(warning) { outcome.warnings.push(warning) }
+    if chosen_for(given, touchups) is some(fill) {
+      warning = Remark { shape: given.name, fill }
+      instead_of = best_reading(given.fill, mapping)?.to else given.fill
+      outcome.warnings.push(Remark { ..warning, kind: "touched_up", instead_of })
+      if not palette(mapping).has(fill) {
+        outcome.warnings.push(Remark { ..warning, kind: "off_palette" })
+      }
+    } else if fill_warning(given, mapping) is some(warning) {
+      outcome.warnings.push(warning)
+    }
+
     is_checked = pairs.any(pair => (pair.a == given or pair.b == given) and not pair.is_joined())
     if given.lettering and not is_checked {
       outcome.warnings.push(Remark { shape: given.name, kind: "unchecked_lettering" })
@@ -163,6 +194,37 @@ pub fn outcome(shapes: [Description], mapping: Mapping, limit: Contrast) -> Outc
 
   outcome
 }
+
+fn palette(mapping: Mapping) -> List<Color> {
+  Set.of(mapping.colors.map(entry => entry.to) + [white, samples.black]).keys()
+}
+
+// A suggestion, as a client reads it.
+pub data Advice is Json { shape: Text, fills: List<Color>, holds_left: Int }
+
+// Tries each color as a touch-up, and judges the whole variant again.
+pub fn suggestions(
+  shapes: [Description],
+  touchups: List<Touchup>,
+  mapping: Mapping,
+  limit: Contrast,
+) -> List<Advice> {
+  holds = outcome(shapes, touchups, mapping, limit).holds
+  shapes.filter_map(given => {
+    holds_left = holds.count(hold => not hold.names(given))
+    if given.locked or holds_left == holds.size { return none }
+    fills = palette(mapping).filter(fill => {
+      after = outcome(shapes, touchups + [Touchup { shape: given.name, fill }], mapping, limit)
+      if after.holds.any(hold => hold.names(given)) { return false }
+      expect after.holds.size == holds_left
+      true
+    })
+
+    Advice { shape: given.name, fills, holds_left }
+  })
+}
+
+fn Remark.names(self, given: Description) -> Bool { @shape == given.name or @touches == given.name }
 
 fn fill_warning(given: Description, mapping: Mapping) -> Remark? {
   warning = Remark { shape: given.name, fill: given.fill }
@@ -329,4 +391,19 @@ pub fn Row.shapes(self) -> List<Description> {
       lettering: @parts[i] is :lettering | :locked_lettering,
     }
   })
+}
+
+// A touch-up for each shape of a row, or none.
+pub data Retouch { paints: [Paint?; 3] }
+
+// It leaves locked shapes out, since the tests of refusals cover those.
+pub fn Retouch.of(self, shapes: [Description]) -> List<Touchup> {
+  var touchups = List<Touchup>()
+  for at, given in shapes {
+    if @paints[at] is some(paint) and not given.locked {
+      touchups.push(Touchup { shape: given.name, fill: paint.color() })
+    }
+  }
+
+  touchups
 }

@@ -1,6 +1,6 @@
 import ./artwork { Description, Descriptions, Touchup }
 import ./color { white }
-import ./model { Plan, Remark, Row }
+import ./model { Plan, Advice, Remark, Retouch, Row }
 import ./names { Name }
 import ./samples { black, gold, hex, lettering, mapping_of, navy, red, shape, teal, touchup }
 
@@ -192,9 +192,28 @@ test "a partner's faint lettering is mentioned, and is held only against a shape
 test "holds and warnings are as the model says" (plan: Plan, row: Row, limit: Contrast) {
   (artwork, mapping) = (Artwork(row.shapes()), plan.mapping())
   fills = recolor.new_fills(artwork, mapping)
-  expected = model.outcome(row.shapes(), mapping, limit)
+  expected = model.outcome(row.shapes(), [], mapping, limit)
   expect json.decode<List<Remark>>(json.encode(holds.find_holds(artwork, fills, limit)))
     == expected.holds
   expect json.decode<List<Remark>>(json.encode(find_warnings(artwork, mapping, fills, limit)))
     == expected.warnings
+}
+
+test "with touch-ups, holds, warnings and suggestions are as the model says" (
+  plan: Plan,
+  row: Row,
+  retouch: Retouch,
+  limit: Contrast,
+) {
+  (touchups, mapping) = (retouch.of(row.shapes()), plan.mapping())
+  artwork = Artwork(row.shapes()).with_touchups(touchups)
+  fills = recolor.new_fills(artwork, mapping)
+  expected = model.outcome(row.shapes(), touchups, mapping, limit)
+  expect json.decode<List<Remark>>(json.encode(holds.find_holds(artwork, fills, limit)))
+    == expected.holds
+  expect json.decode<List<Remark>>(json.encode(find_warnings(artwork, mapping, fills, limit)))
+    == expected.warnings
+  suggestions = holds.find_suggestions(artwork, fills, mapping.palette(), limit)
+  expect json.decode<List<Advice>>(json.encode(suggestions))
+    == model.suggestions(row.shapes(), touchups, mapping, limit)
 }
