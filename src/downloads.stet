@@ -9,7 +9,7 @@ import ./holds { Hold, find_holds }
 import ./recolor { new_fills }
 import ./review { Rollover, Status, Variant }
 import ./state { database }
-import ./warnings { Warning, find_warnings }
+import ./warnings { Warning, find_warnings, mentions_touchup }
 
 pub fn add_routes(edit router: http.Router<Text>) {
   router.with(http.Options { time_limit: 10m, cpu: 20s }, group => {
@@ -48,6 +48,11 @@ fn exception(name: Str, variant: Variant, rollover: Rollover) -> Exception? {
 
   // Nobody is told that a variant is held without being told why.
   claim if result is some(listed) { (listed.status is :held) == (listed.holds.size > 0) }
+
+  // Nor does a touch-up go unmentioned.
+  claim every shape in variant.artwork.shapes {
+    shape.touchup is none or (result is some(listed) and mentions_touchup(listed.warnings, shape))
+  }
 
   review = variant.review(rollover)
   warnings = find_warnings(variant.artwork, rollover.mapping, review.fills, rollover.limit)

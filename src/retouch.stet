@@ -13,6 +13,12 @@ pub data BadTouchup { at: Size, fault: TouchupFault }
 
 // They're in the order of the shapes.
 pub fn Artwork.touchups(self) -> List<Touchup> {
+  claim every touchup: Touchup {
+    result.has(touchup) == any shape in @shapes {
+      shape.name == touchup.shape and shape.touchup == touchup.fill
+    }
+  }
+
   @shapes.filter_map(shape => Touchup { shape: shape.name, fill: try shape.touchup })
 }
 

@@ -91,6 +91,14 @@ pub fn Variant.release(self, rollover: Rollover) -> List<Description>? {
     }
   }
 
+  // A touched-up shape goes out in the chosen color, and a partner's mark as it was uploaded.
+  claim if result is some(out) {
+    every at, shape in @artwork.shapes {
+      (shape.touchup is none or shape.touchup == out[at].fill)
+        and (not shape.locked or shape.fill == out[at].fill)
+    }
+  }
+
   // Only its fills change. Each shape keeps its name, its lock, its lettering and its touches.
   claim if result is some(out) {
     every at, shape in out { @artwork.is_described(at, shape) }
@@ -120,10 +128,11 @@ pub fn Variant.release(self, rollover: Rollover) -> List<Description>? {
   if review.status is :accepted { @artwork.describe(review.fills) } else { none }
 }
 
-// From the upload to the download, a shape changes only in its fill, and a locked one not at all.
+// From the upload to the download, whatever is touched up, a shape changes only in its fill, and a
+// locked one not at all.
 pub proof fn only_fills_change(uploaded: Descriptions, variant: Variant, rollover: Rollover) {
   claim if Artwork(uploaded) returns artwork {
-    if artwork == variant.artwork and variant.release(rollover) is some(out) {
+    if variant.artwork.is_drawn_like(artwork) and variant.release(rollover) is some(out) {
       out.size == uploaded.size and every at, given in uploaded {
         out[at] == if given.locked { given } else { Description { ..given, fill: out[at].fill } }
       }

@@ -44,6 +44,9 @@ pub fn find_warnings(
     result.has(warning) == applies(warning, artwork, mapping, fills, limit)
   }
 
+  // No touch-up is silent.
+  claim every shape in artwork.shapes { mentions_touchup(result, shape) }
+
   near_merges = find_near_merges(artwork, fills).map(near => Warning.nearly_merged(near))
   faint = holds.find_faint_lettering(artwork, fills, limit).map(low => Warning.faint_lettering(low))
   shape_warnings(artwork, mapping, fills) + near_merges + faint
@@ -60,6 +63,8 @@ fn shape_warnings(artwork: Artwork, mapping: Mapping, fills: [Color]) -> List<Wa
       if applies_to_shape(warning, artwork, mapping, fills, at) { result.has(warning) }
     }
   }
+
+  claim every shape in artwork.shapes { mentions_touchup(result, shape) }
 
   is_checked = holds.checked_lettering(artwork, fills)
   var warnings = List<Warning>()
@@ -181,6 +186,12 @@ spec fn applies_to_shape(
     :unchecked_lettering(unchecked) =>
       unchecked.shape == name and lettering and not holds.has_backdrop(artwork, fills, at)
     :nearly_merged(_) | :faint_lettering(_) => false
+  }
+}
+
+pub spec fn mentions_touchup(warnings: [Warning], shape: Shape) -> Bool {
+  shape.touchup is none or any warning in warnings {
+    warning is :touched_up(choice) and choice.shape == shape.name and choice.fill == shape.touchup
   }
 }
 
