@@ -145,9 +145,14 @@ pub fn Artwork.contacts(self) -> List<(Size, Size)> {
   spec has_no_repeats = every shape in @shapes { shape.touches.all_distinct(it => it) }
   claim if has_no_repeats { result.all_distinct(it => it) }
 
+  claim result == @contacts_before(@shapes.size)
+
   var pairs = List<(Size, Size)>()
   for at, shape in @shapes {
+    invariant pairs == @contacts_before(at)
+
     for i, other in shape.touches {
+      invariant pairs == @contacts_before(at) + @first_listed(at, shape.touches[..i])
       invariant every (first, second) in pairs {
         first < at or (first == at and shape.touches[..i].has(second))
       }
@@ -158,6 +163,16 @@ pub fn Artwork.contacts(self) -> List<(Size, Size)> {
   }
 
   pairs
+}
+
+// The pairs that are first listed by the shapes before this position, in order.
+spec fn Artwork.contacts_before(self, end: Size) -> [(Size, Size)] {
+  if end == 0 or end > @shapes.size { return [] }
+  @contacts_before(end - 1) + @first_listed(end - 1, @shapes[end - 1].touches)
+}
+
+spec fn Artwork.first_listed(self, at: Size, others: [Size]) -> [(Size, Size)] {
+  others.filter(other => @is_first_to_list(at, other)).map(other => (at, other))
 }
 
 // The shape at `at` lists the other, which isn't an earlier shape that lists it back.

@@ -117,6 +117,25 @@ spec fn lists_faults(holds: [Hold], shapes: Pair, limit: Contrast) -> Bool {
       or any hold in holds { hold is :low_contrast(_) and is_about(hold, shapes, limit) })
 }
 
+proof fn faults_are_listed_both_ways(
+  holds: [Hold],
+  artwork: Artwork,
+  fills: [Color],
+  at: Size,
+  other: Size,
+  limit: Contrast,
+) {
+  require fills.size == artwork.shapes.size and at < fills.size and other < fills.size
+  require lists_faults(holds, pair(artwork, fills, at, other), limit)
+  claim lists_faults(holds, pair(artwork, fills, other, at), limit)
+
+  shapes = pair(artwork, fills, at, other)
+  prove pair(artwork, fills, other, at) == shapes.flipped()
+  prove every hold in holds {
+    is_about(hold, shapes, limit) == is_about(hold, shapes.flipped(), limit)
+  }
+}
+
 spec fn is_real(hold: Hold, artwork: Artwork, fills: [Color], limit: Contrast) -> Bool {
   require fills.size == artwork.shapes.size
 
@@ -127,6 +146,10 @@ spec fn is_real(hold: Hold, artwork: Artwork, fills: [Color], limit: Contrast) -
 
 spec fn Pair.fault_count(self, limit: Contrast) -> Int {
   (if @merges() { 1 } else { 0 }) + (if @is_held_as_faint(limit) { 1 } else { 0 })
+}
+
+spec fn Pair.faults_without(self, name: Str, limit: Contrast) -> Int {
+  if @a.name == name or @b.name == name { 0 } else { @fault_count(limit) }
 }
 
 // The two shapes are let out though they're too faint, and `low` says so.

@@ -1,9 +1,9 @@
 // The reasons to hold a recolored variant back: shapes that merge, and lettering that's too faint.
 // It also finds the faint lettering that's let out with a warning.
-part hold_rules, suggestions
+part hold_rules, suggestions, suggestion_rules
 
 import json { Json }
-import ./artwork { Artwork, Shape }
+import ./artwork { Artwork, Shape, touchups_change_no_contacts }
 import ./color { Color, Contrast, contrast }
 
 pub type Hold = merged(Merge) | low_contrast(LowContrast)
@@ -38,10 +38,34 @@ pub fn find_holds(artwork: Artwork, fills: [Color], limit: Contrast) -> List<Hol
   // There's just one for each fault.
   claim result.size == pairs(artwork, fills).sum(shapes => shapes.fault_count(limit))
 
+  // That's so of the holds that don't name some shape, too.
+  claim every name: Text {
+    result.count(hold => not hold.names(name))
+      == pairs(artwork, fills).sum(shapes => shapes.faults_without(name, limit))
+  }
+
   grounds = find_grounds(artwork)
   var holds = List<Hold>()
-  for (at, other) in artwork.contacts() {
+  contacts = artwork.contacts()
+  for i, (at, other) in contacts {
+    invariant every (first, second) in contacts[..i] {
+      lists_faults(holds, pair(artwork, fills, first, second), limit)
+    }
+
+    invariant every hold in holds { is_real(hold, artwork, fills, limit) }
+    invariant holds.size == pairs(artwork, fills)[..i].sum(shapes => shapes.fault_count(limit))
+    invariant every name: Text {
+      holds.count(hold => not hold.names(name))
+        == pairs(artwork, fills)[..i].sum(shapes => shapes.faults_without(name, limit))
+    }
+
     add_holds(edit holds, artwork, grounds, fills, at, other, limit)
+  }
+
+  prove every (at, other) in contacts {
+    lists_faults(holds, pair(artwork, fills, other, at), limit)
+  } by {
+    faults_are_listed_both_ways(holds, artwork, fills, at, other, limit)
   }
 
   holds
@@ -99,6 +123,11 @@ fn add_holds(
   proved require are_grounds(grounds, artwork)
   spec shapes = pair(artwork, fills, at, other)
   claim holds.size == (old holds).size + shapes.fault_count(limit)
+  claim every name: Text {
+    holds.count(hold => not hold.names(name))
+      == (old holds).count(hold => not hold.names(name)) + shapes.faults_without(name, limit)
+  }
+
   claim lists_faults(holds, shapes, limit)
   claim every hold in old holds { holds.has(hold) }
   claim every hold in holds { (old holds).has(hold) or is_about(hold, shapes, limit) }

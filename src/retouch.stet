@@ -110,3 +110,24 @@ pub spec fn Artwork.is_drawn_like(self, other: Artwork) -> Bool {
       and a.touches == b.touches
   }
 }
+
+pub proof fn touchups_change_no_contacts(a: Artwork, b: Artwork) {
+  require a.is_drawn_like(b)
+  claim a.contacts() == b.contacts()
+
+  same_contacts_before(a, b, a.shapes.size)
+}
+
+proof fn same_contacts_before(a: Artwork, b: Artwork, end: Size) {
+  require a.is_drawn_like(b) and end <= a.shapes.size
+  claim a.contacts_before(end) == b.contacts_before(end)
+
+  if end > 0 {
+    same_contacts_before(a, b, end - 1)
+    filter_same(
+      a.shapes[end - 1].touches,
+      other => a.is_first_to_list(end - 1, other),
+      other => b.is_first_to_list(end - 1, other),
+    )
+  }
+}

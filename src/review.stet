@@ -4,7 +4,7 @@ import json { Json }
 import sha256
 import ./artwork { Artwork, Description, Descriptions }
 import ./color { Color, Contrast, contrast }
-import ./holds { Hold, Suggestion, find_holds, find_suggestions, is_sound }
+import ./holds { Hold, Suggestion, a_tried_color_agrees, find_holds, find_suggestions, is_sound }
 import ./palette { Mapping }
 import ./recolor { is_mapped_once, new_fills }
 
@@ -138,4 +138,50 @@ pub proof fn only_fills_change(uploaded: Descriptions, variant: Variant, rollove
       }
     }
   }
+}
+
+// A designer would be misled by a suggestion that doesn't work, or by a missing one that would.
+// `touched` is the variant once the shape at `at` is touched up to this color.
+pub proof fn a_suggestion_is_true(
+  variant: Variant,
+  rollover: Rollover,
+  suggestion: Suggestion,
+  at: Size,
+  color: Color,
+  touched: Variant,
+) {
+  spec shapes = variant.artwork.shapes
+
+  require variant.artwork.has_distinct_names() and variant.suggestions(rollover).has(suggestion)
+  require at < shapes.size and shapes[at].name == suggestion.shape
+  require variant.artwork.contacts() returns _ and variant.review(rollover) returns _
+  require touched.artwork.contacts() returns _ and touched.review(rollover) returns _
+  require touched.artwork.is_drawn_like(variant.artwork)
+  require every i, shape in touched.artwork.shapes {
+    shape.touchup == if i == at { some(color) } else { shapes[i].touchup }
+  }
+
+  spec after = touched.review(rollover).holds
+  claim suggestion.fills.has(color)
+    == (rollover.mapping.is_in_palette(color)
+      and not after.any(hold => hold.names(suggestion.shape)))
+  claim if suggestion.fills.has(color) { after.size == suggestion.holds_left }
+
+  (fills, tried) =
+    (new_fills(variant.artwork, rollover.mapping), new_fills(touched.artwork, rollover.mapping))
+  prove every i in 0..fills.size {
+    tried[i] == if i == at { color } else { fills[i] }
+  }
+
+  a_tried_color_agrees(
+    variant.artwork,
+    fills,
+    rollover.mapping.palette(),
+    rollover.limit,
+    suggestion,
+    at,
+    color,
+    touched.artwork,
+    tried,
+  )
 }
