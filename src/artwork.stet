@@ -153,6 +153,8 @@ pub fn Artwork.contacts(self) -> List<(Size, Size)> {
 
     for i, other in shape.touches {
       invariant pairs == @contacts_before(at) + @first_listed(at, shape.touches[..i])
+
+      // The pairs so far were all listed before this one, so it can't repeat any of them.
       invariant every (first, second) in pairs {
         first < at or (first == at and shape.touches[..i].has(second))
       }

@@ -128,12 +128,6 @@ proof fn faults_are_listed_both_ways(
   require fills.size == artwork.shapes.size and at < fills.size and other < fills.size
   require lists_faults(holds, pair(artwork, fills, at, other), limit)
   claim lists_faults(holds, pair(artwork, fills, other, at), limit)
-
-  shapes = pair(artwork, fills, at, other)
-  prove pair(artwork, fills, other, at) == shapes.flipped()
-  prove every hold in holds {
-    is_about(hold, shapes, limit) == is_about(hold, shapes.flipped(), limit)
-  }
 }
 
 spec fn is_real(hold: Hold, artwork: Artwork, fills: [Color], limit: Contrast) -> Bool {

@@ -169,9 +169,6 @@ pub proof fn a_suggestion_is_true(
 
   (fills, tried) =
     (new_fills(variant.artwork, rollover.mapping), new_fills(touched.artwork, rollover.mapping))
-  prove every i in 0..fills.size {
-    tried[i] == if i == at { color } else { fills[i] }
-  }
 
   a_tried_color_agrees(
     variant.artwork,

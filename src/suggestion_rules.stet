@@ -73,25 +73,6 @@ proof fn touchups_change_no_fault(
   }
 
   claim is_faultless(a, fills, at, limit) == is_faultless(b, fills, at, limit)
-
-  prove every letters: Int {
-    every ground: Int {
-      stands_on(a, letters, ground) == stands_on(b, letters, ground)
-    }
-  }
-
-  prove every first in 0..fills.size {
-    every second in 0..fills.size { is_excused(a, first, second) == is_excused(b, first, second) }
-  }
-
-  prove every first in 0..fills.size {
-    every second in 0..fills.size {
-      pair(a, fills, first, second).fault_count(limit)
-        == pair(b, fills, first, second).fault_count(limit)
-    }
-  }
-
-  prove every i in 0..fills.size { identical(a.shapes[i].touches, b.shapes[i].touches) }
 }
 
 // `touched` and `tried` are the artwork and its new fills, once the shape at `at` has this color.
@@ -152,25 +133,8 @@ proof fn only_other_faults_are_left(
 
   touchups_change_no_contacts(touched, artwork)
   touchups_change_no_fault(artwork, touched, tried, at, limit)
-  prove every i, shape in artwork.shapes { (shape.name == name) == (i == at) }
   prove every (first, second) in artwork.contacts() {
     pair(artwork, tried, first, second).fault_count(limit)
       == pair(artwork, fills, first, second).faults_without(name, limit)
-  }
-
-  same_counts(pairs(artwork, fills), pairs(touched, tried), name, limit)
-}
-
-proof fn same_counts(before: [Pair], now: [Pair], name: Str, limit: Contrast) {
-  require before.size == now.size
-  require every i in 0..now.size {
-    now[i].fault_count(limit) == before[i].faults_without(name, limit)
-  }
-
-  claim now.sum(shapes => shapes.fault_count(limit))
-    == before.sum(shapes => shapes.faults_without(name, limit))
-
-  if now.size > 0 {
-    same_counts(before[..now.size - 1], now[..now.size - 1], name, limit)
   }
 }
