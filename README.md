@@ -2,8 +2,9 @@
 
 An HTTP service that recolors a library of logo variants when a client changes its palette. A
 designer uploads the variants and a mapping from old colors to new. The service previews each
-variant, and holds it if touching shapes would merge or its lettering would be too faint. An art
-director accepts the others one by one, and the download has those and a list of exceptions.
+variant, and holds it if touching shapes would merge or its lettering would be too faint. A designer
+can touch up single shapes to lift a hold, and ask which colors would work. An art director accepts
+variants one by one, and the download has those and a list of exceptions.
 
 ## Run it
 
@@ -40,6 +41,14 @@ api $LIBRARY/preview
 
 SEEN=$(api $LIBRARY/variants/badge/preview | field fingerprint)
 api -X PUT $LIBRARY/variants/badge/acceptance --json "{\"fingerprint\": \"$SEEN\"}"
+
+# The suggestions are navy or black, for the field or for the word. With the word in navy, the
+# wordmark is ready, and goes out once it's accepted.
+api $LIBRARY/variants/wordmark/suggestions
+api -X PUT $LIBRARY/variants/wordmark/touchups --json '{"touchups": [
+  {"shape": "word", "fill": "#1b3a6b"}]}'
+SEEN=$(api $LIBRARY/variants/wordmark/preview | field fingerprint)
+api -X PUT $LIBRARY/variants/wordmark/acceptance --json "{\"fingerprint\": \"$SEEN\"}"
 api $LIBRARY/download
 ```
 
@@ -66,6 +75,8 @@ Each role may do all that the ones before it may: designer, art director, owner.
 | `PUT /libraries/:id/mapping` | designer | Takes `colors`, and a `tolerance` from 0 to 32 (default 6) |
 | `GET /libraries/:id/preview` | designer | Previews them all, or those with `?status=` `ready`, `held` or `accepted` |
 | `GET /libraries/:id/variants/:name/preview` | designer | Previews one |
+| `GET`, `PUT /libraries/:id/variants/:name/touchups` | designer | Shows or replaces its `touchups`, each a `shape` and a `fill` |
+| `GET /libraries/:id/variants/:name/suggestions` | designer | Returns `suggestions` of colors that would lift its holds |
 | `PUT /libraries/:id/variants/:name/acceptance` | art director | Takes the preview's `fingerprint` |
 | `DELETE /libraries/:id/variants/:name/acceptance` | art director | Withdraws the acceptance |
 | `GET /libraries/:id/download` | designer | Returns the accepted `variants`, and the `exceptions` |
@@ -77,18 +88,20 @@ An error has a code in `error`, a `message`, and often the `field` at fault. A 4
 
 A color is `#rrggbb`, and a name has 1 to 80 characters. A library holds up to 2,000 variants, each
 of up to 500 shapes and 2,000 touches. A mapping has up to 100 colors, and one upload up to 8 MiB.
+A list of touch-ups may take 1 MiB, which is room for every shape of any variant.
 
 ## What a preview says
 
 Each of the `replacements` has a `likeness`, and the first of these that fits is used:
 
+- `touchup`: a designer chose the new fill. It has no `old_color` or `strength`.
 - `exact`: the fill is an old color, and becomes its new one.
 - `near`: it's within the tolerance of an old color on each channel, and becomes the new one.
   Pure white is never a near match, though other fills may be near matches of it.
 - `tint`: it's an old color mixed with white, and becomes the new one at the same `strength`.
 
 A color that's mapped to itself is kept. A fill that's taken for a near match or a tint of it stays
-as it was uploaded, and has no replacement.
+as it was uploaded, and has no replacement, unless it's touched up.
 
 `holds` keep a variant from being accepted or downloaded:
 
@@ -104,6 +117,9 @@ as it was uploaded, and has no replacement.
 - `ambiguous`: the fill also fits another old color, as a near match or a tint, and that would give
   a different result. A kept color's result is the uploaded fill. A fill that's listed in the
   mapping is never ambiguous.
+- `touched_up`: a designer chose this `fill`, and `instead_of` is the one that it would otherwise get.
+  Such a shape is never `unmatched` or `ambiguous`.
+- `off_palette`: a touch-up's `fill` isn't exactly one of the palette's colors.
 - `unchecked_lettering`: the lettering touches nothing to be read against.
 - `nearly_merged`: two shapes that touch differed by more than 6 on some channel, and would differ by
   at most 6 on each, without being the same. It has their new fills as `fill` and `other_fill`. The
@@ -118,9 +134,28 @@ faint letters that lie on top of other letters get only this warning, if both to
 The download's `exceptions` list each variant that was left out or has warnings, with its `status`,
 `holds` and `warnings`.
 
+## Touch-ups and suggestions
+
+A touched-up shape gets exactly the chosen fill, which is never mapped. Holds and warnings judge that
+fill like any other, so a touch-up can cause a hold too. A list that names an unknown shape, a locked
+one or one shape twice is refused. An empty list clears them, and any change ends the acceptance.
+
+Touch-ups need no mapping, and outlast a new one. When a variant is uploaded again, each stays if a
+shape of that name is still there, unlocked, with the same uploaded fill. The upload's answer counts
+the rest in `dropped_touchups`.
+
+The palette is the mapping's new colors in order, then white, then black, each once. There's a
+suggestion for each unlocked shape that a hold names, in the order of the shapes:
+
+- `shape`: its name.
+- `fills`: each palette color, in order, that would leave no hold naming it, while the other shapes
+  stay as they are now. There may be none, and warnings don't rule a color out.
+- `holds_left`: how many of the holds don't name it, and so would remain.
+
 ## What's proved
 
-These hold for every variant, mapping and limit:
+These hold for every variant, mapping and limit, and with any touch-ups. The first four are about
+shapes that aren't touched up.
 
 - Each fill is mapped once from its original. An old color becomes just what the mapping says, so
   two can be swapped, and a near match becomes the new color of the nearest old one. A locked shape
@@ -131,6 +166,15 @@ These hold for every variant, mapping and limit:
 - But a fill that's taken for a kept color stays as it was uploaded. A fill changes only if it's
   like an old color that's mapped to a different one.
 - Pure white is like no old color, and so stays white, unless the mapping lists it.
+- A touched-up shape is released in exactly the chosen color, and its variant always has an exception
+  with a `touched_up` warning for it. A locked shape is released as it was uploaded.
+- A list of touch-ups is taken exactly when it names only unlocked shapes that are there, once each.
+  The variant then has just those touch-ups, and nothing else in it changes.
+- After a new upload, a shape has a touch-up exactly when it's unlocked, and an earlier shape with its
+  name and uploaded fill had that touch-up.
+- There's one suggestion for each unlocked shape that a hold names, in order. It has a color exactly
+  when that's in the palette and, as the shape's touch-up, would leave no hold naming it. Just
+  `holds_left` holds would then remain.
 - A variant is held exactly when touching shapes that differed would become identical, or lettering
   would be below the limit against a shape that it touches, apart from joined letters of one color
   and the two cases of `faint_lettering`. Each such fault has one hold, with the right shapes, fill
@@ -141,8 +185,8 @@ These hold for every variant, mapping and limit:
 - A variant's replacements are just the fills that change, each with its old and new color and how it
   was recognized. None is for a locked mark.
 - A variant has each warning that applies to one of its shapes or to two that touch, and no others.
-  An unlocked fill that isn't in the mapping is called ambiguous whenever two old colors would give
-  it different results.
+  An unlocked fill that isn't in the mapping or touched up is called ambiguous whenever two old
+  colors would give it different results.
 - A variant is released only with the very fills that were accepted. Accepting it succeeds exactly
   when it isn't held and the fingerprint is the current one.
 - A released shape is as it was uploaded, apart from its fill. It keeps its name, its place, its
@@ -155,7 +199,9 @@ These hold for every variant, mapping and limit:
 - No route lets a designer accept a variant, edit one and keep its acceptance, or set the limit.
 
 The last two are proved of the routes, and assume that Stet's server works as it says. The others
-are proved of the functions that the routes call, for calls that return, and stop there.
+are proved of the functions that the routes call, for calls that return, and stop there. Those about
+suggestions and new uploads take it that a variant's shapes have distinct names, which is proved of
+reading an upload and of touching it up.
 
 ## What's only tested
 
@@ -163,15 +209,20 @@ are proved of the functions that the routes call, for calls that return, and sto
 - Which of two equally good strengths is taken for one old color, and that a tie between old colors
   finally goes to the first.
 - The order of holds and warnings, and that no warning is repeated.
-- That the fingerprint changes with the shapes and their colors.
+- The order of the palette, of a suggestion's colors and of the touch-ups that are shown, and the
+  count in `dropped_touchups`.
+- That the fingerprint changes with the shapes, their touch-ups and their colors.
+- That the same touch-ups keep an acceptance, and that an art director's change to them ends it.
 - That a variant can be reached by any name that it may have, and that its preview says who accepted
   it and when.
 - That the routes pass the right rows to the proved functions and send all of their answers, and the
-  JSON that's read and sent. The previews and the download are compared with a plain model
-  (src/model.tests), over generated steps that have near matches, tints, holds and warnings.
+  JSON that's read and sent. The previews, touch-ups, suggestions and download are compared with a
+  plain model (src/model.tests), over generated steps that have near matches, tints, touch-ups,
+  holds and warnings.
 - Logins and the other roles' limits, requests that race, and crashes and disk faults.
-- The largest variants, by test/rollover.py and test/most_warnings.py. `slow/largest.sh tmp/main`
-  takes the largest library, of a million shapes, through a whole rollover in about a minute.
+- The largest variants, by the scripts in test/. `slow/largest.sh tmp/main` takes the largest
+  library, of a million shapes, through a whole rollover in about a minute, and
+  `slow/most_touchups.sh tmp/main` touches up every one of them.
   `slow/slowest_mapping.py tmp/main` downloads one whose fills are slow to match.
 
 The limits on sizes are checked at run time.
