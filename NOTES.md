@@ -2,13 +2,15 @@
 
 ## Open questions about the spec
 
-None.
+- The ticket for copying touch-ups gives one to each shape with the same name and uploaded fill, and
+  doesn't mention locks. Rule 2 outranks that, so a shape that's locked in a target is `skipped`, and
+  the rest of the copy goes ahead. Should the answer say why a shape was skipped?
 
 ## Rules that must always hold
 
 1. Each fill that isn't touched up is mapped once, from the color that was uploaded, so swapping two
    colors works.
-2. A locked partner mark never changes, by a mapping or by a touch-up.
+2. A locked partner mark never changes, by a mapping or by a touch-up, even a copied one.
 3. Touching shapes that differed never go out in one color.
 4. Lettering goes out below the studio's contrast limit only as joined letters of one color, or in
    two cases that the exceptions always mention: both shapes are locked, or both are lettering and
@@ -25,6 +27,10 @@ None.
 11. No touch-up gets a variant past rules 2, 3 and 4, whatever is uploaded later.
 12. A suggested color, once applied, leaves just `holds_left` holds, none naming that shape. No
     palette color that would do so is left out.
+13. After a copy of touch-ups, each shape that's listed as `copied` has the source's touch-up, and no
+    other shape has changed.
+14. A copy is saved for all of its targets or for none.
+15. The same copy again, straight away, gives the same answer and changes nothing.
 
 ## Other rules
 
@@ -62,6 +68,9 @@ None.
 - Any change to a variant's touch-ups ends its acceptance, and putting them back doesn't restore it.
   It changes the fingerprint too, even if every color stays the same.
 - If a list of touch-ups names a shape twice, the second is the one at fault, even with the same fill.
+- A shape that doesn't fit a copied touch-up is `skipped`, even if it already has one of that color.
+- In a copy's `to`, a name that no variant could have is just an unknown one. A list that's empty or
+  too long gets its 400 even if the library or the source is unknown too.
 - A download shows the library as it was when the download began, and may take ten minutes at most.
 - A server has one studio, so everyone who has an account sees every library. A designer may delete
   any variant, even an accepted one.
