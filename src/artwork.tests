@@ -1,4 +1,4 @@
-import ./samples { gold, navy, shape, teal, touchup }
+import ./samples { black, gold, hex, navy, shape, teal, touchup }
 
 test "an artwork is described just as it was uploaded" {
   uploaded: Descriptions = [
@@ -71,4 +71,37 @@ test "a touch-up can't name an unknown shape, a locked one, or one that's alread
 
   expect Artwork(badge)
     .with_touchups([touchup("dot", gold), touchup(name, gold)]) fails BadTouchup { at: 1, fault }
+}
+
+fn touched_up_badge() -> Artwork {
+  Artwork(badge).with_touchups([touchup("ring", teal), touchup("dot", navy)])
+}
+
+test "a copied touch-up replaces its shape's own, wherever that is, and the others stay" {
+  drawn: Descriptions = [shape("dot", gold, ["rule"]), shape("rule", navy), shape("ring", navy)]
+  target = Artwork(drawn).with_touchups([touchup("dot", black), touchup("rule", black)])
+  made = touched_up_badge().copy_touchups_to(target)
+  expect made.copied == ["ring", "dot"] and made.skipped.is_empty()
+  expect made.artwork.touchups()
+    == [touchup("dot", navy), touchup("rule", black), touchup("ring", teal)]
+  expect made.artwork.as_uploaded() == drawn
+  expect touched_up_badge().copy_touchups_to(made.artwork) == made
+}
+
+test "a touch-up isn't copied to another name, another fill or a locked shape" {
+  misfit = each(shape("Ring", navy), shape("ring", hex("#1b3a6c")), Description {
+    name: "ring",
+    fill: navy,
+    locked: true,
+  })
+
+  made = touched_up_badge().copy_touchups_to(Artwork([misfit, shape("dot", gold)]))
+  expect made.copied == ["dot"] and made.skipped == ["ring"]
+  expect made.artwork.touchups() == [touchup("dot", navy)]
+}
+
+test "a shape that doesn't fit is skipped, even if it has the same touch-up already" {
+  target = Artwork([shape("ring", gold)]).with_touchups([touchup("ring", teal)])
+  expect touched_up_badge().copy_touchups_to(target)
+    == TouchupCopy { artwork: target, copied: [], skipped: ["ring", "dot"] }
 }

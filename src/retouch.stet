@@ -102,6 +102,29 @@ spec fn is_still(was: Shape, shape: Shape) -> Bool {
   shape.name == was.name and shape.fill == was.fill and not shape.locked
 }
 
+// A target's artwork after a copy. Each of the source's touched-up shapes is on one of the lists,
+// in the source's order.
+pub data TouchupCopy { artwork: Artwork, copied: List<Name>, skipped: List<Name> }
+
+// Gives the target each touch-up that would survive its being uploaded in this artwork's place. So
+// a locked shape gets none. The target's other touch-ups stay.
+pub fn Artwork.copy_touchups_to(self, target: Artwork) -> TouchupCopy {
+  fitted = target.with_touchups_of(self)
+  shapes = List.filled_by(target.shapes.size, at => {
+    shape = target.shapes[at]
+    Shape { ..shape, touchup: fitted.shapes[at].touchup else shape.touchup }
+  })
+
+  (offered, taken) = (@touched_up_names(), Set.of(fitted.touched_up_names()))
+  TouchupCopy {
+    artwork: Artwork { shapes },
+    copied: offered.filter(name => taken.has(name)),
+    skipped: offered.filter(name => not taken.has(name)),
+  }
+}
+
+fn Artwork.touched_up_names(self) -> List<Name> { @touchups().map(touchup => touchup.shape) }
+
 // The two differ at most in their touch-ups.
 pub spec fn Artwork.is_drawn_like(self, other: Artwork) -> Bool {
   @shapes.size == other.shapes.size and every at in 0..@shapes.size {
