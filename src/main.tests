@@ -797,6 +797,157 @@ test "no palette color may do, though another color does" {
   })
 }
 
+fn copy_touchups(caller: TestClient, library: Str, from: Str, to: List<Text>) -> Reply {
+  caller.post("{library}/variants/{from}/touchups/copy", json.object().put("to", to).finish())
+}
+
+data Copied is json.Json { variant: Text, copied: List<Text> = [], skipped: List<Text> = [] }
+
+fn results_of(reply: Reply) -> List<Copied> {
+  expect reply.status() == 200
+  json.decode_strict<List<Copied>>(reply.json_at("results"))
+}
+
+const stacked = Logo { name: "stacked", shapes: wordmark.shapes.reversed() }
+const icon = Logo { name: "icon", shapes: [shape("field", navy)] }
+
+// Returns a library with no mapping, where only the wordmark's word is touched up, to navy.
+fn new_siblings(caller: TestClient) -> Text {
+  library = new_library(caller)
+  _ = upload(caller, library, [wordmark, stacked, icon])
+  _ = touch_up(caller, library, "wordmark", [touchup("word", navy)])
+  library
+}
+
+// Runs the scene as a designer, with such a library and a mapping that swaps navy and gold.
+fn with_siblings(scene: fn(TestClient, Str)) {
+  with_server(() => {
+    dan = hire("dan", "designer")
+    library = new_siblings(dan)
+    set_mapping(dan, library, [(navy, gold), (gold, navy), (white, white)])
+    scene(dan, library)
+  })
+}
+
+test "a copied touch-up lifts a hold, keeps its acceptance if it's copied again, and stays" {
+  with_siblings((dan, library) => {
+    (olga, path) = (log_in("olga"), "{library}/variants/stacked/preview")
+    answer = `{"results":[{"variant":"stacked","copied":["word"],"skipped":[]}]}`
+    expect dan.get(path).json_at("holds.0.contrast") == "1.81"
+    expect copy_touchups(dan, library, "wordmark", ["stacked"]).body == answer
+    shown = dan.get(path)
+    expect shown.text_at("status") == "ready" and shown.json_at("warnings") == "[{word_in_navy}]"
+
+    for name in ["wordmark", "stacked"] { expect accept(olga, library, name).status() == 204 }
+    expect copy_touchups(dan, library, "wordmark", ["stacked"]).body == answer
+    for name in ["wordmark", "stacked"] { expect status_of(dan, library, name) == "accepted" }
+
+    _ = touch_up(dan, library, "wordmark", [])
+    expect copy_touchups(dan, library, "wordmark", ["stacked"]).body
+      == `{"results":[{"variant":"stacked","copied":[],"skipped":[]}]}`
+
+    kill()
+    start([])
+    file = dan.get("{library}/download")
+    expect file.text_at("variants.0.name") == "stacked"
+    expect file.json_at("variants.0.shapes")
+      == json.encode([lettering("word", navy, ["field"]), shape("field", gold)])
+    expect file.text_at("exceptions.1.variant") == "stacked"
+    expect file.json_at("exceptions.1.warnings") == "[{word_in_navy}]"
+  })
+}
+
+fn wordmark_with(name: Str, word: Description) -> Logo {
+  Logo { name, shapes: [shape("field", navy), word] }
+}
+
+test "a copy skips a shape that's missing or has another fill, and answers in the order given" {
+  with_siblings((dan, library) => {
+    _ = upload(dan, library, [
+      wordmark_with("mono", lettering("word", black, ["field"])),
+      wordmark_with("drifted", lettering("word", hex("#fefefe"), ["field"])),
+    ])
+
+    _ = accept(log_in("olga"), library, "icon")
+    reply = copy_touchups(dan, library, "wordmark", ["mono", "stacked", "icon", "drifted"])
+    expect results_of(reply) == [
+      Copied { variant: "mono", skipped: ["word"] },
+      Copied { variant: "stacked", copied: ["word"] },
+      Copied { variant: "icon", skipped: ["word"] },
+      Copied { variant: "drifted", skipped: ["word"] },
+    ]
+
+    for name in ["mono", "icon", "drifted"] { expect touchups_of(dan, library, name).is_empty() }
+    expect status_of(dan, library, "icon") == "accepted"
+  })
+}
+
+test "a copy skips a partner's mark, which goes out as it was uploaded" {
+  with_siblings((dan, library) => {
+    mark = Description { name: "word", fill: white, locked: true }
+    _ = upload(dan, library, [wordmark_with("lockup", mark)])
+    _ = accept(log_in("olga"), library, "lockup")
+    expect results_of(copy_touchups(dan, library, "wordmark", ["lockup", "stacked"])) == [
+      Copied { variant: "lockup", skipped: ["word"] },
+      Copied { variant: "stacked", copied: ["word"] },
+    ]
+
+    expect dan.get("{library}/download").json_at("variants.0.shapes.1") == json.encode(mark)
+  })
+}
+
+test "a copy leaves a target's other touch-ups, may cause a hold, and ends its acceptance" {
+  with_siblings((dan, library) => {
+    earlier: List<Touchup> = [touchup("field", black), touchup("word", gold)]
+    _ = touch_up(dan, library, "stacked", earlier)
+    expect accept(log_in("olga"), library, "stacked").status() == 204
+    _ = copy_touchups(dan, library, "wordmark", ["stacked"])
+    expect touchups_of(dan, library, "stacked") == [touchup("word", navy), touchup("field", black)]
+    shown = dan.get("{library}/variants/stacked/preview")
+    expect kinds(shown, "holds") == ["low_contrast"] and shown.json_at("holds.0.contrast") == "1.86"
+
+    _ = touch_up(dan, library, "stacked", earlier)
+    expect status_of(dan, library, "stacked") == "ready"
+  })
+}
+
+test "a copy lists shapes in the source's order, and needs no mapping" {
+  with_siblings((dan, mapped) => {
+    for library in [mapped, new_siblings(dan)] {
+      _ = touch_up(dan, library, "wordmark", [touchup("word", navy), touchup("field", white)])
+      expect results_of(copy_touchups(dan, library, "wordmark", ["stacked", "icon"])) == [
+        Copied { variant: "stacked", copied: ["field", "word"] },
+        Copied { variant: "icon", copied: ["field"], skipped: ["word"] },
+      ]
+    }
+
+    for name in ["stacked", "icon"] { expect status_of(dan, mapped, name) == "ready" }
+  })
+}
+
+test "a copy with a mistake saves nothing, and says where the first mistake is" {
+  with_siblings((dan, library) => {
+    _ = upload(dan, new_library(dan), [Logo { ..stacked, name: "elsewhere" }])
+    too_long = "a".repeat(40_000)  // even for a key of the store's
+    for name in ["nowhere", "wordmark", "stacked", "elsewhere", "", "a/b", "\u{0}", too_long] {
+      lists: List<List<Text>> = [["stacked", name], ["stacked", name, "wordmark", "stacked", ""]]
+      for to in lists {
+        refused = copy_touchups(dan, library, "wordmark", to)
+        expect refused.status() == 400 and refused.text_at("field") == "to[1]"
+      }
+    }
+
+    for count in [0, 101] {
+      refused = copy_touchups(dan, library, "wordmark", List.filled(count, "stacked"))
+      expect refused.status() == 400 and refused.text_at("field") == "to"
+    }
+
+    expect touchups_of(dan, library, "stacked").is_empty()
+    expect copy_touchups(dan, library, "nowhere", ["stacked"]).status() == 404
+    expect copy_touchups(dan, "/libraries/other", "wordmark", ["stacked"]).status() == 404
+  })
+}
+
 // This runs many times, each with a crash, a power loss, a full disk or a failed sync somewhere.
 test "whatever fails, an upload is saved whole or not at all, and what's acknowledged is kept" {
   with_server(() => {
@@ -826,9 +977,10 @@ fn set_up_team(name: Str) -> Customer {
   (director, designer) =
     (hire("{name}.director", "art_director"), hire("{name}.designer", "designer"))
   library = "/libraries/{designer.post("/libraries", json.object().put("name", name).finish()).text_at("id")}"
-  _ = upload(designer, library, [Logo { ..wordmark, name }, badge])
+  _ = upload(designer, library, [Logo { ..wordmark, name }, badge, stacked])
   set_mapping(designer, library, [(navy, teal)])
   _ = touch_up(designer, library, name, [touchup("word", white)])
+  _ = copy_touchups(designer, library, name, ["badge", "stacked"])
   _ = accept(director, library, name)
   for path in ["", "/preview", "/touchups", "/suggestions"] {
     _ = designer.get("{library}/variants/{name}{path}")

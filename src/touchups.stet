@@ -1,22 +1,25 @@
-// The routes by which a designer chooses new fills for single shapes, and asks which would work.
+// The routes by which a designer chooses new fills for single shapes, asks which would work, and
+// copies them to other variants.
 import error
 import json { Json }
 import server/http { Request, Response }
 import server/verbs { Verbs }
 import ./access { Designer }
-import ./artwork { Touchup }
+import ./artwork { Touchup, TouchupCopy }
 import ./holds { Suggestion }
-import ./names { VariantName }
+import ./names { Name, VariantName }
 import ./review { Variant }
-import ./state { database }
+import ./state { State, database }
 
 pub fn add_routes(edit router: http.Router<Text>) {
   router.read("GET /libraries/:id/variants/:name/touchups", show)
   router.read("GET /libraries/:id/variants/:name/suggestions", suggest)
 
   // A list of 500 shapes takes half of this, if their names are the longest and are all escapes.
+  // The names of 100 variants take a tenth.
   router.with(http.Options { max_body: 1 << 20 }, group => {
     group.write("PUT /libraries/:id/variants/:name/touchups", set)
+    group.write("POST /libraries/:id/variants/:name/touchups/copy", copy_to_others)
   })
 }
 
@@ -51,4 +54,50 @@ fn suggest(_: Designer, request: Request, id: Str, name: VariantName) -> Suggest
   database.read(request, state => {
     Suggestions { suggestions: state.variant(id, name).suggestions(state.rollover(id)) }
   })
+}
+
+// They're plain texts, so that a name that no variant could have is refused in its turn.
+type Targets = List<Text> where 1 <= it.size <= 100, "must have 1 to 100 names"
+
+data CopyTo is Json { to: Targets }
+data CopyResult is Json { variant: Text, copied: List<Name>, skipped: List<Name> }
+data CopyResults is Json { results: List<CopyResult> }
+
+// It's one change, so it's saved for all of the targets or for none.
+fn copy_to_others(
+  caller: Designer,
+  request: Request,
+  id: Str,
+  name: VariantName,
+  given: CopyTo,
+) -> Response {
+  database.write(request, caller, (state, _) => {
+    http.json_of(200, CopyResults { results: copy_touchups(edit state, id, name, given.to) })
+  })
+}
+
+fn copy_touchups(edit state: State, id: Str, from: Str, to: [Text]) -> List<CopyResult> {
+  source = state.variant(id, from).artwork
+  var results = List<CopyResult>()
+  for at, name in to {
+    if name == from {
+      fail bad_target(at, "is the variant that's being copied from")
+    }
+
+    if to[..at].has(name) { fail bad_target(at, "repeats an earlier name") }
+    target = state.variants.get((id, name))
+      else fail bad_target(at, "names a variant that isn't in this library")
+
+    TouchupCopy { artwork, copied, skipped } = source.copy_touchups_to(target.artwork)
+
+    // Only the same touch-ups keep the acceptance.
+    if artwork != target.artwork { state.variants.put((id, name), Variant { artwork }) }
+    results.push(CopyResult { variant: name, copied, skipped })
+  }
+
+  results
+}
+
+fn bad_target(at: Size, message: Literal) -> error.Error {
+  error.with_field(error.bad_request("{message}"), "to[{at}]")
 }
