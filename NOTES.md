@@ -71,6 +71,8 @@
 - A shape that doesn't fit a copied touch-up is `skipped`, even if it already has one of that color.
 - In a copy's `to`, a name that no variant could have is just an unknown one. A list that's empty or
   too long gets its 400 even if the library or the source is unknown too.
+- A copy ignores an `idempotency-key` header, since rule 15 has to hold for an answer that's too large
+  to keep. So a late retry copies the source's touch-ups as they are by then.
 - A download shows the library as it was when the download began, and may take ten minutes at most.
 - A server has one studio, so everyone who has an account sees every library. A designer may delete
   any variant, even an accepted one.

@@ -3,6 +3,7 @@
 import error
 import json { Json }
 import server/http { Request, Response }
+import server/rules
 import server/verbs { Verbs }
 import ./access { Designer }
 import ./artwork { Touchup, TouchupCopy }
@@ -71,7 +72,9 @@ fn copy_to_others(
   name: VariantName,
   given: CopyTo,
 ) -> Response {
-  database.write(request, caller, (state, _) => {
+  // A repeat has to get the same answer, which may be too large to be kept under a key.
+  author = rules.caller(caller).ignore_idempotency_key()
+  database.write(request, author, (state, _) => {
     http.json_of(200, CopyResults { results: copy_touchups(edit state, id, name, given.to) })
   })
 }

@@ -16,8 +16,8 @@ def start():
     return server
 
 
-def call(method, path, body=None):
-    headers = {"content-type": "application/json"}
+def call(method, path, body=None, more_headers=None):
+    headers = {"content-type": "application/json"} | (more_headers or {})
     if token:
         headers["authorization"] = f"Bearer {token}"
     data = None if body is None else json.dumps(body).encode()
