@@ -948,6 +948,40 @@ test "a copy with a mistake saves nothing, and says where the first mistake is" 
   })
 }
 
+test "a copy takes the source at one moment, and loses nothing that's done at the same time" {
+  with_siblings((dan, library) => {
+    olga = log_in("olga")
+    _ = upload(dan, library, [Logo { ..wordmark, name: "wide" }])
+    _ = touch_up(dan, library, "icon", [touchup("field", white)])
+    _ = touch_up(dan, library, "wide", [touchup("word", hex("#222222"))])
+    seen = fingerprint(olga, library, "wide")
+    simulate(only: [], () => {
+      _ = tasks.map_index(4, i => match i {
+        0 => expect copy_touchups(dan, library, "wordmark", ["stacked", "wide"]).status() == 200
+        1 => expect copy_touchups(olga, library, "icon", ["wide", "stacked"]).status() == 200
+        2 => expect touch_up(dan, library, "wordmark", [touchup("word", black)]).status() == 204
+        else => expect accept_as_seen(olga, library, "wide", seen).status() is 204 | 409
+      })
+    })
+
+    (field, word) = (touchup("field", white), touchups_of(dan, library, "stacked")[0])
+    expect word == touchup("word", navy) or word == touchup("word", black)
+    expect touchups_of(dan, library, "stacked") == [word, field]
+    expect touchups_of(dan, library, "wide") == [field, word]
+    expect status_of(dan, library, "wide") == "ready"
+  })
+}
+
+test "whatever fails, a copy is saved for all of its targets or for none" {
+  with_siblings((dan, library) => {
+    _ = upload(dan, library, [Logo { ..wordmark, name: "wide" }])
+    reply = simulate(() => copy_touchups(dan, library, "wordmark", ["stacked", "wide"]))
+    saved = touchups_of(dan, library, "stacked")
+    expect touchups_of(dan, library, "wide") == saved
+    expect saved == [touchup("word", navy)] or (saved.is_empty() and reply.end is not :status(200))
+  })
+}
+
 // This runs many times, each with a crash, a power loss, a full disk or a failed sync somewhere.
 test "whatever fails, an upload is saved whole or not at all, and what's acknowledged is kept" {
   with_server(() => {
