@@ -1048,13 +1048,20 @@ test "no sequence of requests breaks a rule" (seed: request_search.Seed) {
 // The last tests take steps on the server and on a model of a library, which is built on the one in
 // model.tests and calls none of the server's code.
 type Slot = first | second
+
+fn Slot.other(self) -> Slot {
+  if self is :first { :second } else { :first }
+}
+
 type WholeLimit = Int where 1 <= it <= 7
 
 type Step =
   | draw(Slot, Row)
   | flip(Slot)
   | toggle_lock(Slot)
+  | draw_like_other(Slot)
   | retouch(Slot, Retouch)
+  | copy_to(Slot)
   | map(Plan)
   | set_limit(WholeLimit)
   | sign_off(Slot)
@@ -1092,6 +1099,35 @@ fn Model.draw(edit self, slot: Slot, shapes: List<Description>, caller: TestClie
   @touched[slot] = kept
 }
 
+fn Model.copy_to(edit self, slot: Slot, caller: TestClient, library: Str) {
+  reply = copy_touchups(caller, library, slot.other().name, [slot.name])
+  source = @drawn.get(slot.other()) else {
+    expect reply.status() == 404
+    return
+  }
+
+  shapes = @drawn.get(slot) else {
+    expect reply.text_at("field") == "to[0]"
+    return
+  }
+
+  var answer = Copied { variant: slot.name }, chosen = @touchups(slot)
+  for from in source {
+    offered = @touchups(slot.other()).first_where(it => it.shape == from.name) else continue
+    if shapes.any(it => it.name == from.name and it.fill == from.fill and not it.locked) {
+      chosen.push(offered)
+      answer.copied.push(from.name)
+    } else {
+      answer.skipped.push(from.name)
+    }
+  }
+
+  expect results_of(reply) == [answer]
+  touchups = shapes.filter_map(given => chosen.last_where(it => it.shape == given.name))
+  if touchups != @touchups(slot) { _ = @signed_off.swap_remove(slot) }
+  @touched[slot] = touchups
+}
+
 // Takes the step in the model, and on the server.
 fn Model.take_step(edit self, step: Step, caller: TestClient, library: Str) {
   match step {
@@ -1106,6 +1142,8 @@ fn Model.take_step(edit self, step: Step, caller: TestClient, library: Str) {
       shapes[0].locked = not shapes[0].locked
       @draw(slot, shapes, caller, library)
     }
+    :draw_like_other(slot) => @draw(slot, @drawn.get(slot.other()) else return, caller, library)
+    :copy_to(slot) => @copy_to(slot, caller, library)
     :retouch(slot, retouch) => {
       touchups = retouch.of(@drawn.get(slot) else return)
       if touchups != @touchups(slot) { _ = @signed_off.swap_remove(slot) }
@@ -1223,6 +1261,29 @@ test "the previews and the download agree with the model after every step" (
   set_time_limit(120s)
   opening: List<Step> = [:draw(:first, row), :sign_off(:first)]
   with_server(() => { _ = follow_steps(plan, opening + steps) })
+}
+
+// Those steps seldom make two variants that are alike and touched up, so these begin that way.
+test "they agree on copies between siblings" (
+  plan: Plan,
+  row: Row,
+  retouches: [Retouch; 2],
+  steps: [Step; 2],
+) {
+  set_time_limit(120s)
+  opening: List<Step> = [
+    :draw(:first, row),
+    :draw_like_other(:second),
+    :flip(:second),
+    :toggle_lock(:second),
+    :retouch(:first, retouches[0]),
+    :retouch(:second, retouches[1]),
+    :sign_off(:second),
+  ]
+
+  copies: List<Step> = [:copy_to(:second), :sign_off(:second), :copy_to(:second), :copy_to(:first)]
+
+  with_server(() => { _ = follow_steps(plan, opening + steps + copies) })
 }
 
 // A short run of generated steps may miss a kind, so these reach all of them.
