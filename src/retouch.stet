@@ -109,6 +109,34 @@ pub data TouchupCopy { artwork: Artwork, copied: List<Name>, skipped: List<Name>
 // Gives the target each touch-up that would survive its being uploaded in this artwork's place. So
 // a locked shape gets none. The target's other touch-ups stay.
 pub fn Artwork.copy_touchups_to(self, target: Artwork) -> TouchupCopy {
+  claim result.artwork.is_drawn_like(target)
+
+  // A shape that fits one of the touch-ups gets it, and any other keeps what it had.
+  claim if @has_distinct_names() {
+    every at, shape in target.shapes {
+      every was in @shapes {
+        if is_offered(was, shape) { result.artwork.shapes[at].touchup == was.touchup }
+      }
+    }
+  }
+
+  claim every at, shape in target.shapes {
+    result.artwork.shapes[at] == shape or any was in @shapes { is_offered(was, shape) }
+  }
+
+  // Each touched-up shape is on one list, and is skipped just if no shape fits it.
+  claim every name in result.copied + result.skipped {
+    any was in @shapes { was.name == name }
+  }
+
+  claim if @has_distinct_names() {
+    every was in @shapes {
+      result.copied.has(was.name) == (was.touchup is not none and target.has_place_for(was))
+        and result.skipped.has(was.name)
+          == (was.touchup is not none and not target.has_place_for(was))
+    }
+  }
+
   fitted = target.with_touchups_of(self)
   shapes = List.filled_by(target.shapes.size, at => {
     shape = target.shapes[at]
@@ -116,6 +144,12 @@ pub fn Artwork.copy_touchups_to(self, target: Artwork) -> TouchupCopy {
   })
 
   (offered, taken) = (@touched_up_names(), Set.of(fitted.touched_up_names()))
+  prove if @has_distinct_names() {
+    every was in @shapes {
+      taken.has(was.name) == (was.touchup is not none and target.has_place_for(was))
+    }
+  }
+
   TouchupCopy {
     artwork: Artwork { shapes },
     copied: offered.filter(name => taken.has(name)),
@@ -123,7 +157,49 @@ pub fn Artwork.copy_touchups_to(self, target: Artwork) -> TouchupCopy {
   }
 }
 
-fn Artwork.touched_up_names(self) -> List<Name> { @touchups().map(touchup => touchup.shape) }
+fn Artwork.touched_up_names(self) -> List<Name> {
+  claim every name in result {
+    any shape in @shapes { shape.name == name and shape.touchup is not none }
+  }
+
+  claim every shape in @shapes { shape.touchup is none or result.has(shape.name) }
+
+  @shapes.filter(shape => shape.touchup is not none).map(shape => shape.name)
+}
+
+spec fn is_offered(was: Shape, shape: Shape) -> Bool {
+  was.touchup is not none and is_still(was, shape)
+}
+
+spec fn Artwork.has_place_for(self, was: Shape) -> Bool {
+  any shape in @shapes { is_still(was, shape) }
+}
+
+// A designer goes by the answer, so it can't overstate a copy or hide a change. Nor can a copy
+// change a partner's mark.
+pub proof fn a_copy_does_what_it_says(source: Artwork, target: Artwork) {
+  require source.has_distinct_names() and source.copy_touchups_to(target) returns _
+
+  spec made = source.copy_touchups_to(target)
+  claim every name in made.copied {
+    any was in source.shapes {
+      was.name == name
+        and was.touchup is not none
+        and any shape in made.artwork.shapes { shape.name == name and shape.touchup == was.touchup }
+    }
+  }
+
+  claim every at, shape in target.shapes {
+    if shape.locked or not made.copied.has(shape.name) { made.artwork.shapes[at] == shape }
+  }
+}
+
+pub proof fn a_second_copy_is_the_same(source: Artwork, target: Artwork) {
+  require source.has_distinct_names()
+  claim if source.copy_touchups_to(target) returns first {
+    if source.copy_touchups_to(first.artwork) returns second { second == first }
+  }
+}
 
 // The two differ at most in their touch-ups.
 pub spec fn Artwork.is_drawn_like(self, other: Artwork) -> Bool {

@@ -80,6 +80,34 @@ fn copy_to_others(
 }
 
 fn copy_touchups(edit state: State, id: Str, from: Str, to: [Text]) -> List<CopyResult> {
+  spec before = (old state).variants
+
+  claim succeeds
+    == ((old state).libraries.row(id) is not none
+      and before.row((id, from)) is not none
+      and every at, name in to {
+        name != from and not to[..at].has(name) and before.row((id, name)) is not none
+      })
+
+  // Each target is saved with what was copied to it, and that's what its result says.
+  claim if succeeds {
+    result.size == to.size and every at, name in to {
+      is_copied(
+        before.row((id, from)),
+        before.row((id, name)),
+        state.variants.row((id, name)),
+        result[at],
+      ) and result[at].variant == name
+    }
+  }
+
+  // No other variant changes, in any library, and nor does the source.
+  claim every key: (Text, Text) {
+    if key.0 != id or key.1 == from or not to.has(key.1) {
+      state.variants.row(key) == before.row(key)
+    }
+  }
+
   source = state.variant(id, from).artwork
   var results = List<CopyResult>()
   for at, name in to {
@@ -99,6 +127,13 @@ fn copy_touchups(edit state: State, id: Str, from: Str, to: [Text]) -> List<Copy
   }
 
   results
+}
+
+spec fn is_copied(source: Variant?, before: Variant?, after: Variant?, answer: CopyResult) -> Bool {
+  (source, before, after) is (some(from), some(was), some(now))
+    and from.artwork.copy_touchups_to(was.artwork)
+      == TouchupCopy { artwork: now.artwork, copied: answer.copied, skipped: answer.skipped }
+    and now.acceptance == if now.artwork == was.artwork { was.acceptance } else { none }
 }
 
 fn bad_target(at: Size, message: Literal) -> error.Error {
