@@ -111,6 +111,11 @@ fn copy_touchups(edit state: State, id: Str, from: Str, to: [Text]) -> List<Copy
   source = state.variant(id, from).artwork
   var results = List<CopyResult>()
   for at, name in to {
+    // Each target's row is as it was before the copy until its turn comes.
+    invariant every key: (Text, Text) {
+      if key.0 != id or not to[..at].has(key.1) { state.variants.row(key) == before.row(key) }
+    }
+
     if name == from {
       fail bad_target(at, "is the variant that's being copied from")
     }
