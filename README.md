@@ -3,8 +3,9 @@
 An HTTP service that recolors a library of logo variants when a client changes its palette. A
 designer uploads the variants and a mapping from old colors to new. The service previews each
 variant, and holds it if touching shapes would merge or its lettering would be too faint. A designer
-can touch up single shapes to lift a hold, and ask which colors would work. An art director accepts
-variants one by one, and the download has those and a list of exceptions.
+can touch up single shapes to lift a hold, ask which colors would work, and copy touch-ups to other
+variants. An art director accepts variants one by one, and the download has those and a list of
+exceptions.
 
 ## Run it
 
@@ -76,6 +77,7 @@ Each role may do all that the ones before it may: designer, art director, owner.
 | `GET /libraries/:id/preview` | designer | Previews them all, or those with `?status=` `ready`, `held` or `accepted` |
 | `GET /libraries/:id/variants/:name/preview` | designer | Previews one |
 | `GET`, `PUT /libraries/:id/variants/:name/touchups` | designer | Shows or replaces its `touchups`, each a `shape` and a `fill` |
+| `POST /libraries/:id/variants/:name/touchups/copy` | designer | Copies its touch-ups `to` 1 to 100 other variants, all or none |
 | `GET /libraries/:id/variants/:name/suggestions` | designer | Returns `suggestions` of colors that would lift its holds |
 | `PUT /libraries/:id/variants/:name/acceptance` | art director | Takes the preview's `fingerprint` |
 | `DELETE /libraries/:id/variants/:name/acceptance` | art director | Withdraws the acceptance |
@@ -152,6 +154,30 @@ suggestion for each unlocked shape that a hold names, in the order of the shapes
   stay as they are now. There may be none, and warnings don't rule a color out.
 - `holds_left`: how many of the holds don't name it, and so would remain.
 
+## Copying touch-ups
+
+To give a library's `stacked` and `icon` the touch-ups of its `wordmark`:
+
+```sh
+api $LIBRARY/variants/wordmark/touchups/copy --json '{"to": ["stacked", "icon"]}'
+```
+
+Each touch-up goes to the target's shape that has the same name and exactly the same uploaded fill,
+unless that shape is locked. It replaces any that the shape had, and the target's others stay. It's
+then an ordinary touch-up, which may lift a hold or cause one, and doesn't follow later changes to
+the source. A target loses its acceptance only if its touch-ups change. A copy needs no mapping.
+
+The answer has `results`, one for each target in the order of `to`. Both of its lists are in the
+order of the source's shapes:
+
+- `variant`: the target's name.
+- `copied`: the source's touched-up shapes whose touch-up it got, even if it had the same one already.
+- `skipped`: the rest of them.
+
+An unknown library or source gets 404. An empty or overlong list gets 400 with the `field` `to`. A
+name that's unknown, is the source's or repeats an earlier one gets 400 too, and the `field` is the
+first at fault, such as `to[1]`.
+
 ## What's proved
 
 These hold for every variant, mapping and limit, and with any touch-ups. The first four are about
@@ -172,6 +198,13 @@ shapes that aren't touched up.
   The variant then has just those touch-ups, and nothing else in it changes.
 - After a new upload, a shape has a touch-up exactly when it's unlocked, and an earlier shape with its
   name and uploaded fill had that touch-up.
+- A copy is taken exactly when its library and source are there, and it names only that library's
+  other variants, once each. No variant changes but its targets, and each of those keeps its
+  acceptance exactly when its touch-ups stay the same.
+- Each of the source's touched-up shapes is `copied` if the target has an unlocked shape with its name
+  and uploaded fill, and otherwise `skipped`. Each shape that's `copied` has the source's touch-up,
+  and nothing else in the target's shapes changes. Copying to that target again gives the same lists
+  and the same shapes.
 - There's one suggestion for each unlocked shape that a hold names, in order. It has a color exactly
   when that's in the palette and, as the shape's touch-up, would leave no hold naming it. Just
   `holds_left` holds would then remain.
@@ -200,8 +233,9 @@ shapes that aren't touched up.
 
 The last two are proved of the routes, and assume that Stet's server works as it says. The others
 are proved of the functions that the routes call, for calls that return, and stop there. Those about
-suggestions and new uploads take it that a variant's shapes have distinct names, which is proved of
-reading an upload and of touching it up.
+suggestions, new uploads and copies take it that a variant's shapes have distinct names, which is
+proved of reading an upload and of touching it up. Those about which variants a copy changes assume
+that Stet's tables work as they say.
 
 ## What's only tested
 
@@ -211,18 +245,21 @@ reading an upload and of touching it up.
 - The order of holds and warnings, and that no warning is repeated.
 - The order of the palette, of a suggestion's colors and of the touch-ups that are shown, and the
   count in `dropped_touchups`.
+- That a copy is saved for all of its targets or for none, which name a refusal points to, and that
+  `copied` and `skipped` are in order and have no repeats.
 - That the fingerprint changes with the shapes, their touch-ups and their colors.
-- That the same touch-ups keep an acceptance, and that an art director's change to them ends it.
+- That the same touch-ups keep an acceptance, and that an art director's change to them ends it,
+  when they're set as a list.
 - That a variant can be reached by any name that it may have, and that its preview says who accepted
   it and when.
 - That the routes pass the right rows to the proved functions and send all of their answers, and the
-  JSON that's read and sent. The previews, touch-ups, suggestions and download are compared with a
-  plain model (src/model.tests), over generated steps that have near matches, tints, touch-ups,
-  holds and warnings.
+  JSON that's read and sent. The previews, touch-ups, copies, suggestions and download are compared
+  with a plain model (src/model.tests), over generated steps that have near matches, tints,
+  touch-ups, holds and warnings.
 - Logins and the other roles' limits, requests that race, and crashes and disk faults.
-- The largest variants, by the scripts in test/. `slow/largest.sh tmp/main` takes the largest
-  library, of a million shapes, through a whole rollover in about a minute, and
-  `slow/most_touchups.sh tmp/main` touches up every one of them.
+- The largest variants, and a copy to 100 of them, by the scripts in test/.
+  `slow/largest.sh tmp/main` takes the largest library, of a million shapes, through a whole rollover
+  in about a minute, and `slow/most_touchups.sh tmp/main` touches up every one of them.
   `slow/slowest_mapping.py tmp/main` downloads one whose fills are slow to match.
 
 The limits on sizes are checked at run time.
