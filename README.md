@@ -180,62 +180,76 @@ first at fault, such as `to[1]`.
 
 ## What's proved
 
-These hold for every variant, mapping and limit, and with any touch-ups. The first four are about
-shapes that aren't touched up.
+These hold for every variant, mapping and limit, and with any touch-ups. Apart from the last group,
+they're proved of the functions that work out the answers. That the routes use those functions
+rightly, and answer in time and without crashing, is only tested.
+
+### Fills that aren't touched up
 
 - Each fill is mapped once from its original. An old color becomes just what the mapping says, so
   two can be swapped, and a near match becomes the new color of the nearest old one. A locked shape
   keeps its fill.
-- Any other fill is taken for a tint exactly when NOTES.md allows it to be one. It gets the old color
-  and strength with the smallest error, and becomes the new color at that strength. Colors are
-  mixed, and their distance is measured, as NOTES.md says.
-- But a fill that's taken for a kept color stays as it was uploaded. A fill changes only if it's
-  like an old color that's mapped to a different one.
-- Pure white is like no old color, and so stays white, unless the mapping lists it.
-- A touched-up shape is released in exactly the chosen color, and its variant always has an exception
-  with a `touched_up` warning for it. A locked shape is released as it was uploaded.
+- Any other fill is taken for a tint exactly when NOTES.md allows it to be one. It's taken for the
+  old color and strength that come closest to it, and becomes the new color at that strength.
+- But a fill that's taken for a color that's mapped to itself stays as it was uploaded. A fill
+  changes only if it's like an old color that's mapped to a different one.
+- Pure white stays white, unless the mapping lists it.
+
+### Uploads, touch-ups and copies
+
+- Within the limits on names and sizes, a variant's shapes are taken exactly when no two have one
+  name, and each lists only other shapes that are there, once each.
 - A list of touch-ups is taken exactly when it names only unlocked shapes that are there, once each.
-  The variant then has just those touch-ups, and nothing else in it changes.
-- After a new upload, a shape has a touch-up exactly when it's unlocked, and an earlier shape with its
-  name and uploaded fill had that touch-up.
-- A copy is taken exactly when its library and source are there, and it names only that library's
-  other variants, once each. No variant changes but its targets, and each of those keeps its
-  acceptance exactly when its touch-ups stay the same.
+  The variant then has just those touch-ups, and nothing else in its shapes changes.
+- After a new upload, a shape has a touch-up exactly when it's unlocked, and a shape with its name
+  and uploaded fill had that touch-up just before.
+- A copy to 1 to 100 names is taken exactly when its library and source are there, and it names only
+  that library's other variants, once each. No variant changes but its targets, and each of those
+  keeps its acceptance exactly when its touch-ups stay the same.
 - Each of the source's touched-up shapes is `copied` if the target has an unlocked shape with its name
   and uploaded fill, and otherwise `skipped`. Each shape that's `copied` has the source's touch-up,
-  and nothing else in the target's shapes changes. Copying to that target again gives the same lists
-  and the same shapes.
-- There's one suggestion for each unlocked shape that a hold names, in order. It has a color exactly
-  when that's in the palette and, as the shape's touch-up, would leave no hold naming it. Just
-  `holds_left` holds would then remain.
+  and nothing else in the target's shapes changes. The same copy again, straight away,
+  gives the same lists and the same shapes.
+
+### Previews and suggestions
+
+- A variant's replacements are just the fills that change, each with its old and new color and how it
+  was recognized. None is for a locked mark.
 - A variant is held exactly when touching shapes that differed would become identical, or lettering
   would be below the limit against a shape that it touches, apart from joined letters of one color
   and the two cases of `faint_lettering`. Each such fault has one hold, with the right shapes, fill
-  and ratios, and there are no others. A held variant is never released for download.
+  and ratios, and there are no others.
 - In a variant that isn't held, lettering is below the limit only as joined letters of one color, or
   in those two cases, where a `faint_lettering` warning names both shapes. Touching shapes that were
   more than 6 apart end up within 6 only if a `nearly_merged` warning names both.
-- A variant's replacements are just the fills that change, each with its old and new color and how it
-  was recognized. None is for a locked mark.
 - A variant has each warning that applies to one of its shapes or to two that touch, and no others.
-  An unlocked fill that isn't in the mapping or touched up is called ambiguous whenever two old
-  colors would give it different results.
-- A variant is released only with the very fills that were accepted. Accepting it succeeds exactly
-  when it isn't held and the fingerprint is the current one.
-- A released shape is as it was uploaded, apart from its fill. It keeps its name, its place, its
-  lock, its lettering and its touches.
-- A variant gets an exception exactly when it isn't released or has warnings. The exception has its
-  status and all of its holds and warnings.
-- A variant's shapes are read exactly when no two have one name, and each lists only other shapes
-  that are there, once each.
-- A download sends something between one variant and the next, so its CPU limit is for one variant.
-- No route lets a designer accept a variant, edit one and keep its acceptance, or set the limit.
+  An unlocked fill that isn't in the mapping or touched up is called ambiguous whenever it fits two
+  old colors that would give it different results.
+- There's one suggestion for each unlocked shape that a hold names, in order. It has a color exactly
+  when that's in the palette and, as the shape's touch-up, would leave no hold naming it. Just
+  `holds_left` holds would then remain.
 
-The last two are proved of the routes, and assume that Stet's server works as it says. The others
-are proved of the functions that the routes call, for calls that return, and stop there. Those about
-suggestions, new uploads and copies take it that a variant's shapes have distinct names, which is
-proved of reading an upload and of touching it up. Those about which variants a copy changes assume
-that Stet's tables work as they say.
+### What goes out in a download
+
+- Accepting a variant succeeds exactly when it isn't held and the fingerprint is the current one.
+- A variant goes out only with the very fills that were accepted, and never while it's held.
+- A shape goes out as it was uploaded, apart from its fill. It keeps its name, its place, its lock,
+  its lettering and its touches. A locked shape keeps its fill too.
+- A touched-up shape goes out in exactly the chosen color, and its variant always has an exception
+  with a `touched_up` warning for it.
+- A variant gets an exception exactly when it's left out or has warnings. The exception has its
+  status and all of its holds and warnings.
+
+### The routes themselves
+
+- No route lets a designer accept a variant, change its shapes or touch-ups and keep its acceptance,
+  or set the contrast limit. That an art director's or owner's changes end an acceptance is proved
+  only of a copy.
+- A download sends something between one variant and the next, so its limit on computing time
+  applies to each variant, and not to the whole library. It's still cut off after ten minutes.
+
+The proofs assume that Stet's server and tables work as they say. Some also take it that a saved
+variant still has distinct shape names and no repeated touch, as it did when it was uploaded.
 
 ## What's only tested
 
@@ -248,8 +262,8 @@ that Stet's tables work as they say.
 - That a copy is saved for all of its targets or for none, which name a refusal points to, and that
   `copied` and `skipped` are in order and have no repeats.
 - That the fingerprint changes with the shapes, their touch-ups and their colors.
-- That the same touch-ups keep an acceptance, and that an art director's change to them ends it,
-  when they're set as a list.
+- That an acceptance ends when it's withdrawn, or when an art director or owner uploads different
+  shapes or sets different touch-ups. That it stays when the same ones are sent again.
 - That a variant can be reached by any name that it may have, and that its preview says who accepted
   it and when.
 - That the routes pass the right rows to the proved functions and send all of their answers, and the
