@@ -7,6 +7,7 @@ import server/scenarios { Reply, TestClient, anonymous, as_user, kill, start }
 import ./artwork { Description, Touchup }
 import ./color { Color, Contrast, white }
 import ./model { Advice, Plan, Remark, Retouch, Row }
+import ./names { Name }
 import ./samples { black, gold, hex, lettering, mapping_of, navy, red, shape, teal, touchup }
 
 with scenarios
@@ -380,6 +381,84 @@ test "an acceptance never covers a change that's made at the same time" {
 
     expect dan.get("{library}/preview?status=ready").int_at("variants.size") == 2
     expect dan.get("{library}/variants/wordmark").body == json.encode(redrawn)
+  })
+}
+
+fn upload_saying(caller: TestClient, library: Str, logos: List<Logo>, unlock: Bool) -> Reply {
+  body = json.object().put("variants", logos).put("unlock", unlock)
+  caller.post("{library}/variants", body.finish())
+}
+
+fn badge_of(name: Name, fill: Color, locked: Bool) -> Logo {
+  Logo { ..badge, shapes: [Description { name, fill, locked }] }
+}
+
+// Runs the scene with an accepted badge, whose one shape is a partner's mark in an old color.
+fn with_partner(scene: fn(TestClient, Str)) {
+  with_server(() => {
+    olga = log_in("olga")
+    library = new_library(olga)
+    set_mapping(olga, library, [(navy, gold)])
+    _ = upload(olga, library, [badge_of("partner", navy, locked: true)])
+    expect accept(olga, library, "badge").status() == 204
+    scene(olga, library)
+  })
+}
+
+test "an upload that would unlock a shape saves nothing, and says which shape" {
+  with_partner((olga, library) => {
+    left_out = `{"variants":[{"name":"icon","shapes":[{"name":"field","fill":"#1b3a6b"}]},{"name":"badge","shapes":[{"name":"partner","fill":"#1b3a6b"}]}]}`
+    for refused in [
+      olga.post("{library}/variants", left_out),
+      upload(olga, library, [icon, badge_of("partner", navy, locked: false)]),
+      upload(olga, library, [icon, badge_of("partner", black, locked: false)]),
+      upload_saying(olga, library, [icon, badge_of("partner", navy, locked: false)], unlock: false),
+    ] {
+      expect refused.status() == 409 and refused.text_at("error") == "would_unlock"
+      expect refused.text_at("field") == "variants[1].shapes[0].locked"
+    }
+
+    expect olga.get("{library}/variants/icon").status() == 404
+    expect status_of(olga, library, "badge") == "accepted"
+    expect olga.get("{library}/download").text_at("variants.0.shapes.0.fill") == "#1b3a6b"
+  })
+}
+
+test "an upload may say `unlock`, and needn't to lock, refill, rename or delete a shape" {
+  with_partner((olga, library) => {
+    (locked, unlocked) =
+      (badge_of("partner", navy, locked: true), badge_of("partner", navy, locked: false))
+    expect upload_saying(olga, library, [icon, unlocked], unlock: true).body
+      == `{"added":1,"replaced":1,"unchanged":0,"dropped_touchups":0}`
+    shown = olga.get("{library}/variants/badge/preview")
+    expect shown.text_at("status") == "ready" and shown.text_at("replacements.0.to") == "#f2b705"
+
+    (refilled, renamed) =
+      (badge_of("partner", black, locked: true), badge_of("mark", navy, locked: false))
+    for logo in [locked, refilled, renamed, locked] {
+      expect upload(olga, library, [logo]).int_at("replaced") == 1
+    }
+
+    _ = olga.delete("{library}/variants/badge")
+    expect upload(olga, library, [unlocked]).int_at("added") == 1
+  })
+}
+
+test "a refusal names the upload's first lost lock, and any 400 comes before it" {
+  with_server(() => {
+    olga = log_in("olga")
+    library = new_library(olga)
+    marks = Logo { ..badge, shapes: badge.shapes.map(it => Description { ..it, locked: true }) }
+    _ = upload(olga, library, [marks, Logo { ..marks, name: "spare" }])
+
+    loose: List<Description> = [shape("new", red), shape("partner", navy), shape("ring", navy)]
+    logos: List<Logo> = [Logo { name: "spare", shapes: loose }, badge]
+    expect upload(olga, library, logos).text_at("field") == "variants[0].shapes[1].locked"
+
+    stray = Logo { ..icon, shapes: [shape("ring", navy, ["son"])] }
+    for mistake in [stray, badge] {
+      expect upload(olga, library, logos + [mistake]).status() == 400
+    }
   })
 }
 
