@@ -134,6 +134,11 @@ fn positions_by_name(descriptions: [Description]) -> Map<Text, Size> {
   positions
 }
 
+// The shape has no lock, and this artwork has a locked one of that name.
+pub spec fn Artwork.is_unlocked_by(self, shape: Shape) -> Bool {
+  not shape.locked and any was in @shapes { was.locked and was.name == shape.name }
+}
+
 // The positions of each two shapes that touch.
 pub fn Artwork.contacts(self) -> List<(Size, Size)> {
   claim every (at, other) in result { @is_first_to_list(at, other) }

@@ -1171,8 +1171,17 @@ fn Model.draw(edit self, slot: Slot, shapes: List<Description>, caller: TestClie
     @touchups(slot).first_where(it => it.shape == given.name)
   })
 
-  expect upload(caller, library, [Logo { name: slot.name, shapes }]).int_at("dropped_touchups")
-    == @touchups(slot).size - kept.size
+  // An upload that would unlock a shape is refused, and is then sent again with `unlock`.
+  logo = Logo { name: slot.name, shapes }
+  var reply = upload(caller, library, [logo])
+  marks = earlier.filter(it => it.locked).map(it => it.name)
+  if shapes.find_where(it => not it.locked and marks.has(it.name)) is some(at) {
+    expect reply.status() == 409 and reply.text_at("field") == "variants[0].shapes[{at}].locked"
+    expect caller.get("{library}/variants/{slot.name}").json_at("shapes") == json.encode(earlier)
+    reply = upload_saying(caller, library, [logo], unlock: true)
+  }
+
+  expect reply.int_at("dropped_touchups") == @touchups(slot).size - kept.size
   if earlier != shapes { _ = @signed_off.swap_remove(slot) }
   @drawn[slot] = shapes
   @touched[slot] = kept

@@ -7,7 +7,7 @@ import ./access { Designer }
 import ./artwork { Artwork, Description, Descriptions }
 import ./names { VariantName }
 import ./review { Variant }
-import ./state { database }
+import ./state { State, database }
 
 pub fn add_routes(edit router: http.Router<Text>) {
   router.read("GET /libraries/:id/variants/:name", show)
@@ -18,36 +18,59 @@ pub fn add_routes(edit router: http.Router<Text>) {
 }
 
 data Described is Json { name: VariantName, shapes: Descriptions }
-data Upload is Json { variants: List<Described> }
+data Upload is Json { variants: List<Described>, unlock: Bool = false }
 data Uploaded is Json { added: Int, replaced: Int, unchanged: Int, dropped_touchups: Int }
 
-// Saves all of the variants or none. One with a name that's in use replaces the old one, and keeps
-// the touch-ups that still fit.
+// It's one change, so it saves all of the variants or none.
 fn upload(caller: Designer, request: Request, id: Str, given: Upload) -> Response {
   artworks = request.compute(() => read_artworks(given))
   database.write(request, caller, (state, _) => {
     _ = state.library(id)
-    var counts = Uploaded { added: 0, replaced: 0, unchanged: 0, dropped_touchups: 0 }
-    for name, uploaded in artworks {
-      saved = state.variants.get((id, name)) else {
-        counts.added += 1
-        state.variants.put((id, name), Variant { artwork: uploaded })
-        continue
-      }
+    http.json_of(200, save(edit state, id, artworks, given.unlock))
+  })
+}
 
-      artwork = uploaded.with_touchups_of(saved.artwork)
-      if artwork == saved.artwork {
-        counts.unchanged += 1
-        continue  // It keeps its acceptance.
-      }
+// A variant with a name that's in use replaces the old one, and keeps the touch-ups that still fit.
+fn save(edit state: State, id: Str, artworks: Map<Text, Artwork>, may_unlock: Bool) -> Uploaded {
+  spec before = (old state).variants
 
-      counts.replaced += 1
-      counts.dropped_touchups += saved.artwork.touchup_count() - artwork.touchup_count()
-      state.variants.put((id, name), Variant { artwork })
+  // No shape of any variant loses its lock, unless the upload says that it may.
+  claim if not may_unlock {
+    every key: (Text, Text) {
+      not loses_lock(before.row(key)?.artwork, state.variants.row(key)?.artwork)
+    }
+  }
+
+  // An upload is refused just if one would.
+  claim fails
+    == (not may_unlock
+      and any name, artwork in artworks { loses_lock(before.row((id, name))?.artwork, artwork) })
+
+  var counts = Uploaded { added: 0, replaced: 0, unchanged: 0, dropped_touchups: 0 }
+  for name, uploaded in artworks {
+    saved = state.variants.get((id, name)) else {
+      counts.added += 1
+      state.variants.put((id, name), Variant { artwork: uploaded })
+      continue
     }
 
-    http.json_of(200, counts)
-  })
+    artwork = uploaded.with_touchups_of(saved.artwork)
+    if artwork == saved.artwork {
+      counts.unchanged += 1
+      continue  // It keeps its acceptance.
+    }
+
+    counts.replaced += 1
+    counts.dropped_touchups += saved.artwork.touchup_count() - artwork.touchup_count()
+    state.variants.put((id, name), Variant { artwork })
+  }
+
+  counts
+}
+
+spec fn loses_lock(before: Artwork?, after: Artwork?) -> Bool {
+  (before, after) is (some(was), some(now))
+    and any shape in now.shapes { was.is_unlocked_by(shape) }
 }
 
 fn read_artworks(given: Upload) -> Map<Text, Artwork> {
