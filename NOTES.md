@@ -31,6 +31,7 @@
     other shape has changed.
 14. A copy is saved for all of its targets or for none.
 15. The same copy again, straight away, gives the same answer and changes nothing.
+16. No upload unlocks a shape unless it says `unlock`.
 
 ## Other rules
 

@@ -86,11 +86,19 @@ Each role may do all that the ones before it may: designer, art director, owner.
 
 The lists of libraries and previews take `?limit=`. While a page has a `next`, pass it as `?from=`.
 An error has a code in `error`, a `message`, and often the `field` at fault. A 409 may be
-`no_mapping`, `held` or `preview_changed`.
+`no_mapping`, `held`, `preview_changed` or `would_unlock`.
 
 A color is `#rrggbb`, and a name has 1 to 80 characters. A library holds up to 2,000 variants, each
 of up to 500 shapes and 2,000 touches. A mapping has up to 100 colors, and one upload up to 8 MiB.
 A list of touch-ups may take 1 MiB, which is room for every shape of any variant.
+
+## Uploading again
+
+An upload can't drop a partner's lock by mistake. If it has an unlocked shape where the saved variant
+has a locked one of that name, whatever its fill, it gets 409 `would_unlock` and saves nothing. The
+`field` is the first at fault, such as `variants[1].shapes[0].locked`, and any 400 comes first. To go
+ahead, send `"unlock": true` beside `variants`. Renaming or removing a locked shape needs no `unlock`,
+and nor does deleting the variant and then uploading it.
 
 ## What a preview says
 
@@ -199,6 +207,8 @@ rightly, and answer in time and without crashing, is only tested.
 
 - Within the limits on names and sizes, a variant's shapes are taken exactly when no two have one
   name, and each lists only other shapes that are there, once each.
+- An upload that doesn't say `unlock` leaves no unlocked shape where its variant had a locked one of
+  that name. It's refused for that exactly when it has such a shape.
 - A list of touch-ups is taken exactly when it names only unlocked shapes that are there, once each.
   The variant then has just those touch-ups, and nothing else in its shapes changes.
 - After a new upload, a shape has a touch-up exactly when it's unlocked, and a shape with its name

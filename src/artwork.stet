@@ -134,6 +134,24 @@ fn positions_by_name(descriptions: [Description]) -> Map<Text, Size> {
   positions
 }
 
+// Returns the position of a new upload's first shape that was locked in the earlier one, and isn't
+// now.
+pub fn Artwork.first_lost_lock(self, earlier: Artwork) -> Size? {
+  claim if result is some(at) { at < @shapes.size and earlier.is_unlocked_by(@shapes[at]) }
+  claim every at in 0..(result else @shapes.size) { not earlier.is_unlocked_by(@shapes[at]) }
+
+  var locked = Set<Str>()
+  for at, was in earlier.shapes {
+    invariant every i in 0..at {
+      not earlier.shapes[i].locked or locked.has(earlier.shapes[i].name)
+    }
+
+    if was.locked { locked.add(was.name) }
+  }
+
+  @shapes.find_where(shape => not shape.locked and locked.has(shape.name))
+}
+
 // The shape has no lock, and this artwork has a locked one of that name.
 pub spec fn Artwork.is_unlocked_by(self, shape: Shape) -> Bool {
   not shape.locked and any was in @shapes { was.locked and was.name == shape.name }

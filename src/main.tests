@@ -462,6 +462,23 @@ test "a refusal names the upload's first lost lock, and any 400 comes before it"
   })
 }
 
+test "an upload never drops a lock that's added at the same time" {
+  with_server(() => {
+    (olga, dan) = (log_in("olga"), hire("dan", "designer"))
+    library = new_library(olga)
+    (locked, unlocked) =
+      (badge_of("partner", navy, locked: true), badge_of("partner", black, locked: false))
+    simulate(only: [], () => {
+      _ = tasks.map_index(2, i => match i {
+        0 => expect upload(olga, library, [locked]).status() == 200
+        else => expect upload(dan, library, [unlocked]).status() is 200 | 409
+      })
+    })
+
+    expect olga.get("{library}/variants/badge").body == json.encode(locked)
+  })
+}
+
 test "a download has the accepted variants, and lists the rest as exceptions" {
   with_server(() => {
     olga = log_in("olga")
@@ -775,7 +792,8 @@ test "an upload keeps a touch-up only while its shape is there, unlocked, with t
 }
 
 fn dropped_by(caller: TestClient, library: Str, shapes: List<Description>) -> Int {
-  upload(caller, library, [Logo { ..wordmark, shapes }]).int_at("dropped_touchups")
+  upload_saying(caller, library, [Logo { ..wordmark, shapes }], unlock: true)
+    .int_at("dropped_touchups")
 }
 
 test "the same upload keeps touch-ups and their acceptance, and another counts all that it drops" {

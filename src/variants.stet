@@ -37,7 +37,8 @@ fn save(edit state: State, id: Str, artworks: Map<Text, Artwork>, may_unlock: Bo
   // No shape of any variant loses its lock, unless the upload says that it may.
   claim if not may_unlock {
     every key: (Text, Text) {
-      not loses_lock(before.row(key)?.artwork, state.variants.row(key)?.artwork)
+      (was, now) = (before.row(key)?.artwork, state.variants.row(key)?.artwork)
+      now == was or not loses_lock(was, now)
     }
   }
 
@@ -47,11 +48,20 @@ fn save(edit state: State, id: Str, artworks: Map<Text, Artwork>, may_unlock: Bo
       and any name, artwork in artworks { loses_lock(before.row((id, name))?.artwork, artwork) })
 
   var counts = Uploaded { added: 0, replaced: 0, unchanged: 0, dropped_touchups: 0 }
-  for name, uploaded in artworks {
+  for at, name in artworks.keys() {
+    uploaded = artworks[name]
     saved = state.variants.get((id, name)) else {
       counts.added += 1
       state.variants.put((id, name), Variant { artwork: uploaded })
       continue
+    }
+
+    if not may_unlock and uploaded.first_lost_lock(saved.artwork) is some(shape_at) {
+      refusal = error.conflict(
+        "would unlock a shape, and the upload doesn't say `unlock`",
+        code: "would_unlock",
+      )
+      fail error.with_field(refusal, "variants[{at}].shapes[{shape_at}].locked")
     }
 
     artwork = uploaded.with_touchups_of(saved.artwork)
