@@ -574,6 +574,60 @@ test "shapes that all but merge go out, and the exceptions say so" {
   })
 }
 
+test "a fill that's already a new color is recolored, and the exceptions say so" {
+  with_server(() => {
+    olga = log_in("olga")
+    library = new_library(olga)
+    (slate, path) = (hex("#5f7597"), "{library}/variants/mixed/preview")
+    partner = Description { name: "partner", fill: slate, locked: true }
+    shapes: List<Description> = [shape("done", slate), shape("close", hex("#5f7598")), partner]
+    _ = upload(olga, library, [Logo { name: "mixed", shapes }])
+    set_mapping(olga, library, [(navy, slate)])
+
+    shown = olga.get(path)
+    expect shown.json_at("replacements")
+      == `[{"shape":"done","from":"#5f7597","to":"#8f9eb6","old_color":"#1b3a6b","likeness":"tint","strength":70},{"shape":"close","from":"#5f7598","to":"#8f9eb6","old_color":"#1b3a6b","likeness":"tint","strength":70}]`
+    warnings = `[{"kind":"already_new","shape":"done","fill":"#5f7597"},{"kind":"locked","shape":"partner","fill":"#5f7597"}]`
+    expect shown.json_at("warnings") == warnings
+    expect accept(olga, library, "mixed").status() == 204
+    file = olga.get("{library}/download")
+    expect file.int_at("variants.size") == 1 and file.json_at("exceptions.0.warnings") == warnings
+
+    _ = touch_up(olga, library, "mixed", [touchup("done", slate)])
+    expect kinds(olga.get(path), "warnings") == ["touched_up", "locked"]
+
+    _ = touch_up(olga, library, "mixed", [])
+    set_mapping(olga, library, [(navy, slate), (slate, slate)])
+    kept = olga.get(path)
+    expect kept.json_at("replacements") == "[]"
+    expect kinds(kept, "warnings") == ["ambiguous"] and kept.text_at("warnings.0.shape") == "close"
+  })
+}
+
+test "a new color that's near an old one is mentioned if it changes, and keeps its acceptance" {
+  with_server(() => {
+    olga = log_in("olga")
+    library = new_library(olga)
+    (near_navy, path) = (hex("#1d3c6d"), "{library}/variants/dot/preview")
+    _ = upload(olga, library, [Logo { name: "dot", shapes: [shape("dot", near_navy)] }, badge])
+    set_mapping(olga, library, [(navy, gold)])
+    _ = accept(olga, library, "dot")
+
+    set_mapping(olga, library, [(navy, gold), (red, near_navy)])
+    shown = olga.get(path)
+    expect shown.text_at("replacements.0.to") == "#f2b705"
+    expect shown.text_at("replacements.0.likeness") == "near"
+    expect kinds(shown, "warnings") == ["already_new"] and shown.text_at("status") == "accepted"
+
+    set_mapping(olga, library, [(navy, near_navy)])
+    kept = olga.get(path)
+    expect kept.json_at("replacements") == "[]" and kept.json_at("warnings") == "[]"
+
+    set_mapping(olga, library, [(navy, gold), (gold, navy)])
+    expect kinds(olga.get("{library}/variants/badge/preview"), "warnings") == ["locked"]
+  })
+}
+
 test "raising the limit takes an accepted variant out of the download" {
   with_server(() => {
     olga = log_in("olga")
