@@ -1477,6 +1477,14 @@ test "they agree on every kind of match, hold and warning" {
     links: [:forward, :forward, :both],
   }
 
+  // Scarlet is then a new color, and a near match of red.
+  to_scarlet = Plan {
+    ..plan,
+    targets: [:green, :scarlet, :unlisted, :unlisted, :blue, :blue, :itself, :unlisted, :unlisted],
+  }
+
+  redrawn = Row { ..blurred, paints: [:solid(:scarlet), :solid(:red), :solid(:green)] }
+
   with_server(() => {
     seen = follow_steps(plan, [
       :draw(:first, inexact),
@@ -1500,6 +1508,8 @@ test "they agree on every kind of match, hold and warning" {
       :toggle_lock(:first),
       :flip(:first),
       :toggle_lock(:first),
+      :draw(:second, redrawn),
+      :map(to_scarlet),
     ])
 
     remarks = seen.flat_map(shown => shown.replacements + shown.holds + shown.warnings)
@@ -1508,7 +1518,7 @@ test "they agree on every kind of match, hold and warning" {
     expect Set.of(seen.map(it => it.status)) == Set<Text>.of(["ready", "held", "accepted"])
     expect Set.of(remarks.filter_map(it => it.kind)) == Set<Text>.of([
       "merged", "low_contrast", "locked", "unmatched", "ambiguous", "unchecked_lettering",
-      "nearly_merged", "faint_lettering", "touched_up", "off_palette",
+      "nearly_merged", "faint_lettering", "touched_up", "off_palette", "already_new",
     ])
   })
 }

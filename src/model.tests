@@ -179,6 +179,13 @@ pub fn outcome(
       outcome.warnings.push(warning)
     }
 
+    is_guessed = outcome.replacements.any(
+      it => it.shape == given.name and (it.likeness == "near" or it.likeness == "tint")
+    )
+    if is_guessed and mapping.colors.any(entry => entry.to == given.fill) {
+      outcome.warnings.push(Remark { shape: given.name, kind: "already_new", fill: given.fill })
+    }
+
     is_checked = pairs.any(pair => (pair.a == given or pair.b == given) and not pair.is_joined())
     if given.lettering and not is_checked {
       outcome.warnings.push(Remark { shape: given.name, kind: "unchecked_lettering" })

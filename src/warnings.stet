@@ -10,6 +10,7 @@ pub type Warning =
   | locked(Kept)     // A partner's mark keeps a color that the mapping would have replaced.
   | unmatched(Kept)  // The fill isn't like any old color, so it stays.
   | ambiguous(Guess)
+  | already_new(Kept)  // The fill is a new color, and is replaced as a near match or a tint.
   | touched_up(Choice)
   | off_palette(Kept)  // The touch-up isn't one of the palette's colors.
   | unchecked_lettering(Unchecked)
@@ -178,6 +179,13 @@ spec fn applies_to_shape(
       and mapping.recognize(fill) is some(found)
       and guess.taken_for == found.from
       and guess.also_fits == mapping.rival(fill, found)
+    :already_new(kept) => kept == Kept { shape: name, fill }
+      and (any entry in mapping.colors { entry.to == fill })
+      and not locked
+      and touchup is none
+      and mapping.recognize(fill) is some(found)
+      and found.likeness is :near | :tint
+      and found.new_fill() != fill
     :touched_up(choice) => choice.shape == name
       and choice.fill == touchup
       and is_mapped_once(Shape { ..artwork.shapes[at], touchup: none }, mapping, choice.instead_of)
