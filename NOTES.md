@@ -32,6 +32,8 @@
 14. A copy is saved for all of its targets or for none.
 15. The same copy again, straight away, gives the same answer and changes nothing.
 16. No upload unlocks a shape unless it says `unlock`.
+17. The mapping never changes a fill that's exactly a new color, and isn't listed as an old one,
+    unless the exceptions say so.
 
 ## Other rules
 

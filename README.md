@@ -100,6 +100,10 @@ has a locked one of that name, whatever its fill, it gets 409 `would_unlock` and
 ahead, send `"unlock": true` beside `variants`. Renaming or removing a locked shape needs no `unlock`,
 and nor does deleting the variant and then uploading it.
 
+Don't upload a download to its own library. That replaces the originals, and they're then recolored
+again. A fill that's listed as an old color gets no `already_new` warning, so a swap would be undone
+without one.
+
 ## What a preview says
 
 Each of the `replacements` has a `likeness`, and the first of these that fits is used:
@@ -127,8 +131,11 @@ as it was uploaded, and has no replacement, unless it's touched up.
 - `ambiguous`: the fill also fits another old color, as a near match or a tint, and that would give
   a different result. A kept color's result is the uploaded fill. A fill that's listed in the
   mapping is never ambiguous.
+- `already_new`: the uploaded `fill` is exactly one of the mapping's new colors, and it's replaced all
+  the same, as a near match or a tint. It follows the shape's `ambiguous`, if any. To keep the fill,
+  touch the shape up to it, or map it to itself.
 - `touched_up`: a designer chose this `fill`, and `instead_of` is the one that it would otherwise get.
-  Such a shape is never `unmatched` or `ambiguous`.
+  Such a shape is never `unmatched`, `ambiguous` or `already_new`.
 - `off_palette`: a touch-up's `fill` isn't exactly one of the palette's colors.
 - `unchecked_lettering`: the lettering touches nothing to be read against.
 - `nearly_merged`: two shapes that touch differed by more than 6 on some channel, and would differ by
@@ -247,6 +254,8 @@ rightly, and answer in time and without crashing, is only tested.
   its lettering and its touches. A locked shape keeps its fill too.
 - A touched-up shape goes out in exactly the chosen color, and its variant always has an exception
   with a `touched_up` warning for it.
+- If the mapping changes a fill that's exactly a new color, and isn't listed as an old one, its variant
+  has an exception with an `already_new` warning for that shape.
 - A variant gets an exception exactly when it's left out or has warnings. The exception has its
   status and all of its holds and warnings.
 

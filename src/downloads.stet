@@ -9,7 +9,7 @@ import ./holds { Hold, find_holds }
 import ./recolor { new_fills }
 import ./review { Rollover, Status, Variant }
 import ./state { database }
-import ./warnings { Kept, Warning, find_warnings, mentions_touchup }
+import ./warnings { Kept, Warning, changes_new_color, find_warnings, mentions_touchup }
 
 pub fn add_routes(edit router: http.Router<Text>) {
   router.with(http.Options { time_limit: 10m, cpu: 20s }, group => {
@@ -56,9 +56,7 @@ fn exception(name: Str, variant: Variant, rollover: Rollover) -> Exception? {
 
   // Nor does the mapping change a new color without a word, unless that's listed as an old one too.
   claim every at, shape in variant.artwork.shapes {
-    is_only_new = (any entry in rollover.mapping.colors { entry.to == shape.fill })
-      and every entry in rollover.mapping.colors { entry.from != shape.fill }
-    if is_only_new and shape.touchup is none and fills[at] != shape.fill {
+    if changes_new_color(shape, rollover.mapping, fills[at]) {
       result is some(listed)
         and listed.warnings.has(:already_new(Kept { shape: shape.name, fill: shape.fill }))
     }

@@ -30,8 +30,10 @@ pub fn Mapping.palette(self) -> List<Color> {
 }
 
 pub fn Mapping.is_in_palette(self, color: Color) -> Bool {
-  color == white or color == black or @colors.any(entry => entry.to == color)
+  color == white or color == black or @is_new_color(color)
 }
+
+pub fn Mapping.is_new_color(self, color: Color) -> Bool { @colors.any(entry => entry.to == color) }
 
 // How a fill came by its new color. A mapping finds only the first three.
 pub type Likeness = exact | near | tint | touchup

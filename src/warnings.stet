@@ -48,6 +48,13 @@ pub fn find_warnings(
   // No touch-up is silent.
   claim every shape in artwork.shapes { mentions_touchup(result, shape) }
 
+  // Nor is a change to a fill that's only a new color.
+  claim every at, shape in artwork.shapes {
+    if is_mapped_once(shape, mapping, fills[at]) and changes_new_color(shape, mapping, fills[at]) {
+      result.has(:already_new(Kept { shape: shape.name, fill: shape.fill }))
+    }
+  }
+
   near_merges = find_near_merges(artwork, fills).map(near => Warning.nearly_merged(near))
   faint = holds.find_faint_lettering(artwork, fills, limit).map(low => Warning.faint_lettering(low))
   shape_warnings(artwork, mapping, fills) + near_merges + faint
@@ -70,7 +77,7 @@ fn shape_warnings(artwork: Artwork, mapping: Mapping, fills: [Color]) -> List<Wa
   is_checked = holds.checked_lettering(artwork, fills)
   var warnings = List<Warning>()
   for at, shape in artwork.shapes {
-    if fill_warning(shape, mapping) is some(warning) { warnings.push(warning) }
+    warnings.append(fill_warnings(shape, mapping))
     if shape.touchup is some(fill) and not mapping.is_in_palette(fill) {
       warnings.push(:off_palette(Kept { shape: shape.name, fill }))
     }
@@ -107,29 +114,33 @@ fn find_near_merges(artwork: Artwork, fills: [Color]) -> List<NearMerge> {
   })
 }
 
-fn fill_warning(shape: Shape, mapping: Mapping) -> Warning? {
+fn fill_warnings(shape: Shape, mapping: Mapping) -> List<Warning> {
   Shape { name, fill, locked, touchup, .. } = shape
   if touchup is some(chosen) {
-    return :touched_up(Choice {
-      shape: name,
-      fill: chosen,
-      instead_of: mapped_fill(shape, mapping),
-    })
+    return [
+      :touched_up(Choice { shape: name, fill: chosen, instead_of: mapped_fill(shape, mapping) }),
+    ]
   }
 
-  match mapping.recognize(fill) {
-    none if locked => none
-    none => :unmatched(Kept { shape: name, fill })
-    some(found) if locked => if found.new_fill() == fill {
-      none
-    } else {
-      :locked(Kept { shape: name, fill })
-    }
-    some(found) => {
-      also_fits = try mapping.rival(fill, found)
-      :ambiguous(Guess { shape: name, fill, taken_for: found.from, also_fits })
-    }
+  found = mapping.recognize(fill) else {
+    return if locked { [] } else { [:unmatched(Kept { shape: name, fill })] }
   }
+
+  would_change = found.new_fill() != fill
+  if locked {
+    return if would_change { [:locked(Kept { shape: name, fill })] } else { [] }
+  }
+
+  var warnings = List<Warning>()
+  if mapping.rival(fill, found) is some(also_fits) {
+    warnings.push(:ambiguous(Guess { shape: name, fill, taken_for: found.from, also_fits }))
+  }
+
+  if would_change and found.likeness is not :exact and mapping.is_new_color(fill) {
+    warnings.push(:already_new(Kept { shape: name, fill }))
+  }
+
+  warnings
 }
 
 // What README.md says of each warning.
@@ -201,6 +212,14 @@ pub spec fn mentions_touchup(warnings: [Warning], shape: Shape) -> Bool {
   shape.touchup is none or any warning in warnings {
     warning is :touched_up(choice) and choice.shape == shape.name and choice.fill == shape.touchup
   }
+}
+
+// The mapping gives this other fill to a shape in a new color that it doesn't list as an old one.
+pub spec fn changes_new_color(shape: Shape, mapping: Mapping, fill: Color) -> Bool {
+  shape.touchup is none
+    and fill != shape.fill
+    and (any entry in mapping.colors { entry.to == shape.fill })
+    and every entry in mapping.colors { entry.from != shape.fill }
 }
 
 spec fn nearly_merge(artwork: Artwork, fills: [Color], at: Int, other: Int) -> Bool {

@@ -75,6 +75,19 @@ test "a kept color's result is the uploaded fill, in judging what's ambiguous" {
     == [:ambiguous(Guess { shape: "dot", fill, taken_for: navy, also_fits: other })]
 }
 
+test "a new color that's replaced is mentioned after it's ambiguous, and before it's unchecked" {
+  (gray, silver) = (hex("#7f7f7f"), hex("#bfbfbf"))
+  expect warnings_for([lettering("word", silver)], [(black, teal), (gray, gold), (red, silver)])
+    is [:ambiguous(_), :already_new(_), :unchecked_lettering(_)]
+}
+
+test "black is a new color only if the mapping gives it, though it's always in the palette" {
+  (shapes, soot) = ([shape("dot", black)], hex("#030303"))
+  expect warnings_for(shapes, [(soot, teal)]).is_empty()
+  expect warnings_for(shapes, [(soot, teal), (navy, black)])
+    == [:already_new(Kept { shape: "dot", fill: black })]
+}
+
 test "a touched-up shape is always mentioned, and never as unmatched or ambiguous" {
   (gray, silver) = (hex("#7f7f7f"), hex("#bfbfbf"))
   (uploaded, instead_of) = each((black, teal), (red, red), (silver, gold.tint(50)), (white, white))
