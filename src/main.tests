@@ -1099,6 +1099,36 @@ test "a copy with a mistake saves nothing, and says where the first mistake is" 
   })
 }
 
+fn with_key(caller: TestClient, key: Str) -> TestClient {
+  caller.with_header("idempotency-key", key)
+}
+
+test "a retried copy gets its first answer and undoes nothing, even after a restart" {
+  with_server(() => {
+    olga = log_in("olga")
+    library = new_siblings(olga)
+    set_mapping(olga, library, [(navy, gold), (white, white)])
+
+    // Its key is kept even if the first copy has nothing to change.
+    _ = touch_up(olga, library, "stacked", each([], [touchup("word", navy)]))
+    answer = `{"results":[{"variant":"stacked","copied":["word"],"skipped":[]}]}`
+    expect copy_touchups(with_key(olga, "k1"), library, "wordmark", ["stacked"]).body == answer
+    _ = touch_up(olga, library, "stacked", [touchup("word", black)])
+    expect accept(olga, library, "stacked").status() == 204
+
+    kill()
+    start([])
+    retried = copy_touchups(with_key(olga, "k1"), library, "wordmark", ["stacked"])
+    expect retried.status() == 200 and retried.body == answer
+    expect status_of(olga, library, "stacked") == "accepted"
+    expect touchups_of(olga, library, "stacked") == [touchup("word", black)]
+
+    expect copy_touchups(with_key(olga, "k2"), library, "wordmark", ["stacked"]).body == answer
+    expect status_of(olga, library, "stacked") == "ready"
+    expect touchups_of(olga, library, "stacked") == [touchup("word", navy)]
+  })
+}
+
 test "a copy takes the source at one moment, and loses nothing that's done at the same time" {
   with_siblings((dan, library) => {
     olga = log_in("olga")
