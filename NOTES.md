@@ -30,10 +30,12 @@
 13. After a copy of touch-ups, each shape that's listed as `copied` has the source's touch-up, and no
     other shape has changed.
 14. A copy is saved for all of its targets or for none.
-15. The same copy again, straight away, gives the same answer and changes nothing.
+15. The same copy again, straight away, changes nothing and gives the same answer, except that a
+    repeat under its `idempotency-key` gets 409 `already_done` if the answer was too large to keep.
 16. No upload unlocks a shape unless it says `unlock`.
 17. The mapping never changes a fill that's exactly a new color, and isn't listed as an old one,
     unless the exceptions say so.
+18. While its key is kept, a retried copy changes nothing.
 
 ## Other rules
 
@@ -74,8 +76,8 @@
 - A shape that doesn't fit a copied touch-up is `skipped`, even if it already has one of that color.
 - In a copy's `to`, a name that no variant could have is just an unknown one. A list that's empty or
   too long gets its 400 even if the library or the source is unknown too.
-- A copy ignores an `idempotency-key` header, since rule 15 has to hold for an answer that's too large
-  to keep. So a late retry copies the source's touch-ups as they are by then.
+- A repeat under a copy's key isn't another copy, so rule 13 is about the first. Its answer says what
+  was copied then, even if the target has changed since.
 - A download shows the library as it was when the download began, and may take ten minutes at most.
 - A server has one studio, so everyone who has an account sees every library. A designer may delete
   any variant, even an accepted one.

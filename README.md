@@ -193,6 +193,10 @@ An unknown library or source gets 404. An empty or overlong list gets 400 with t
 name that's unknown, is the source's or repeats an earlier one gets 400 too, and the `field` is the
 first at fault, such as `to[1]`.
 
+A copy honors an `idempotency-key` header, as setting touch-ups does. For a day, the same person's
+repeat under that key changes nothing. It gets the first answer, or 409 `already_done` if that was too
+large to keep, as one over 1 MiB is. Without a key, or with a new one, the copy is made again.
+
 ## What's proved
 
 These hold for every variant, mapping and limit, and with any touch-ups. Apart from the last group,
@@ -280,6 +284,8 @@ variant still has distinct shape names and no repeated touch, as it did when it 
   count in `dropped_touchups`.
 - That a copy is saved for all of its targets or for none, which name a refusal points to, and that
   `copied` and `skipped` are in order and have no repeats.
+- That a copy which is retried under its key changes nothing. The compiler does check that no route
+  uses the library's ways of saving without the key.
 - That the fingerprint changes with the shapes, their touch-ups and their colors.
 - That an acceptance ends when it's withdrawn, or when an art director or owner uploads different
   shapes or sets different touch-ups. That it stays when the same ones are sent again.

@@ -1129,6 +1129,21 @@ test "a retried copy gets its first answer and undoes nothing, even after a rest
   })
 }
 
+test "a copy that's sent twice at once under one key is made only once" {
+  with_siblings((dan, library) => {
+    simulate(only: [], () => {
+      _ = tasks.map_index(2, i => {
+        expect copy_touchups(with_key(dan, "k1"), library, "wordmark", ["stacked"]).status() == 200
+        if i == 0 {
+          _ = touch_up(dan, library, "stacked", [touchup("word", black)])
+        }
+      })
+    })
+
+    expect touchups_of(dan, library, "stacked") == [touchup("word", black)]
+  })
+}
+
 test "a copy takes the source at one moment, and loses nothing that's done at the same time" {
   with_siblings((dan, library) => {
     olga = log_in("olga")

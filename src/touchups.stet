@@ -3,7 +3,6 @@
 import error
 import json { Json }
 import server/http { Request, Response }
-import server/rules
 import server/verbs { Verbs }
 import ./access { Designer }
 import ./artwork { Touchup, TouchupCopy }
@@ -72,9 +71,7 @@ fn copy_to_others(
   name: VariantName,
   given: CopyTo,
 ) -> Response {
-  // A repeat has to get the same answer, which may be too large to be kept under a key.
-  author = rules.caller(caller).ignore_idempotency_key()
-  database.write(request, author, (state, _) => {
+  database.write(request, caller, (state, _) => {
     http.json_of(200, CopyResults { results: copy_touchups(edit state, id, name, given.to) })
   })
 }

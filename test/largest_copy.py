@@ -3,6 +3,8 @@
 
 PROGRAM is the server, PORT is a free port and URL is its address.
 """
+import json
+from urllib.error import HTTPError
 from urllib.parse import quote
 
 from client import call, log_in, start, timed
@@ -28,9 +30,13 @@ def touchups_path(name):
     return f"{library}/variants/{quote(name)}/touchups"
 
 
-def copy(key):
-    headers = {"idempotency-key": key}
-    return call("POST", f"{touchups_path(source)}/copy", {"to": targets}, headers)["results"]
+def copy(key=None):
+    """Returns the results, or a refusal's status and code."""
+    headers = {"idempotency-key": key} if key else {}
+    try:
+        return call("POST", f"{touchups_path(source)}/copy", {"to": targets}, headers)["results"]
+    except HTTPError as refusal:
+        return refusal.code, json.load(refusal)["error"]
 
 
 server = start()
@@ -48,11 +54,16 @@ try:
         chosen = [{"shape": name, "fill": f"#{red}{i:04x}"} for i, name in enumerate(longest)]
         call("PUT", touchups_path(source), {"touchups": chosen})
         assert timed("copy", lambda: copy(key=red)) == answer
-        assert timed("copy again", lambda: copy(key=red)) == answer
+        assert timed("copy again", copy) == answer
 
     server.kill()
     server.wait()
     server = timed("restart", start)
+
+    # The answers were too large to keep, and a retry doesn't copy the source's newer touch-ups.
+    call("PUT", touchups_path(source), {"touchups": [{"shape": longest[0], "fill": "#000000"}]})
+    for red in ["80", "ff"]:
+        assert timed("retry", lambda: copy(key=red)) == (409, "already_done")
     for name in targets:
         assert call("GET", touchups_path(name))["touchups"] == chosen[::-1]
 finally:
