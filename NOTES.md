@@ -2,9 +2,7 @@
 
 ## Open questions about the spec
 
-- The ticket for copying touch-ups gives one to each shape with the same name and uploaded fill, and
-  doesn't mention locks. Rule 2 outranks that, so a shape that's locked in a target is `skipped`, and
-  the rest of the copy goes ahead. Should the answer say why a shape was skipped?
+None.
 
 ## Rules that must always hold
 
@@ -73,6 +71,8 @@
 - Any change to a variant's touch-ups ends its acceptance, and putting them back doesn't restore it.
   It changes the fingerprint too, even if every color stays the same.
 - If a list of touch-ups names a shape twice, the second is the one at fault, even with the same fill.
+- A copy doesn't say why it skipped a shape. A locked one is `skipped` just as a missing one is, and
+  the rest of the copy goes ahead.
 - A shape that doesn't fit a copied touch-up is `skipped`, even if it already has one of that color.
 - In a copy's `to`, a name that no variant could have is just an unknown one. A list that's empty or
   too long gets its 400 even if the library or the source is unknown too.
