@@ -628,6 +628,62 @@ test "a new color that's near an old one is mentioned if it changes, and keeps i
   })
 }
 
+const cafe = Logo { ..icon, name: "Caf\u{e9}" }
+const cafe_twin = Logo { name: "Cafe\u{301}", shapes: [shape("cup", navy)] }
+
+test "a new name is refused if it's a saved variant's in another spelling" {
+  with_partner((olga, library) => {
+    _ = upload(olga, library, [cafe])
+    expect accept(olga, library, cafe.name.percent_encode()).status() == 204
+    file = olga.get("{library}/download").body
+
+    refused = upload(olga, library, [cafe_twin])
+    expect refused.status() == 400 and refused.text_at("field") == "variants[0].name"
+    expect refused.text_at("message").contains("already there in another spelling")
+    expect upload(olga, library, [cafe_twin, cafe]).text_at("field") == "variants[0].name"
+
+    // It comes before the 409 for a lost lock.
+    late = upload(olga, library, [badge_of("partner", navy, locked: false), icon, cafe_twin])
+    expect late.status() == 400 and late.text_at("field") == "variants[2].name"
+    expect olga.get("{library}/download").body == file
+
+    for name in ["caf\u{e9}", "Cafe", "\u{ff23}af\u{e9}"] {
+      expect upload(olga, library, [Logo { ..cafe, name }]).int_at("added") == 1
+    }
+
+    expect upload(olga, new_library(olga), [cafe_twin]).int_at("added") == 1
+  })
+}
+
+test "two spellings can't come in one upload, and one alone is kept just as it was sent" {
+  with_server(() => {
+    olga = log_in("olga")
+    library = new_library(olga)
+    refused = upload(olga, library, [cafe, cafe_twin])
+    expect refused.status() == 400 and refused.text_at("field") == "variants[1].name"
+
+    path = "{library}/variants/{cafe_twin.name.percent_encode()}"
+    expect upload(olga, library, [cafe_twin]).int_at("added") == 1
+    expect olga.get(library).json_at("variants") == json.encode([cafe_twin.name])
+    expect olga.get(path).body == json.encode(cafe_twin)
+    expect olga.get("{library}/variants/{cafe.name.percent_encode()}").status() == 404
+    expect upload(olga, library, [cafe]).status() == 400
+
+    _ = olga.delete(path)
+    expect upload(olga, library, [cafe]).int_at("added") == 1
+  })
+}
+
+test "of two spellings that are uploaded at the same time, just one is added" {
+  with_server(() => {
+    olga = log_in("olga")
+    (library, twins) = (new_library(olga), [cafe, cafe_twin])
+    statuses =
+      simulate(only: [], () => tasks.map_index(2, i => upload(olga, library, [twins[i]]).status()))
+    expect statuses.sorted() == [200, 400]
+  })
+}
+
 test "raising the limit takes an accepted variant out of the download" {
   with_server(() => {
     olga = log_in("olga")
