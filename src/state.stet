@@ -1,5 +1,6 @@
 // The stored data, and the rules that every change to it has to pass.
 import error
+import unicode
 import server/saved_state { Tx }
 import server/store
 import ./access { Role }
@@ -11,10 +12,22 @@ import ./review { Rollover, Variant }
 // One client's logo variants.
 pub data Library { name: Name, mapping: Mapping? = none }
 
+pub type Variants = store.Table<(Text, Text), Variant, store.InMemory, VariantIndexes>
+
+// By library, and by name in Unicode's NFC. It isn't unique, since an older library may have one
+// name in two spellings.
+pub data VariantIndexes { nfc_name: store.Index<(Text, Text)> }
+
+pub VariantIndexes is store.Indexes<(Text, Text), Variant> {
+  fn add_keys(edit self, key: (Text, Text), _variant: Variant) {
+    @nfc_name.add((key.0, unicode.nfc(key.1)))
+  }
+}
+
 pub type State {
   pub contrast_limit: Contrast = 4.5,  // WCAG's level AA for text
   pub libraries: store.Table<Text, Library> = store.Table(),
-  pub variants: store.Table<(Text, Text), Variant> = store.Table(),  // by library and name
+  pub variants: Variants = store.Table(),  // by library and name
 }
 
 pub State is store.Tables
@@ -37,6 +50,11 @@ pub fn State.rollover(self, id: Str) -> Rollover {
   mapping = @library(id).mapping
     else fail error.conflict("This library has no mapping yet.", code: "no_mapping")
   Rollover { mapping, limit: @contrast_limit }
+}
+
+// Counts the library's variants that have this name in any spelling.
+pub fn State.spellings(self, id: Str, name: Str) -> Int {
+  @variants.count_by(it => it.nfc_name, (id, unicode.nfc(name)))
 }
 
 const max_variants = 2_000
@@ -71,6 +89,12 @@ pub State is saved_state.Stored {
 
     kept_library = tx.keeps_rule("every variant is in a library", has_library and none_left)
     proved require kept_library
+
+    has_no_twin = variants.all_changes(before.variants, ((id, name), was, new) => {
+      was is not none or new is none or after.spellings(id, name) == 1
+    })
+
+    tx.guard_rule("a new variant's name isn't there in another spelling", has_no_twin)
 
     within_limit = variants.all_changes(
       before.variants,

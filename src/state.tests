@@ -37,6 +37,20 @@ test "a library has at most 2,000 variants" {
   expect allowed == (count == 2_000)
 }
 
+test "a new variant's name isn't there in another spelling, though an older one's may be" {
+  // The three are one letter in NFC.
+  spellings: List<Text> = ["\u{c5}", "A\u{30a}", "\u{212b}"]
+  (saved, name) = (each(0, 1, 2), each(spellings))
+  var before = State {}, tx = saved_state.fake_tx("ada", Moment.epoch(), Role.owner.rank)
+  before.libraries.put("acme", Library { name: "Acme" })
+  for older in spellings[..saved] { before.variants.put(("acme", older), accepted_by("bo")) }
+
+  var after = copy before
+  after.variants.put(("acme", name), plain_variant())
+  saved_state.run_rules(before, after, edit tx)
+  expect (tx.broken_rule is none) == (saved == 0 or spellings[..saved].has(name))
+}
+
 test "only an art director sets the contrast limit" {
   role = each(Role.all)
   expect is_allowed(role, state => { state.contrast_limit = 1 }) == (role is not :designer)
