@@ -2,7 +2,9 @@
 
 ## Open questions about the spec
 
-None.
+- Shapes' names are still compared exactly. So a locked `Café` that's uploaded again unlocked, with
+  its name in another Unicode spelling, counts as renamed, and loses its lock with no `unlock`. Should
+  rule 16 compare shapes' names in NFC?
 
 ## Rules that must always hold
 
@@ -34,14 +36,16 @@ None.
 17. The mapping never changes a fill that's exactly a new color, and isn't listed as an old one,
     unless the exceptions say so.
 18. While its key is kept, a retried copy changes nothing.
+19. No variant is added whose name is the same in Unicode's NFC as another's in its library.
 
 ## Other rules
 
 - Two shapes touch if either lists the other. An upload that lists an unknown shape, the shape itself
   or one shape twice is refused, and so is an unknown field or a repeated name.
-- Names are compared exactly. A variant's name can't have a slash or a backslash, or begin with a dot.
-  Nor can it be just U+FFFD, or have a part, split at semicolons, that's just `.` or `..`, since no
-  address could reach it.
+- Apart from rule 19, names are compared exactly. A variant's name can't have a slash or a backslash,
+  or begin with a dot. Nor can it be just U+FFFD, or have a part, split at semicolons, that's just `.`
+  or `..`, since no address could reach it.
+- An upload's other 400s come before the one for a name in another spelling, wherever they are in it.
 - A mapping can't list an old color twice. It may send several to one new color.
 - A near match of a pale old color is trusted, with no warning. So an 80% tint of the cream `#f5f0e1`
   gets its new color at full strength, unless the tolerance is lowered or that fill is listed.

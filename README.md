@@ -100,6 +100,11 @@ has a locked one of that name, whatever its fill, it gets 409 `would_unlock` and
 ahead, send `"unlock": true` beside `variants`. Renaming or removing a locked shape needs no `unlock`,
 and nor does deleting the variant and then uploading it.
 
+A variant's name is kept and compared exactly. But a name that's new to the library is refused if it's
+the same in Unicode's NFC as a saved variant's, or an earlier one in the upload, as `Café` with é is
+beside `Café` with e and a combining accent. It gets 400 with a `field` such as `variants[0].name`. If
+a library already has both spellings, each can still be used and replaced.
+
 Don't upload a download to its own library. That replaces the originals, and they're then recolored
 again. A fill that's listed as an old color gets no `already_new` warning, so a swap would be undone
 without one.
@@ -301,4 +306,5 @@ variant still has distinct shape names and no repeated touch, as it did when it 
   in about a minute, and `slow/most_touchups.sh tmp/main` touches up every one of them.
   `slow/slowest_mapping.py tmp/main` downloads one whose fills are slow to match.
 
-The limits on sizes are checked at run time.
+The limits on sizes are checked at run time. That no variant is added in a second spelling of a name
+is checked on every change, and which uploads get 400 for it is only tested.

@@ -1,4 +1,5 @@
-// The names that people give to libraries, variants and shapes. They're compared exactly.
+// The names that people give to libraries, variants and shapes. They're compared exactly, though
+// `State.rules` keeps a new variant from taking another's name in a second spelling.
 
 pub type Name = Text
   where 1 <= it.char_count() <= 80, "must have 1 to 80 characters",

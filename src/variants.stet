@@ -1,6 +1,7 @@
 // The routes that upload, show and remove a library's variants, in their original colors.
 import error
 import json { Json }
+import unicode
 import server/http { Request, Response }
 import server/verbs { Verbs }
 import ./access { Designer }
@@ -26,8 +27,25 @@ fn upload(caller: Designer, request: Request, id: Str, given: Upload) -> Respons
   artworks = request.compute(() => read_artworks(given))
   database.write(request, caller, (state, _) => {
     _ = state.library(id)
+    check_spellings(state, id, artworks.keys())
     http.json_of(200, save(edit state, id, artworks, given.unlock))
   })
+}
+
+// A new name mustn't look the same as another, or a correction would miss the variant that it's
+// for.
+fn check_spellings(state: State, id: Str, names: [Text]) {
+  var earlier = Set<Text>()
+  for at, name in names {
+    is_first = earlier.add(unicode.nfc(name))
+    if state.variants.has((id, name)) { continue }
+    if not is_first or state.spellings(id, name) > 0 {
+      fail error.with_field(
+        error.bad_request("is already there in another spelling"),
+        "variants[{at}].name",
+      )
+    }
+  }
 }
 
 // A variant with a name that's in use replaces the old one, and keeps the touch-ups that still fit.
