@@ -141,7 +141,10 @@ test "an upload that would overfill a library is refused" {
     library = new_library(olga)
     dots = List.filled_by(1_999, i => Logo { name: "{i}", shapes: [shape("dot", navy)] })
     expect upload(olga, library, dots).status() == 200
-    expect upload(olga, library, [wordmark, badge]).status() == 409
+    full = upload(olga, library, [wordmark, badge])
+    expect full.status() == 409
+    expect upload(olga, new_library(olga), dots + [wordmark, badge]).body == full.body
+    expect upload(olga, new_library(olga), dots + [wordmark]).int_at("added") == 2_000
     expect upload(olga, library, [wordmark]).int_at("added") == 1
   })
 }

@@ -57,7 +57,8 @@ pub fn State.spellings(self, id: Str, name: Str) -> Int {
   @variants.count_by(it => it.nfc_name, (id, unicode.nfc(name)))
 }
 
-const max_variants = 2_000
+pub const max_variants = 2_000
+pub const library_is_full: Literal = "A library can have at most 2,000 variants."
 
 pub State is saved_state.Stored {
   keeps_members = true
@@ -100,10 +101,6 @@ pub State is saved_state.Stored {
       before.variants,
       ((id, _), _, _) => variants.count_under(id) <= max_variants,
     )
-    tx.guard_rule(
-      "a library has at most 2,000 variants",
-      within_limit,
-      message: "A library can have at most 2,000 variants.",
-    )
+    tx.guard_rule("a library has at most 2,000 variants", within_limit, message: library_is_full)
   }
 }

@@ -8,7 +8,7 @@ import ./access { Designer }
 import ./artwork { Artwork, Description, Descriptions }
 import ./names { VariantName }
 import ./review { Variant }
-import ./state { State, database }
+import ./state { State, database, library_is_full, max_variants }
 
 pub fn add_routes(edit router: http.Router<Text>) {
   router.read("GET /libraries/:id/variants/:name", show)
@@ -28,6 +28,9 @@ fn upload(caller: Designer, request: Request, id: Str, given: Upload) -> Respons
   database.write(request, caller, (state, _) => {
     _ = state.library(id)
     check_spellings(state, id, artworks.keys())
+
+    // `State.rules` would refuse it too, but other writers would wait while it was all indexed.
+    if artworks.size > max_variants { fail error.conflict("{library_is_full}") }
     http.json_of(200, save(edit state, id, artworks, given.unlock))
   })
 }
