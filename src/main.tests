@@ -62,6 +62,46 @@ test "a new password ends the old sessions" {
   })
 }
 
+fn try_login(name: Str, password: Str) -> Reply {
+  anonymous().post("/login", json.object().put("name", name).put("password", password).finish())
+}
+
+// Stops the server, and runs one that has to exit with these settings. Returns what it said.
+fn refused_start(variables: Str) -> Text {
+  scenarios.send_sigterm()
+  server = scenarios.start_command(variables)
+  expect server.wait_for_exit(10s) == 2
+  server.stderr()
+}
+
+test "a start with OWNER_RESET replaces the owner's password and ends their sessions" {
+  with_partner((olga, library) => {
+    dee = hire("dee", "designer")
+    paths = ["/people", "{library}/preview"]
+    shown = paths.map(path => dee.get(path).body)
+
+    start(["OWNER_PASSWORD=a new password"])
+    expect try_login("olga", "a new password").status() == 401
+    expect try_login("olga", "olga password").status() == 200
+      and olga.get("/people").status() == 200
+
+    start(["OWNER_RESET=yes"])
+    expect try_login("olga", "olga password").status() == 401
+      and olga.get("/people").status() == 401
+    expect try_login("olga", "a new password").status() == 200
+    expect paths.map(path => dee.get(path).body) == shown
+
+    for name in ["dee", "nobody"] {
+      expect refused_start("OWNER_NAME={name} OWNER_PASSWORD=unwelcome1").contains("OWNER_NAME")
+    }
+
+    start(["OWNER_RESET="])
+    expect paths.map(path => dee.get(path).body) == shown
+    expect try_login("olga", "a new password").status() == 200
+    expect try_login("dee", "dee password").status() == 200
+  })
+}
+
 test "a library needs a name, and someone who is logged in" {
   with_server(() => {
     olga = log_in("olga")
