@@ -102,6 +102,47 @@ test "a start with OWNER_RESET replaces the owner's password and ends their sess
   })
 }
 
+test "no start changes an account, but for a reset of an owner's to an allowed password" {
+  set_time_limit(120s)
+  reset = each("yes", "", "no", "true")
+  name = each("olga", "OLGA", "otto", "ada", "dee", "nobody", "")
+  hash = "$2b$12$" + "a".repeat(53)
+  password = each("a new password", "", "short", "iloveyou", " ".repeat(9), "two\nlines here", hash)
+  with_server(() => {
+    start(["OWNER_NAME=otto", "OWNER_PASSWORD=otto password"])
+    people = [log_in("olga"), log_in("otto"), hire("ada", "art_director"), hire("dee", "designer")]
+    listed = people[3].get("/people")
+
+    is_allowed = password == "a new password"
+    is_reset = reset == "yes" and is_allowed and name is "olga" | "OLGA" | "otto"
+    variables: List<Text> = [
+      "OWNER_RESET={reset}",
+      "OWNER_NAME={name}",
+      "OWNER_PASSWORD={password}",
+    ]
+    if reset == "yes" and not is_reset {
+      said = refused_start(variables.map(it => it.replace("=", "='") + "'").join(" "))
+      expect said.contains("OWNER_NAME: ") or (not is_allowed and said.contains("OWNER_PASSWORD: "))
+      expect password.is_blank() or not said.contains(password)
+      start([])
+    } else {
+      start(variables)
+    }
+
+    for at, person in people {
+      is_theirs = is_reset and person.name == name.lower_ascii()
+      (old_status, new_status) = if is_theirs { (401, 200) } else { (200, 401) }
+      expect person.get("/people").status() == old_status
+      expect try_login(person.name, "{person.name} password").status() == old_status
+      expect try_login(person.name, "a new password").status() == new_status
+      expect people[3].get("/people").json_at("people.{at}") == listed.json_at("people.{at}")
+    }
+
+    adds_owner = reset != "yes" and name == "nobody" and is_allowed
+    expect people[3].get("/people").int_at("people.size") == if adds_owner { 5 } else { 4 }
+  })
+}
+
 test "a library needs a name, and someone who is logged in" {
   with_server(() => {
     olga = log_in("olga")
