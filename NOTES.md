@@ -89,3 +89,6 @@
   for up to 30 seconds.
 - The owner chooses each person's first password, so they should change it. An owner can't be
   removed.
+- Only `OWNER_RESET=yes`, spelled just so, resets an owner. With any other value, it's an ordinary
+  start. The name's case doesn't matter, as in a login, and the password has to pass the same checks
+  as a first owner's.

@@ -13,8 +13,18 @@ Build it with `stet build`, and then:
 
     OWNER_NAME=olga OWNER_PASSWORD='a long password' tmp/main
 
-It listens on 127.0.0.1:8080 and saves to data/. `HOST`, `PORT` and `DATA` change those. The two
-`OWNER_` settings create the first account, and are only needed once.
+It listens on 127.0.0.1:8080 and saves to data/. `HOST`, `PORT` and `DATA` change those. `OWNER_NAME`
+and `OWNER_PASSWORD` create the first account, and are only needed once. A later start with a new
+`OWNER_NAME` adds a second owner, who can't be removed.
+
+If an owner's password is lost or stolen, stop the server and start it like this:
+
+    OWNER_RESET=yes OWNER_NAME=olga OWNER_PASSWORD='a new password' tmp/main
+
+That gives the owner the new password and ends their sessions, and changes nothing else. If the name
+isn't an existing owner's, or the password is missing or not allowed, the server says why and doesn't
+start, and no account changes. Leave `OWNER_RESET` out afterward, or each start resets it again. A
+thief may have added people, so look at `GET /people` too.
 
 ## Try it
 
@@ -300,7 +310,7 @@ variant still has distinct shape names and no repeated touch, as it did when it 
   JSON that's read and sent. The previews, touch-ups, copies, suggestions and download are compared
   with a plain model (src/model.tests), over generated steps that have near matches, tints,
   touch-ups, holds and warnings.
-- Logins and the other roles' limits, requests that race, and crashes and disk faults.
+- Logins, an owner's reset and the other roles' limits, requests that race, and crashes and disk faults.
 - The largest variants, and a copy to 100 of them, by the scripts in test/.
   `slow/largest.sh tmp/main` takes the largest library, of a million shapes, through a whole rollover
   in about a minute, and `slow/most_touchups.sh tmp/main` touches up every one of them.

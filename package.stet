@@ -7,4 +7,8 @@ limits src/main.stet
   // `including` lets an operator link a subfolder to another disk, which they name in MORE_DATA.
   may edit ($DATA or data) including $MORE_DATA
   // A late retry could undo newer work, so every route's write has to honor its idempotency key.
-  nobody may use rules.Actor.ignore_idempotency_key, saved_state.Database.change
+  nobody may use rules.Actor.ignore_idempotency_key
+  only src/owner_reset may use saved_state.Database.change
+  // Only a start can replace a password without the old one, and no route can.
+  only src/owner_reset may use members.allowed_by_app
+  only src/main may use src/owner_reset.stet

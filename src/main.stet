@@ -14,6 +14,7 @@ import ./access { Role }
 import ./accounts
 import ./downloads
 import ./libraries
+import ./owner_reset { Reset }
 import ./previews
 import ./state { database }
 import ./studio
@@ -44,8 +45,14 @@ fn main() {
 
   // Check the settings first, since opening the data may upgrade it, and that can't be undone.
   http_config.validate(host)
+  reset = Reset.from_settings()
   with saved_state.Store = database.open() {
-    members.add_admin_from_env("OWNER_NAME", "OWNER_PASSWORD", database, role: Role.owner.rank)
+    if reset is some(wanted) {
+      wanted.apply()
+    } else {
+      members.add_admin_from_env("OWNER_NAME", "OWNER_PASSWORD", database, role: Role.owner.rank)
+    }
+
     cores.each(config.core_count(port), _ => {
       http.serve(
         host,

@@ -66,9 +66,9 @@ fn try_login(name: Str, password: Str) -> Reply {
   anonymous().post("/login", json.object().put("name", name).put("password", password).finish())
 }
 
-// Stops the server, and runs one that has to exit with these settings. Returns what it said.
+// Stops any server, and runs one that has to exit with these settings. Returns what it said.
 fn refused_start(variables: Str) -> Text {
-  scenarios.send_sigterm()
+  if scenarios.program_is_running() { scenarios.send_sigterm() }
   server = scenarios.start_command(variables)
   expect server.wait_for_exit(10s) == 2
   server.stderr()
