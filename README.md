@@ -311,7 +311,7 @@ variant still has distinct shape names and no repeated touch, as it did when it 
   with a plain model (src/model.tests), over generated steps that have near matches, tints,
   touch-ups, holds and warnings.
 - Logins, an owner's reset and the other roles' limits, requests that race, and crashes and disk faults.
-- The largest variants, and a copy to 100 of them, by the scripts in test/.
+- The largest uploads and variants, and a copy to 100 of them, by the scripts in test/.
   `slow/largest.sh tmp/main` takes the largest library, of a million shapes, through a whole rollover
   in about a minute, and `slow/most_touchups.sh tmp/main` touches up every one of them.
   `slow/slowest_mapping.py tmp/main` downloads one whose fills are slow to match.
