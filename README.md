@@ -104,11 +104,11 @@ A list of touch-ups may take 1 MiB, which is room for every shape of any variant
 
 ## Uploading again
 
-An upload can't drop a partner's lock by mistake. If it has an unlocked shape where the saved variant
-has a locked one of that name, whatever its fill, it gets 409 `would_unlock` and saves nothing. The
-`field` is the first at fault, such as `variants[1].shapes[0].locked`, and any 400 comes first. To go
-ahead, send `"unlock": true` beside `variants`. Renaming or removing a locked shape needs no `unlock`,
-and nor does deleting the variant and then uploading it.
+If an upload has an unlocked shape where the saved variant has a locked one of that name, whatever
+its fill, it gets 409 `would_unlock` and saves nothing. The `field` is the first at fault, such as
+`variants[1].shapes[0].locked`, and any 400 comes first. To go ahead, send `"unlock": true` beside
+`variants`. Renaming or removing a locked shape needs no `unlock`, and nor does deleting the variant
+and then uploading it.
 
 A variant's name is kept and compared exactly. But a name that's new to the library is refused if it's
 the same in Unicode's NFC as a saved variant's, or an earlier one in the upload, as `Café` with é is
@@ -116,8 +116,8 @@ beside `Café` with e and a combining accent. It gets 400 with a `field` such as
 a library already has both spellings, each can still be used and replaced.
 
 Don't upload a download to its own library. That replaces the originals, and they're then recolored
-again. A fill that's listed as an old color gets no `already_new` warning, so a swap would be undone
-without one.
+again. A fill that's listed as an old color gets no `already_new` warning, so a swap would be undone,
+and the exceptions wouldn't say so.
 
 ## What a preview says
 
@@ -299,8 +299,9 @@ variant still has distinct shape names and no repeated touch, as it did when it 
   count in `dropped_touchups`.
 - That a copy is saved for all of its targets or for none, which name a refusal points to, and that
   `copied` and `skipped` are in order and have no repeats.
-- That a copy which is retried under its key changes nothing. The compiler does check that no route
-  uses the library's ways of saving without the key.
+- That a copy which is retried under its key changes nothing. The limits in package.stet keep any
+  route from asking to ignore the key.
+- That an upload which is refused saves nothing, and which shape a `would_unlock` points to.
 - That the fingerprint changes with the shapes, their touch-ups and their colors.
 - That an acceptance ends when it's withdrawn, or when an art director or owner uploads different
   shapes or sets different touch-ups. That it stays when the same ones are sent again.
@@ -310,7 +311,7 @@ variant still has distinct shape names and no repeated touch, as it did when it 
   JSON that's read and sent. The previews, touch-ups, copies, suggestions and download are compared
   with a plain model (src/model.tests), over generated steps that have near matches, tints,
   touch-ups, holds and warnings.
-- Logins, an owner's reset and the other roles' limits, requests that race, and crashes and disk faults.
+- Logins, an owner's reset, the other roles' limits, requests that race, crashes and disk faults.
 - The largest uploads and variants, and a copy to 100 of them, by the scripts in test/.
   `slow/largest.sh tmp/main` takes the largest library, of a million shapes, through a whole rollover
   in about a minute, and `slow/most_touchups.sh tmp/main` touches up every one of them.
