@@ -1,50 +1,42 @@
 # Notes
 
-## Open questions about the spec
-
-- Shapes' names are still compared exactly. So a locked `Café` that's uploaded again unlocked, with
-  its name in another Unicode spelling, counts as renamed, and loses its lock with no `unlock`. Should
-  rule 16 compare shapes' names in NFC?
-
 ## Rules that must always hold
 
 1. Each fill that isn't touched up is mapped once, from the color that was uploaded, so swapping two
    colors works.
-2. A locked partner mark never changes, by a mapping or by a touch-up, even a copied one.
-3. Touching shapes that differed never go out in one color.
-4. Lettering goes out below the studio's contrast limit only as joined letters of one color, or in
-   two cases that the exceptions always mention: both shapes are locked, or both are lettering and
-   touch one shape that isn't.
-5. Only what an art director accepted goes out, in exactly the colors that they saw.
+2. A locked partner mark never changes, by a mapping or by a touch-up, even one that was copied or
+   was made before the shape was locked. No upload unlocks a shape unless it says `unlock`.
+3. Whatever is touched up or uploaded later, touching shapes that differed never go out in one color.
+   If they were more than 6 apart on some channel, they never go out within 6 of each other on every
+   channel, unless the exceptions say so.
+4. Whatever is touched up or uploaded later, lettering goes out below the studio's contrast limit
+   only as joined letters of one color, or in two cases that the exceptions always mention: both
+   shapes are locked, or both are lettering and touch one shape that isn't.
+5. Only what an art director accepted goes out, with exactly the colors and touch-ups that they saw.
 6. No variant goes missing: each is in the download, or on its list of exceptions.
 7. Only the studio's people can see or change its work.
 8. A color that's mapped to itself changes no fill, and pure white changes only if the mapping
    lists it or the shape is touched up.
-9. Touching shapes that were more than 6 apart on some channel never go out within 6 of each other
-   on every channel, unless the exceptions say so.
-10. A touched-up shape goes out in exactly the chosen color, only once an art director has accepted
-    that, and the exceptions always say so.
-11. No touch-up gets a variant past rules 2, 3 and 4, whatever is uploaded later.
-12. A suggested color, once applied, leaves just `holds_left` holds, none naming that shape. No
+9. The mapping never changes a fill that's exactly a new color, and isn't listed as an old one,
+   unless the exceptions say so.
+10. A touched-up shape goes out in exactly the chosen color, and the exceptions always say so.
+11. A suggested color, once applied, leaves just `holds_left` holds, none naming that shape. No
     palette color that would do so is left out.
-13. After a copy of touch-ups, each shape that's listed as `copied` has the source's touch-up, and no
-    other shape has changed.
-14. A copy is saved for all of its targets or for none.
-15. The same copy again, straight away, changes nothing and gives the same answer, except that a
-    repeat under its `idempotency-key` gets 409 `already_done` if the answer was too large to keep.
-16. No upload unlocks a shape unless it says `unlock`.
-17. The mapping never changes a fill that's exactly a new color, and isn't listed as an old one,
-    unless the exceptions say so.
-18. While its key is kept, a retried copy changes nothing.
-19. No variant is added whose name is the same in Unicode's NFC as another's in its library.
+12. A copy of touch-ups is saved for all of its targets or for none. Each shape that it lists as
+    `copied` then has the source's touch-up, and no other shape has changed.
+13. A copy that's repeated straight away, or under its `idempotency-key` while that's kept, changes
+    nothing. It gets the first answer, even if a target has changed since. Under the key, it gets
+    409 `already_done` instead if that answer was too large to keep.
+14. No variant is added whose name is the same in Unicode's NFC as another's in its library.
 
 ## Other rules
 
 - Two shapes touch if either lists the other. An upload that lists an unknown shape, the shape itself
   or one shape twice is refused, and so is an unknown field or a repeated name.
-- Apart from rule 19, names are compared exactly. A variant's name can't have a slash or a backslash,
-  or begin with a dot. Nor can it be just U+FFFD, or have a part, split at semicolons, that's just `.`
-  or `..`, since no address could reach it.
+- Apart from rule 14, names are compared exactly. So a shape whose name is uploaded again in another
+  Unicode spelling has been renamed, and needs no `unlock`.
+- A variant's name can't have a slash or a backslash, or begin with a dot. Nor can it be just U+FFFD,
+  or have a part, split at semicolons, that's just `.` or `..`, since no address could reach it.
 - An upload's other 400s come before the one for a name in another spelling, wherever they are in it.
 - A mapping can't list an old color twice. It may send several to one new color.
 - A near match of a pale old color is trusted, with no warning. So an 80% tint of the cream `#f5f0e1`
@@ -57,12 +49,10 @@
   that's nearest to the best fit by least squares.
 - If a fill fits several old colors, the smallest error wins, then the strongest tint, and then the
   first in the mapping.
-- Shapes are held for merging only if their new fills are identical. Rule 9 covers close ones.
 - Lettering is read against every shape that it touches, apart from other lettering that has its
   color both before and after, as joined letters do.
 - Outside the cases in rule 4, lettering that was already too faint is held too.
 - In rule 4, any shape that isn't lettering will do, even a thin underline, and there may be several.
-- Nobody may overrule a hold. The mapping, the variant, its touch-ups or the limit has to change.
 - A pair of shapes gets each hold or warning once. Its `shape` is the first of them to list the
   other, except that for contrast it's the lettering, if only one of them is.
 - Warnings about single shapes come first, in the order of the shapes, and then those about pairs.
@@ -75,13 +65,8 @@
 - Any change to a variant's touch-ups ends its acceptance, and putting them back doesn't restore it.
   It changes the fingerprint too, even if every color stays the same.
 - If a list of touch-ups names a shape twice, the second is the one at fault, even with the same fill.
-- A copy doesn't say why it skipped a shape. A locked one is `skipped` just as a missing one is, and
-  the rest of the copy goes ahead.
-- A shape that doesn't fit a copied touch-up is `skipped`, even if it already has one of that color.
 - In a copy's `to`, a name that no variant could have is just an unknown one. A list that's empty or
   too long gets its 400 even if the library or the source is unknown too.
-- A repeat under a copy's key isn't another copy, so rule 13 is about the first. Its answer says what
-  was copied then, even if the target has changed since.
 - A download shows the library as it was when the download began, and may take ten minutes at most.
 - A server has one studio, so everyone who has an account sees every library. A designer may delete
   any variant, even an accepted one.
