@@ -7,28 +7,18 @@ import server/scenarios { Reply, TestClient, anonymous, as_user, kill, start }
 import ./artwork { Description, Touchup }
 import ./color { Color, Contrast, white }
 import ./model { Advice, Plan, Remark, Retouch, Row }
-import ./names { Name }
 import ./samples { black, gold, hex, lettering, mapping_of, navy, red, shape, teal, touchup }
+import ./scenes/helpers {
+  Copied, accept, accept_as_seen, add_person, copy_touchups, fingerprint, hire, kinds, log_in,
+  new_library, results_of, set_mapping, status_of, suggestions_for, touch_up, touchups_of, upload,
+  upload_saying, with_key,
+}
+import ./scenes/logos { Logo, badge, badge_of, icon, stacked, word_in_navy, wordmark }
 
 with scenarios
 
-fn with_server(scene: fn()) {
+pub fn with_server(scene: fn()) {
   scenarios.run(main, settings: ["OWNER_NAME=olga", "OWNER_PASSWORD=olga password"], scene)
-}
-
-fn log_in(name: Str) -> TestClient {
-  as_user(name)
-    .with_login(anonymous().post("/login", "name={name}&password={name}+password", :form))
-}
-
-fn add_person(caller: TestClient, name: Str, role: Str) -> Reply {
-  body = json.object().put("name", name).put("password", "{name} password").put("role", role)
-  caller.post("/people", body.finish())
-}
-
-fn hire(name: Str, role: Str) -> TestClient {
-  expect add_person(log_in("olga"), name, role).status() == 201
-  log_in(name)
 }
 
 test "only the owner adds and removes people" {
@@ -155,31 +145,6 @@ test "a library needs a name, and someone who is logged in" {
   })
 }
 
-data Logo is json.Json { name: Text, shapes: List<Description> }
-
-const wordmark = Logo {
-  name: "wordmark",
-  shapes: [shape("field", navy), lettering("word", white, ["field"])],
-}
-
-const badge = Logo {
-  name: "badge",
-  shapes: [
-    shape("ring", navy, ["sun"]),
-    shape("sun", gold),
-    Description { name: "partner", fill: navy, locked: true },
-  ],
-}
-
-// Returns the new library's path.
-fn new_library(caller: TestClient) -> Text {
-  "/libraries/{caller.post("/libraries", `{"name":"Acme"}`).text_at("id")}"
-}
-
-fn upload(caller: TestClient, library: Str, logos: List<Logo>) -> Reply {
-  caller.post("{library}/variants", json.object().put("variants", logos).finish())
-}
-
 test "variants are uploaded, replaced and removed by name, and outlast a crash" {
   with_server(() => {
     dan = hire("dan", "designer")
@@ -274,10 +239,6 @@ test "each short name of awkward characters is either refused or can be reached"
   })
 }
 
-fn set_mapping(caller: TestClient, library: Str, pairs: [(Color, Color)]) {
-  expect caller.put("{library}/mapping", json.encode(mapping_of(pairs))).status() == 200
-}
-
 test "a library shows its variants and its latest mapping" {
   with_server(() => {
     dan = hire("dan", "designer")
@@ -310,10 +271,6 @@ test "libraries are listed in pages, and only an art director removes one" {
     expect dan.get(first).status() == 404 and dan.get("{first}/variants/badge").status() == 404
     expect dan.get("{second}/variants/badge").status() == 200
   })
-}
-
-fn status_of(caller: TestClient, library: Str, name: Str) -> Text {
-  caller.get("{library}/variants/{name}/preview").text_at("status")
 }
 
 test "a preview shows replacements, holds and warnings" {
@@ -367,21 +324,6 @@ test "an art director's contrast limit decides what's held" {
     expect dan.get("/studio").body == `{"contrast_limit":1.50}`
     expect status_of(dan, library, "wordmark") == "ready"
   })
-}
-
-fn fingerprint(caller: TestClient, library: Str, name: Str) -> Text {
-  caller.get("{library}/variants/{name}/preview").text_at("fingerprint")
-}
-
-fn accept_as_seen(caller: TestClient, library: Str, name: Str, seen: Str) -> Reply {
-  caller.put(
-    "{library}/variants/{name}/acceptance",
-    json.object().put("fingerprint", seen).finish(),
-  )
-}
-
-fn accept(caller: TestClient, library: Str, name: Str) -> Reply {
-  accept_as_seen(caller, library, name, fingerprint(caller, library, name))
 }
 
 test "an art director accepts variants one at a time, and not a held one" {
@@ -466,15 +408,6 @@ test "an acceptance never covers a change that's made at the same time" {
     expect dan.get("{library}/preview?status=ready").int_at("variants.size") == 2
     expect dan.get("{library}/variants/wordmark").body == json.encode(redrawn)
   })
-}
-
-fn upload_saying(caller: TestClient, library: Str, logos: List<Logo>, unlock: Bool) -> Reply {
-  body = json.object().put("variants", logos).put("unlock", unlock)
-  caller.post("{library}/variants", body.finish())
-}
-
-fn badge_of(name: Name, fill: Color, locked: Bool) -> Logo {
-  Logo { ..badge, shapes: [Description { name, fill, locked }] }
 }
 
 // Runs the scene with an accepted badge, whose one shape is a partner's mark in an old color.
@@ -807,14 +740,6 @@ test "a variant that's accepted during a download is on just one of its lists" {
   })
 }
 
-fn touch_up(caller: TestClient, library: Str, name: Str, touchups: List<Touchup>) -> Reply {
-  caller.put("{library}/variants/{name}/touchups", json.object().put("touchups", touchups).finish())
-}
-
-fn touchups_of(caller: TestClient, library: Str, name: Str) -> List<Touchup> {
-  json.decode<List<Touchup>>(caller.get("{library}/variants/{name}/touchups").json_at("touchups"))
-}
-
 // Its palette is gold, navy, white and black.
 const swap: List<(Color, Color)> = [(navy, gold), (gold, navy), (red, gold), (white, white)]
 
@@ -828,8 +753,6 @@ fn with_swapped(logo: Logo, scene: fn(TestClient, Str)) {
     scene(dan, library)
   })
 }
-
-const word_in_navy = `{"kind":"touched_up","shape":"word","fill":"#1b3a6b","instead_of":"#ffffff"}`
 
 test "a touch-up lifts a hold, outlasts a crash, and goes out with a warning" {
   with_swapped(wordmark, (dan, library) => {
@@ -911,10 +834,6 @@ test "a touch-up can cause a hold" {
     expect kinds(dan.get(path), "holds") == ["merged", "low_contrast"]
     expect accept(log_in("olga"), library, "wordmark").text_at("error") == "held"
   })
-}
-
-fn kinds(shown: Reply, list: Str) -> List<Text> {
-  List.filled_by(shown.int_at("{list}.size"), i => shown.text_at("{list}.{i}.kind"))
 }
 
 test "a shape can be touched up to its uploaded fill" {
@@ -1027,11 +946,6 @@ fn advice(name: Str, fills: List<Color>, holds_left: Int = 0) -> Advice {
   Advice { shape: name, fills, holds_left }
 }
 
-fn suggestions_for(caller: TestClient, library: Str, name: Str) -> List<Advice> {
-  reply = caller.get("{library}/variants/{name}/suggestions")
-  json.decode_strict<List<Advice>>(reply.json_at("suggestions"))
-}
-
 test "colors are suggested for both shapes of a hold, with the other as it's touched up now" {
   with_swapped(wordmark, (dan, library) => {
     expect suggestions_for(dan, library, "wordmark")
@@ -1087,20 +1001,6 @@ test "no palette color may do, though another color does" {
     expect kinds(shown, "warnings") == ["touched_up", "off_palette"]
   })
 }
-
-fn copy_touchups(caller: TestClient, library: Str, from: Str, to: List<Text>) -> Reply {
-  caller.post("{library}/variants/{from}/touchups/copy", json.object().put("to", to).finish())
-}
-
-data Copied is json.Json { variant: Text, copied: List<Text> = [], skipped: List<Text> = [] }
-
-fn results_of(reply: Reply) -> List<Copied> {
-  expect reply.status() == 200
-  json.decode_strict<List<Copied>>(reply.json_at("results"))
-}
-
-const stacked = Logo { name: "stacked", shapes: wordmark.shapes.reversed() }
-const icon = Logo { name: "icon", shapes: [shape("field", navy)] }
 
 // Returns a library with no mapping, where only the wordmark's word is touched up, to navy.
 fn new_siblings(caller: TestClient) -> Text {
@@ -1237,10 +1137,6 @@ test "a copy with a mistake saves nothing, and says where the first mistake is" 
     expect copy_touchups(dan, library, "nowhere", ["stacked"]).status() == 404
     expect copy_touchups(dan, "/libraries/other", "wordmark", ["stacked"]).status() == 404
   })
-}
-
-fn with_key(caller: TestClient, key: Str) -> TestClient {
-  caller.with_header("idempotency-key", key)
 }
 
 test "a retried copy gets its first answer and undoes nothing, even after a restart" {
