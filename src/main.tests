@@ -11,9 +11,11 @@ import ./samples { black, gold, hex, lettering, mapping_of, navy, red, shape, te
 import ./scenes/helpers {
   Copied, accept, accept_as_seen, add_person, copy_touchups, fingerprint, hire, kinds, log_in,
   new_library, results_of, set_mapping, status_of, suggestions_for, touch_up, touchups_of, upload,
-  upload_saying, with_key,
+  with_key, with_library,
 }
-import ./scenes/logos { Logo, badge, badge_of, icon, stacked, word_in_navy, wordmark }
+import ./scenes/logos {
+  Logo, badge, badge_of, icon, locked_badge, stacked, unlocked_badge, word_in_navy, wordmark,
+}
 
 with scenarios
 
@@ -65,7 +67,8 @@ fn refused_start(variables: Str) -> Text {
 }
 
 test "a start with OWNER_RESET replaces the owner's password and ends their sessions" {
-  with_partner((olga, library) => {
+  with_library(:owner, [locked_badge], [(navy, gold)], (olga, library) => {
+    expect accept(olga, library, "badge").status() == 204
     dee = hire("dee", "designer")
     paths = ["/people", "{library}/preview"]
     shown = paths.map(path => dee.get(path).body)
@@ -146,9 +149,7 @@ test "a library needs a name, and someone who is logged in" {
 }
 
 test "variants are uploaded, replaced and removed by name, and outlast a crash" {
-  with_server(() => {
-    dan = hire("dan", "designer")
-    library = new_library(dan)
+  with_library(:designer, [], [], (dan, library) => {
     expect upload(dan, library, [wordmark, badge]).body
       == `{"added":2,"replaced":0,"unchanged":0,"dropped_touchups":0}`
     redrawn = Logo { ..badge, shapes: [shape("sun", gold)] }
@@ -166,9 +167,7 @@ test "variants are uploaded, replaced and removed by name, and outlast a crash" 
 }
 
 test "an upload with a mistake saves nothing, and says where the mistake is" {
-  with_server(() => {
-    olga = log_in("olga")
-    library = new_library(olga)
+  with_library(:owner, [], [], (olga, library) => {
     stray =
       upload(olga, library, [wordmark, Logo { ..badge, shapes: [shape("ring", navy, ["son"])] }])
     expect stray.status() == 400 and stray.text_at("field") == "variants[1].shapes[0].touches"
@@ -182,9 +181,7 @@ test "an upload with a mistake saves nothing, and says where the mistake is" {
 }
 
 test "an upload that would overfill a library is refused" {
-  with_server(() => {
-    olga = log_in("olga")
-    library = new_library(olga)
+  with_library(:owner, [], [], (olga, library) => {
     dots = List.filled_by(1_999, i => Logo { name: "{i}", shapes: [shape("dot", navy)] })
     expect upload(olga, library, dots).status() == 200
     full = upload(olga, library, [wordmark, badge])
@@ -196,9 +193,7 @@ test "an upload that would overfill a library is refused" {
 }
 
 test "a variant can be reached by any name that it may have" {
-  with_server(() => {
-    olga = log_in("olga")
-    library = new_library(olga)
+  with_library(:owner, [], [], (olga, library) => {
     for name in [
       "Café (dark)",
       "50% tint?",
@@ -226,9 +221,7 @@ test "each short name of awkward characters is either refused or can be reached"
   set_time_limit(120s)
   pieces: List<Text> = ["", "a", ".", "..", ";", " ", "?", "#", "%2e", "/", "\\", "\u{fffd}"]
   names = Set.of(pieces.flat_map(a => pieces.flat_map(b => pieces.map(c => "{a}{b}{c}"))))
-  with_server(() => {
-    olga = log_in("olga")
-    library = new_library(olga)
+  with_library(:owner, [], [], (olga, library) => {
     for name in names {
       status = upload(olga, library, [Logo { name, shapes: [shape("dot", navy)] }]).status()
       if status == 400 { continue }
@@ -240,10 +233,7 @@ test "each short name of awkward characters is either refused or can be reached"
 }
 
 test "a library shows its variants and its latest mapping" {
-  with_server(() => {
-    dan = hire("dan", "designer")
-    library = new_library(dan)
-    _ = upload(dan, library, [wordmark, badge])
+  with_library(:designer, [wordmark, badge], [], (dan, library) => {
     set_mapping(dan, library, [(navy, gold), (gold, navy)])
     set_mapping(dan, library, [(navy, teal)])
     expect dan.put("{library}/mapping", `{"colors":[{"from":"navy","to":"#000000"}]}`)
@@ -260,8 +250,7 @@ test "a library shows its variants and its latest mapping" {
 test "libraries are listed in pages, and only an art director removes one" {
   with_server(() => {
     (dan, ada) = (hire("dan", "designer"), hire("ada", "art_director"))
-    (first, second) = (new_library(dan), new_library(dan))
-    for library in [first, second] { _ = upload(dan, library, [badge]) }
+    (first, second) = (new_library(dan, [badge]), new_library(dan, [badge]))
     page = dan.get("/libraries?limit=1")
     rest = dan.get("/libraries?from={page.text_at("next")}")
     expect [page, rest].map(it => "/libraries/{it.text_at("libraries.0.id")}") == [first, second]
@@ -274,10 +263,7 @@ test "libraries are listed in pages, and only an art director removes one" {
 }
 
 test "a preview shows replacements, holds and warnings" {
-  with_server(() => {
-    dan = hire("dan", "designer")
-    library = new_library(dan)
-    _ = upload(dan, library, [wordmark, badge])
+  with_library(:designer, [wordmark, badge], [], (dan, library) => {
     expect dan.get("{library}/preview").text_at("error") == "no_mapping"
 
     set_mapping(dan, library, [(navy, gold)])
@@ -295,11 +281,8 @@ test "a preview shows replacements, holds and warnings" {
 }
 
 test "previews are filtered by status, and come in pages" {
-  with_server(() => {
-    olga = log_in("olga")
-    library = new_library(olga)
-    _ = upload(olga, library, [badge, wordmark, Logo { ..wordmark, name: "a wordmark" }])
-    set_mapping(olga, library, [(navy, gold), (gold, navy)])
+  logos: List<Logo> = [badge, wordmark, Logo { ..wordmark, name: "a wordmark" }]
+  with_library(:owner, logos, [(navy, gold), (gold, navy)], (olga, library) => {
     page = olga.get("{library}/preview?status=held&limit=1")
     rest = olga.get("{library}/preview?status=held&from={page.text_at("next")}")
     expect page.text_at("variants.0.name") == "a wordmark"
@@ -309,11 +292,8 @@ test "previews are filtered by status, and come in pages" {
 }
 
 test "an art director's contrast limit decides what's held" {
-  with_server(() => {
-    (dan, ada) = (hire("dan", "designer"), hire("ada", "art_director"))
-    library = new_library(dan)
-    _ = upload(dan, library, [wordmark])
-    set_mapping(dan, library, [(navy, gold)])
+  with_library(:designer, [wordmark], [(navy, gold)], (dan, library) => {
+    ada = hire("ada", "art_director")
     expect dan.put("/studio", `{"contrast_limit":1.5}`).status() == 403
     for limit in ["0.99", "21.01", "1.505", "1e300"] {
       expect ada.put("/studio", "\{\"contrast_limit\":{limit}}").status() == 400
@@ -327,11 +307,8 @@ test "an art director's contrast limit decides what's held" {
 }
 
 test "an art director accepts variants one at a time, and not a held one" {
-  with_server(() => {
-    (dan, ada) = (hire("dan", "designer"), hire("ada", "art_director"))
-    library = new_library(dan)
-    _ = upload(dan, library, [wordmark, badge])
-    set_mapping(dan, library, [(navy, gold), (gold, navy)])
+  with_library(:designer, [wordmark, badge], [(navy, gold), (gold, navy)], (dan, library) => {
+    ada = hire("ada", "art_director")
     expect accept(dan, library, "badge").status() == 403
     expect accept(ada, library, "wordmark").text_at("error") == "held"
     expect accept(ada, library, "badge").status() == 204
@@ -347,11 +324,7 @@ test "an art director accepts variants one at a time, and not a held one" {
 }
 
 test "a preview says when a variant was accepted, and by whom, only while that counts" {
-  with_server(() => {
-    olga = log_in("olga")
-    library = new_library(olga)
-    _ = upload(olga, library, [wordmark])
-    set_mapping(olga, library, [(navy, teal)])
+  with_library(:owner, [wordmark], [(navy, teal)], (olga, library) => {
     scenarios.wait(3h)  // A scene begins at 09:00.
     expect accept(olga, library, "wordmark").status() == 204
 
@@ -367,11 +340,7 @@ test "a preview says when a variant was accepted, and by whom, only while that c
 }
 
 test "a variant has to be accepted again only if its own colors or shapes change" {
-  with_server(() => {
-    olga = log_in("olga")
-    library = new_library(olga)
-    _ = upload(olga, library, [wordmark, badge])
-    set_mapping(olga, library, [(navy, teal)])
+  with_library(:owner, [wordmark, badge], [(navy, teal)], (olga, library) => {
     seen = fingerprint(olga, library, "badge")
     for name in ["wordmark", "badge"] { expect accept(olga, library, name).status() == 204 }
 
@@ -389,11 +358,8 @@ test "a variant has to be accepted again only if its own colors or shapes change
 }
 
 test "an acceptance never covers a change that's made at the same time" {
-  with_server(() => {
-    (dan, ada) = (hire("dan", "designer"), hire("ada", "art_director"))
-    library = new_library(dan)
-    _ = upload(dan, library, [wordmark, badge])
-    set_mapping(dan, library, [(navy, teal)])
+  with_library(:designer, [wordmark, badge], [(navy, teal)], (dan, library) => {
+    ada = hire("ada", "art_director")
     seen = ["wordmark", "badge"].map(name => fingerprint(ada, library, name))
     redrawn = Logo { ..wordmark, shapes: [shape("field", navy), shape("dot", white)] }
     simulate(only: [], () => {
@@ -410,26 +376,15 @@ test "an acceptance never covers a change that's made at the same time" {
   })
 }
 
-// Runs the scene with an accepted badge, whose one shape is a partner's mark in an old color.
-fn with_partner(scene: fn(TestClient, Str)) {
-  with_server(() => {
-    olga = log_in("olga")
-    library = new_library(olga)
-    set_mapping(olga, library, [(navy, gold)])
-    _ = upload(olga, library, [badge_of("partner", navy, locked: true)])
-    expect accept(olga, library, "badge").status() == 204
-    scene(olga, library)
-  })
-}
-
 test "an upload that would unlock a shape saves nothing, and says which shape" {
-  with_partner((olga, library) => {
+  with_library(:owner, [locked_badge], [(navy, gold)], (olga, library) => {
+    expect accept(olga, library, "badge").status() == 204
     left_out = `{"variants":[{"name":"icon","shapes":[{"name":"field","fill":"#1b3a6b"}]},{"name":"badge","shapes":[{"name":"partner","fill":"#1b3a6b"}]}]}`
     for refused in [
       olga.post("{library}/variants", left_out),
-      upload(olga, library, [icon, badge_of("partner", navy, locked: false)]),
+      upload(olga, library, [icon, unlocked_badge]),
       upload(olga, library, [icon, badge_of("partner", black, locked: false)]),
-      upload_saying(olga, library, [icon, badge_of("partner", navy, locked: false)], unlock: false),
+      upload(olga, library, [icon, unlocked_badge], unlock: false),
     ] {
       expect refused.status() == 409 and refused.text_at("error") == "would_unlock"
       expect refused.text_at("field") == "variants[1].shapes[0].locked"
@@ -442,32 +397,27 @@ test "an upload that would unlock a shape saves nothing, and says which shape" {
 }
 
 test "an upload may say `unlock`, and needn't to lock, refill, rename or delete a shape" {
-  with_partner((olga, library) => {
-    (locked, unlocked) =
-      (badge_of("partner", navy, locked: true), badge_of("partner", navy, locked: false))
-    expect upload_saying(olga, library, [icon, unlocked], unlock: true).body
+  with_library(:owner, [locked_badge], [(navy, gold)], (olga, library) => {
+    expect accept(olga, library, "badge").status() == 204
+    expect upload(olga, library, [icon, unlocked_badge], unlock: true).body
       == `{"added":1,"replaced":1,"unchanged":0,"dropped_touchups":0}`
     shown = olga.get("{library}/variants/badge/preview")
     expect shown.text_at("status") == "ready" and shown.text_at("replacements.0.to") == "#f2b705"
 
     (refilled, renamed) =
       (badge_of("partner", black, locked: true), badge_of("mark", navy, locked: false))
-    for logo in [locked, refilled, renamed, locked] {
+    for logo in [locked_badge, refilled, renamed, locked_badge] {
       expect upload(olga, library, [logo]).int_at("replaced") == 1
     }
 
     _ = olga.delete("{library}/variants/badge")
-    expect upload(olga, library, [unlocked]).int_at("added") == 1
+    expect upload(olga, library, [unlocked_badge]).int_at("added") == 1
   })
 }
 
 test "a refusal names the upload's first lost lock, and any 400 comes before it" {
-  with_server(() => {
-    olga = log_in("olga")
-    library = new_library(olga)
-    marks = Logo { ..badge, shapes: badge.shapes.map(it => Description { ..it, locked: true }) }
-    _ = upload(olga, library, [marks, Logo { ..marks, name: "spare" }])
-
+  marks = Logo { ..badge, shapes: badge.shapes.map(it => Description { ..it, locked: true }) }
+  with_library(:owner, [marks, Logo { ..marks, name: "spare" }], [], (olga, library) => {
     loose: List<Description> = [shape("new", red), shape("partner", navy), shape("ring", navy)]
     logos: List<Logo> = [Logo { name: "spare", shapes: loose }, badge]
     expect upload(olga, library, logos).text_at("field") == "variants[0].shapes[1].locked"
@@ -480,28 +430,24 @@ test "a refusal names the upload's first lost lock, and any 400 comes before it"
 }
 
 test "an upload never drops a lock that's added at the same time" {
-  with_server(() => {
-    (olga, dan) = (log_in("olga"), hire("dan", "designer"))
-    library = new_library(olga)
-    (locked, unlocked) =
-      (badge_of("partner", navy, locked: true), badge_of("partner", black, locked: false))
+  with_library(:owner, [], [], (olga, library) => {
+    dan = hire("dan", "designer")
+    unlocked = badge_of("partner", black, locked: false)
     simulate(only: [], () => {
       _ = tasks.map_index(2, i => match i {
-        0 => expect upload(olga, library, [locked]).status() == 200
+        0 => expect upload(olga, library, [locked_badge]).status() == 200
         else => expect upload(dan, library, [unlocked]).status() is 200 | 409
       })
     })
 
-    expect olga.get("{library}/variants/badge").body == json.encode(locked)
+    expect olga.get("{library}/variants/badge").body == json.encode(locked_badge)
   })
 }
 
 test "a download has the accepted variants, and lists the rest as exceptions" {
-  with_server(() => {
-    olga = log_in("olga")
-    library = new_library(olga)
-    dot = Logo { name: "dot", shapes: [shape("dot", navy.tint(40))] }
-    _ = upload(olga, library, [wordmark, badge, dot, Logo { ..dot, name: "spare" }])
+  dot = Logo { name: "dot", shapes: [shape("dot", navy.tint(40))] }
+  logos: List<Logo> = [wordmark, badge, dot, Logo { ..dot, name: "spare" }]
+  with_library(:owner, logos, [], (olga, library) => {
     expect olga.get("{library}/download").text_at("error") == "no_mapping"
     set_mapping(olga, library, [(navy, gold), (gold, navy)])
     for name in ["badge", "dot"] { expect accept(olga, library, name).status() == 204 }
@@ -523,21 +469,17 @@ test "a download has the accepted variants, and lists the rest as exceptions" {
 }
 
 test "keeping white and black leaves their near matches and tints as they were uploaded" {
-  with_server(() => {
-    olga = log_in("olga")
-    library = new_library(olga)
-    card = Logo {
-      name: "card",
-      shapes: [
-        shape("paper", white),
-        shape("panel", hex("#fafafa"), ["paper"]),
-        shape("rule", hex("#808080")),
-        Description { name: "partner", fill: hex("#050505"), locked: true },
-      ],
-    }
+  card = Logo {
+    name: "card",
+    shapes: [
+      shape("paper", white),
+      shape("panel", hex("#fafafa"), ["paper"]),
+      shape("rule", hex("#808080")),
+      Description { name: "partner", fill: hex("#050505"), locked: true },
+    ],
+  }
 
-    _ = upload(olga, library, [card])
-    set_mapping(olga, library, [(white, white), (black, black)])
+  with_library(:owner, [card], [(white, white), (black, black)], (olga, library) => {
     shown = olga.get("{library}/variants/card/preview")
     expect shown.text_at("status") == "ready"
     expect shown.json_at("replacements") == "[]" and shown.json_at("warnings") == "[]"
@@ -549,16 +491,13 @@ test "keeping white and black leaves their near matches and tints as they were u
 }
 
 test "a two-tone wordmark goes out, and the exceptions say that its halves are faint" {
-  with_server(() => {
-    olga = log_in("olga")
-    library = new_library(olga)
-    shapes: List<Description> = [
-      shape("field", white),
-      lettering("Ac", navy, ["field", "me"]),
-      lettering("me", red, ["field"]),
-    ]
-    _ = upload(olga, library, [Logo { name: "acme", shapes }])
-    set_mapping(olga, library, [(white, white), (navy, teal), (red, hex("#7a1f5c"))])
+  shapes: List<Description> = [
+    shape("field", white),
+    lettering("Ac", navy, ["field", "me"]),
+    lettering("me", red, ["field"]),
+  ]
+  pairs = [(white, white), (navy, teal), (red, hex("#7a1f5c"))]
+  with_library(:owner, [Logo { name: "acme", shapes }], pairs, (olga, library) => {
     warnings = `[{"kind":"faint_lettering","shape":"Ac","touches":"me","contrast":1.25,"was":1.72,"limit":4.50}]`
     shown = olga.get("{library}/variants/acme/preview")
     expect shown.text_at("status") == "ready" and shown.json_at("warnings") == warnings
@@ -571,12 +510,8 @@ test "a two-tone wordmark goes out, and the exceptions say that its halves are f
 }
 
 test "shapes that all but merge go out, and the exceptions say so" {
-  with_server(() => {
-    olga = log_in("olga")
-    library = new_library(olga)
-    target = Logo { name: "target", shapes: [shape("ring", navy, ["dot"]), shape("dot", red)] }
-    _ = upload(olga, library, [target])
-    set_mapping(olga, library, [(navy, teal), (red, hex("#0b5d60"))])
+  target = Logo { name: "target", shapes: [shape("ring", navy, ["dot"]), shape("dot", red)] }
+  with_library(:owner, [target], [(navy, teal), (red, hex("#0b5d60"))], (olga, library) => {
     path = "{library}/variants/target/preview"
     warnings = `[{"kind":"nearly_merged","shape":"ring","touches":"dot","fill":"#0b5d5a","other_fill":"#0b5d60"}]`
     shown = olga.get(path)
@@ -592,15 +527,11 @@ test "shapes that all but merge go out, and the exceptions say so" {
 }
 
 test "a fill that's already a new color is recolored, and the exceptions say so" {
-  with_server(() => {
-    olga = log_in("olga")
-    library = new_library(olga)
-    (slate, path) = (hex("#5f7597"), "{library}/variants/mixed/preview")
-    partner = Description { name: "partner", fill: slate, locked: true }
-    shapes: List<Description> = [shape("done", slate), shape("close", hex("#5f7598")), partner]
-    _ = upload(olga, library, [Logo { name: "mixed", shapes }])
-    set_mapping(olga, library, [(navy, slate)])
-
+  slate = hex("#5f7597")
+  partner = Description { name: "partner", fill: slate, locked: true }
+  shapes: List<Description> = [shape("done", slate), shape("close", hex("#5f7598")), partner]
+  with_library(:owner, [Logo { name: "mixed", shapes }], [(navy, slate)], (olga, library) => {
+    path = "{library}/variants/mixed/preview"
     shown = olga.get(path)
     expect shown.json_at("replacements")
       == `[{"shape":"done","from":"#5f7597","to":"#8f9eb6","old_color":"#1b3a6b","likeness":"tint","strength":70},{"shape":"close","from":"#5f7598","to":"#8f9eb6","old_color":"#1b3a6b","likeness":"tint","strength":70}]`
@@ -622,12 +553,10 @@ test "a fill that's already a new color is recolored, and the exceptions say so"
 }
 
 test "a new color that's near an old one is mentioned if it changes, and keeps its acceptance" {
-  with_server(() => {
-    olga = log_in("olga")
-    library = new_library(olga)
-    (near_navy, path) = (hex("#1d3c6d"), "{library}/variants/dot/preview")
-    _ = upload(olga, library, [Logo { name: "dot", shapes: [shape("dot", near_navy)] }, badge])
-    set_mapping(olga, library, [(navy, gold)])
+  near_navy = hex("#1d3c6d")
+  dot = Logo { name: "dot", shapes: [shape("dot", near_navy)] }
+  with_library(:owner, [dot, badge], [(navy, gold)], (olga, library) => {
+    path = "{library}/variants/dot/preview"
     _ = accept(olga, library, "dot")
 
     set_mapping(olga, library, [(navy, gold), (red, near_navy)])
@@ -649,8 +578,8 @@ const cafe = Logo { ..icon, name: "Caf\u{e9}" }
 const cafe_twin = Logo { name: "Cafe\u{301}", shapes: [shape("cup", navy)] }
 
 test "a new name is refused if it's a saved variant's in another spelling" {
-  with_partner((olga, library) => {
-    _ = upload(olga, library, [cafe])
+  with_library(:owner, [locked_badge, cafe], [(navy, gold)], (olga, library) => {
+    expect accept(olga, library, "badge").status() == 204
     expect accept(olga, library, cafe.name.percent_encode()).status() == 204
     file = olga.get("{library}/download").body
 
@@ -660,7 +589,7 @@ test "a new name is refused if it's a saved variant's in another spelling" {
     expect upload(olga, library, [cafe_twin, cafe]).text_at("field") == "variants[0].name"
 
     // It comes before the 409 for a lost lock.
-    late = upload(olga, library, [badge_of("partner", navy, locked: false), icon, cafe_twin])
+    late = upload(olga, library, [unlocked_badge, icon, cafe_twin])
     expect late.status() == 400 and late.text_at("field") == "variants[2].name"
     expect olga.get("{library}/download").body == file
 
@@ -673,9 +602,7 @@ test "a new name is refused if it's a saved variant's in another spelling" {
 }
 
 test "two spellings can't come in one upload, and one alone is kept just as it was sent" {
-  with_server(() => {
-    olga = log_in("olga")
-    library = new_library(olga)
+  with_library(:owner, [], [], (olga, library) => {
     refused = upload(olga, library, [cafe, cafe_twin])
     expect refused.status() == 400 and refused.text_at("field") == "variants[1].name"
 
@@ -702,10 +629,7 @@ test "of two spellings that are uploaded at the same time, just one is added" {
 }
 
 test "raising the limit takes an accepted variant out of the download" {
-  with_server(() => {
-    olga = log_in("olga")
-    library = new_library(olga)
-    set_mapping(olga, library, [(navy, teal)])
+  with_library(:owner, [], [(navy, teal)], (olga, library) => {
     expect olga.get("{library}/download").body == `{"variants":[],"exceptions":[]}`
     _ = upload(olga, library, [wordmark])
     _ = accept(olga, library, "wordmark")
@@ -718,14 +642,10 @@ test "raising the limit takes an accepted variant out of the download" {
 }
 
 test "a variant that's accepted during a download is on just one of its lists" {
-  with_server(() => {
-    olga = log_in("olga")
-    library = new_library(olga)
-
-    // This one is large enough that the server stops to send it.
-    mosaic = Logo { name: "mosaic", shapes: List.filled_by(500, i => shape(i.zero_pad(80), navy)) }
-    _ = upload(olga, library, [mosaic, Logo { name: "dot", shapes: [shape("dot", navy)] }])
-    set_mapping(olga, library, [(navy, teal)])
+  // This one is large enough that the server stops to send it.
+  mosaic = Logo { name: "mosaic", shapes: List.filled_by(500, i => shape(i.zero_pad(80), navy)) }
+  dot = Logo { name: "dot", shapes: [shape("dot", navy)] }
+  with_library(:owner, [mosaic, dot], [(navy, teal)], (olga, library) => {
     _ = accept(olga, library, "mosaic")
     seen = fingerprint(olga, library, "dot")
     replies = simulate(only: [], () => tasks.map_index(2, i => {
@@ -743,19 +663,8 @@ test "a variant that's accepted during a download is on just one of its lists" {
 // Its palette is gold, navy, white and black.
 const swap: List<(Color, Color)> = [(navy, gold), (gold, navy), (red, gold), (white, white)]
 
-// Runs the scene as a designer, with a library that has this logo and the mapping above.
-fn with_swapped(logo: Logo, scene: fn(TestClient, Str)) {
-  with_server(() => {
-    dan = hire("dan", "designer")
-    library = new_library(dan)
-    _ = upload(dan, library, [logo])
-    set_mapping(dan, library, swap)
-    scene(dan, library)
-  })
-}
-
 test "a touch-up lifts a hold, outlasts a crash, and goes out with a warning" {
-  with_swapped(wordmark, (dan, library) => {
+  with_library(:designer, [wordmark], swap, (dan, library) => {
     path = "{library}/variants/wordmark"
     expect dan.get("{path}/preview").json_at("holds.0.contrast") == "1.81"
     expect touch_up(dan, library, "wordmark", [touchup("word", navy)]).status() == 204
@@ -778,7 +687,7 @@ test "a touch-up lifts a hold, outlasts a crash, and goes out with a warning" {
 }
 
 test "a touch-up outlasts a new mapping, and changing it ends the acceptance for good" {
-  with_swapped(wordmark, (dan, library) => {
+  with_library(:designer, [wordmark], swap, (dan, library) => {
     (olga, path) = (log_in("olga"), "{library}/variants/wordmark/preview")
     _ = touch_up(dan, library, "wordmark", [touchup("word", navy)])
     seen = fingerprint(olga, library, "wordmark")
@@ -803,7 +712,7 @@ test "a touch-up outlasts a new mapping, and changing it ends the acceptance for
 }
 
 test "the same touch-ups in another order keep the acceptance, and one more ends it" {
-  with_swapped(badge, (dan, library) => {
+  with_library(:designer, [badge], swap, (dan, library) => {
     (olga, ring, sun) = (log_in("olga"), touchup("ring", gold), touchup("sun", navy))
     _ = touch_up(dan, library, "badge", [ring])
     seen = fingerprint(olga, library, "badge")
@@ -822,7 +731,7 @@ test "the same touch-ups in another order keep the acceptance, and one more ends
 }
 
 test "a touch-up can cause a hold" {
-  with_swapped(wordmark, (dan, library) => {
+  with_library(:designer, [wordmark], swap, (dan, library) => {
     path = "{library}/variants/wordmark/preview"
     _ = touch_up(dan, library, "wordmark", [touchup("word", hex("#777777"))])
     shown = dan.get(path)
@@ -837,7 +746,7 @@ test "a touch-up can cause a hold" {
 }
 
 test "a shape can be touched up to its uploaded fill" {
-  with_swapped(wordmark, (dan, library) => {
+  with_library(:designer, [wordmark], swap, (dan, library) => {
     _ = touch_up(dan, library, "wordmark", [touchup("field", navy)])
     shown = dan.get("{library}/variants/wordmark/preview")
     expect shown.text_at("status") == "ready" and shown.json_at("replacements") == "[]"
@@ -847,7 +756,7 @@ test "a shape can be touched up to its uploaded fill" {
 }
 
 test "a list of touch-ups with a mistake saves nothing, and says where the mistake is" {
-  with_swapped(badge, (dan, library) => {
+  with_library(:designer, [badge], swap, (dan, library) => {
     _ = touch_up(dan, library, "badge", [touchup("sun", white)])
     for name in ["moon", "partner", "ring"] {
       refused = touch_up(dan, library, "badge", [touchup("ring", navy), touchup(name, navy)])
@@ -864,12 +773,9 @@ test "a list of touch-ups with a mistake saves nothing, and says where the mista
 }
 
 test "a touch-up needs no mapping, and goes when its variant is deleted" {
-  with_server(() => {
-    dan = hire("dan", "designer")
-    library = new_library(dan)
-    (lone, path) =
-      (Logo { name: "lone", shapes: [shape("stray", hex("#2e8b57"))] }, "{library}/variants/lone")
-    _ = upload(dan, library, [lone])
+  lone = Logo { name: "lone", shapes: [shape("stray", hex("#2e8b57"))] }
+  with_library(:designer, [lone], [], (dan, library) => {
+    path = "{library}/variants/lone"
     expect touch_up(dan, library, "lone", [touchup("stray", navy)]).status() == 204
     expect touchups_of(dan, library, "lone") == [touchup("stray", navy)]
     refused = dan.get("{path}/suggestions")
@@ -887,7 +793,7 @@ test "a touch-up needs no mapping, and goes when its variant is deleted" {
 }
 
 test "an upload keeps a touch-up only while its shape is there, unlocked, with the same fill" {
-  with_swapped(wordmark, (dan, library) => {
+  with_library(:designer, [wordmark], swap, (dan, library) => {
     (field, word, dot) =
       (shape("field", navy), lettering("word", white, ["field"]), shape("dot", red))
     (on_field, on_word) = (touchup("field", black), touchup("word", gold))
@@ -905,13 +811,11 @@ test "an upload keeps a touch-up only while its shape is there, unlocked, with t
 }
 
 fn dropped_by(caller: TestClient, library: Str, shapes: List<Description>) -> Int {
-  upload_saying(caller, library, [Logo { ..wordmark, shapes }], unlock: true)
-    .int_at("dropped_touchups")
+  upload(caller, library, [Logo { ..wordmark, shapes }], unlock: true).int_at("dropped_touchups")
 }
 
 test "the same upload keeps touch-ups and their acceptance, and another counts all that it drops" {
-  with_swapped(wordmark, (dan, library) => {
-    _ = upload(dan, library, [badge])
+  with_library(:designer, [wordmark, badge], swap, (dan, library) => {
     _ = touch_up(dan, library, "wordmark", [touchup("word", navy)])
     _ = touch_up(dan, library, "badge", [touchup("ring", white), touchup("sun", black)])
     _ = accept(log_in("olga"), library, "wordmark")
@@ -925,7 +829,7 @@ test "the same upload keeps touch-ups and their acceptance, and another counts a
 }
 
 test "an acceptance never covers a touch-up that's made at the same time, and no upload loses it" {
-  with_swapped(wordmark, (dan, library) => {
+  with_library(:designer, [wordmark], swap, (dan, library) => {
     olga = log_in("olga")
     _ = touch_up(dan, library, "wordmark", [touchup("word", navy)])
     seen = fingerprint(olga, library, "wordmark")
@@ -947,7 +851,7 @@ fn advice(name: Str, fills: List<Color>, holds_left: Int = 0) -> Advice {
 }
 
 test "colors are suggested for both shapes of a hold, with the other as it's touched up now" {
-  with_swapped(wordmark, (dan, library) => {
+  with_library(:designer, [wordmark], swap, (dan, library) => {
     expect suggestions_for(dan, library, "wordmark")
       == [advice("field", [navy, black]), advice("word", [navy, black])]
     expect touchups_of(dan, library, "wordmark").is_empty()
@@ -968,7 +872,7 @@ test "a suggestion counts the holds that it would leave, and is never for a lock
     shapes: [shape("ring", navy, ["dot", "partner"]), shape("dot", red), partner],
   }
 
-  with_swapped(logo, (dan, library) => {
+  with_library(:designer, [logo], swap, (dan, library) => {
     expect kinds(dan.get("{library}/variants/badge/preview"), "holds") == ["merged", "merged"]
     expect suggestions_for(dan, library, "badge")
       == [advice("ring", [navy, white, black]), advice("dot", [navy, white, black], holds_left: 1)]
@@ -989,7 +893,7 @@ test "no palette color may do, though another color does" {
     Description { ..lettering("dark", black, ["panel"]), locked: true },
   ]
 
-  with_swapped(Logo { name: "lockup", shapes }, (dan, library) => {
+  with_library(:designer, [Logo { name: "lockup", shapes }], swap, (dan, library) => {
     path = "{library}/variants/lockup/preview"
     expect dan.get(path).json_at("holds")
       == `[{"kind":"low_contrast","shape":"light","touches":"panel","contrast":1.81,"was":11.26,"limit":4.50}]`
@@ -1002,20 +906,13 @@ test "no palette color may do, though another color does" {
   })
 }
 
-// Returns a library with no mapping, where only the wordmark's word is touched up, to navy.
-fn new_siblings(caller: TestClient) -> Text {
-  library = new_library(caller)
-  _ = upload(caller, library, [wordmark, stacked, icon])
-  _ = touch_up(caller, library, "wordmark", [touchup("word", navy)])
-  library
-}
+const siblings: List<Logo> = [wordmark, stacked, icon]
 
-// Runs the scene as a designer, with such a library and a mapping that swaps navy and gold.
+// The mapping swaps navy and gold, and only the wordmark's word is touched up, to navy.
 fn with_siblings(scene: fn(TestClient, Str)) {
-  with_server(() => {
-    dan = hire("dan", "designer")
-    library = new_siblings(dan)
-    set_mapping(dan, library, [(navy, gold), (gold, navy), (white, white)])
+  pairs = [(navy, gold), (gold, navy), (white, white)]
+  with_library(:designer, siblings, pairs, (dan, library) => {
+    _ = touch_up(dan, library, "wordmark", [touchup("word", navy)])
     scene(dan, library)
   })
 }
@@ -1104,7 +1001,7 @@ test "a copy leaves a target's other touch-ups, may cause a hold, and ends its a
 
 test "a copy lists shapes in the source's order, and needs no mapping" {
   with_siblings((dan, mapped) => {
-    for library in [mapped, new_siblings(dan)] {
+    for library in [mapped, new_library(dan, siblings)] {
       _ = touch_up(dan, library, "wordmark", [touchup("word", navy), touchup("field", white)])
       expect results_of(copy_touchups(dan, library, "wordmark", ["stacked", "icon"])) == [
         Copied { variant: "stacked", copied: ["field", "word"] },
@@ -1118,7 +1015,7 @@ test "a copy lists shapes in the source's order, and needs no mapping" {
 
 test "a copy with a mistake saves nothing, and says where the first mistake is" {
   with_siblings((dan, library) => {
-    _ = upload(dan, new_library(dan), [Logo { ..stacked, name: "elsewhere" }])
+    _ = new_library(dan, [Logo { ..stacked, name: "elsewhere" }])
     too_long = "a".repeat(40_000)  // even for a key of the store's
     for name in ["nowhere", "wordmark", "stacked", "elsewhere", "", "a/b", "\u{0}", too_long] {
       lists: List<List<Text>> = [["stacked", name], ["stacked", name, "wordmark", "stacked", ""]]
@@ -1140,10 +1037,8 @@ test "a copy with a mistake saves nothing, and says where the first mistake is" 
 }
 
 test "a retried copy gets its first answer and undoes nothing, even after a restart" {
-  with_server(() => {
-    olga = log_in("olga")
-    library = new_siblings(olga)
-    set_mapping(olga, library, [(navy, gold), (white, white)])
+  with_library(:owner, siblings, [(navy, gold), (white, white)], (olga, library) => {
+    _ = touch_up(olga, library, "wordmark", [touchup("word", navy)])
 
     // Its key is kept even if the first copy has nothing to change.
     _ = touch_up(olga, library, "stacked", each([], [touchup("word", navy)]))
@@ -1216,11 +1111,7 @@ test "whatever fails, a copy is saved for all of its targets or for none" {
 
 // This runs many times, each with a crash, a power loss, a full disk or a failed sync somewhere.
 test "whatever fails, an upload is saved whole or not at all, and what's acknowledged is kept" {
-  with_server(() => {
-    olga = log_in("olga")
-    library = new_library(olga)
-    _ = upload(olga, library, [wordmark])
-    set_mapping(olga, library, [(navy, teal)])
+  with_library(:owner, [wordmark], [(navy, teal)], (olga, library) => {
     seen = fingerprint(olga, library, "wordmark")
     replies = simulate(() => tasks.map_index(2, i => {
       if i == 0 {
@@ -1331,7 +1222,7 @@ fn Model.draw(edit self, slot: Slot, shapes: List<Description>, caller: TestClie
   if shapes.find_where(it => not it.locked and marks.has(it.name)) is some(at) {
     expect reply.status() == 409 and reply.text_at("field") == "variants[0].shapes[{at}].locked"
     expect caller.get("{library}/variants/{slot.name}").json_at("shapes") == json.encode(earlier)
-    reply = upload_saying(caller, library, [logo], unlock: true)
+    reply = upload(caller, library, [logo], unlock: true)
   }
 
   expect reply.int_at("dropped_touchups") == @touchups(slot).size - kept.size
@@ -1467,9 +1358,7 @@ fn follow_steps(plan: Plan, steps: [Step]) -> List<Shown> {
   olga = log_in("olga")
 
   // Another client's library has the same names, and has to stay out of this one's replies.
-  other = new_library(olga)
-  _ = upload(olga, other, Slot.all.map(slot => Logo { ..badge, name: slot.name }))
-  set_mapping(olga, other, [(navy, teal)])
+  other = new_library(olga, Slot.all.map(slot => Logo { ..badge, name: slot.name }), [(navy, teal)])
   expect accept(olga, other, "first").status() == 204
   untouched = olga.get("{other}/download").body
 

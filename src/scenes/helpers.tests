@@ -1,9 +1,11 @@
 // The requests and the setup that scenes share. A scene is a test that runs the real server on a
 // simulated network, disk and clock.
-import json
+import json { Json }
 import server/scenarios { Reply, TestClient, anonymous, as_user }
+import ../access { Role }
 import ../artwork { Touchup }
 import ../color { Color }
+import ../main { with_server }
 import ../model { Advice }
 import ../samples { mapping_of }
 import ./logos { Logo }
@@ -29,22 +31,45 @@ pub fn with_key(caller: TestClient, key: Str) -> TestClient {
   caller.with_header("idempotency-key", key)
 }
 
-// Returns the new library's path.
-pub fn new_library(caller: TestClient) -> Text {
-  "/libraries/{caller.post("/libraries", `{"name":"Acme"}`).text_at("id")}"
-}
+data Upload is Json { variants: List<Logo>, unlock: Bool? }
 
-pub fn upload(caller: TestClient, library: Str, logos: List<Logo>) -> Reply {
-  caller.post("{library}/variants", json.object().put("variants", logos).finish())
-}
-
-pub fn upload_saying(caller: TestClient, library: Str, logos: List<Logo>, unlock: Bool) -> Reply {
-  body = json.object().put("variants", logos).put("unlock", unlock)
-  caller.post("{library}/variants", body.finish())
+// The request has no `unlock` unless one is given.
+pub fn upload(caller: TestClient, library: Str, logos: List<Logo>, unlock: Bool? = none) -> Reply {
+  caller.post("{library}/variants", json.encode(Upload { variants: logos, unlock }))
 }
 
 pub fn set_mapping(caller: TestClient, library: Str, pairs: [(Color, Color)]) {
   expect caller.put("{library}/mapping", json.encode(mapping_of(pairs))).status() == 200
+}
+
+// Returns the new library's path. Without any pairs, it has no mapping.
+pub fn new_library(
+  caller: TestClient,
+  logos: List<Logo> = [],
+  pairs: [(Color, Color)] = [],
+) -> Text {
+  library = "/libraries/{caller.post("/libraries", `{"name":"Acme"}`).text_at("id")}"
+  if not logos.is_empty() { expect upload(caller, library, logos).status() == 200 }
+  if not pairs.is_empty() { set_mapping(caller, library, pairs) }
+  library
+}
+
+// Starts the server, and gives the scene someone in this role and the library that they've made.
+pub fn with_library(
+  role: Role,
+  logos: List<Logo>,
+  pairs: [(Color, Color)],
+  scene: fn(TestClient, Str),
+) {
+  with_server(() => {
+    caller = match role {
+      :designer => hire("dan", "designer")
+      :art_director => hire("ada", "art_director")
+      :owner => log_in("olga")
+    }
+
+    scene(caller, new_library(caller, logos, pairs))
+  })
 }
 
 pub fn status_of(caller: TestClient, library: Str, name: Str) -> Text {

@@ -28,6 +28,9 @@ pub fn badge_of(name: Name, fill: Color, locked: Bool) -> Logo {
   Logo { ..badge, shapes: [Description { name, fill, locked }] }
 }
 
+pub const locked_badge = badge_of("partner", navy, locked: true)
+pub const unlocked_badge = badge_of("partner", navy, locked: false)
+
 // The wordmark's warning, once its word is touched up to navy.
 pub const word_in_navy =
   `{"kind":"touched_up","shape":"word","fill":"#1b3a6b","instead_of":"#ffffff"}`
