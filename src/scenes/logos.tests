@@ -1,5 +1,5 @@
 // The variants that several files' scenes upload.
-import json { Json }
+import json
 import ../artwork { Description }
 import ../color { Color, white }
 import ../names { Name }
