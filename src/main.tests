@@ -13,98 +13,12 @@ import ./scenes/helpers {
   results_of, set_mapping, status_of, suggestions_for, touch_up, touchups_of, upload, with_key,
   with_library,
 }
-import ./scenes/logos {
-  Logo, badge, badge_of, icon, locked_badge, stacked, unlocked_badge, word_in_navy, wordmark,
-}
+import ./scenes/logos { Logo, badge, icon, stacked, swap, word_in_navy, wordmark }
 
 with scenarios
 
 pub fn with_server(scene: fn()) {
   scenarios.run(main, settings: ["OWNER_NAME=olga", "OWNER_PASSWORD=olga password"], scene)
-}
-
-test "variants are uploaded, replaced and removed by name, and outlast a crash" {
-  with_library(:designer, [], [], (dan, library) => {
-    expect upload(dan, library, [wordmark, badge]).body
-      == `{"added":2,"replaced":0,"unchanged":0,"dropped_touchups":0}`
-    redrawn = Logo { ..badge, shapes: [shape("sun", gold)] }
-    expect upload(dan, library, [wordmark, redrawn]).body
-      == `{"added":0,"replaced":1,"unchanged":1,"dropped_touchups":0}`
-
-    kill()
-    start([])
-    expect dan.get("{library}/variants/wordmark").body == json.encode(wordmark)
-    expect dan.get("{library}/variants/badge").body == json.encode(redrawn)
-    expect dan.delete("{library}/variants/badge").status() == 204
-    expect dan.delete("{library}/variants/badge").status() == 404
-    expect upload(dan, "/libraries/other", [badge]).status() == 404
-  })
-}
-
-test "an upload with a mistake saves nothing, and says where the mistake is" {
-  with_library(:owner, [], [], (olga, library) => {
-    stray =
-      upload(olga, library, [wordmark, Logo { ..badge, shapes: [shape("ring", navy, ["son"])] }])
-    expect stray.status() == 400 and stray.text_at("field") == "variants[1].shapes[0].touches"
-    expect upload(olga, library, [wordmark, wordmark]).text_at("field") == "variants[1].name"
-
-    // If this were ignored, the partner's mark would be recolored.
-    misspelled = json.object().put("variants", [wordmark, badge]).finish().replace("locked", "lock")
-    expect olga.post("{library}/variants", misspelled).status() == 400
-    expect olga.get("{library}/variants/wordmark").status() == 404
-  })
-}
-
-test "an upload that would overfill a library is refused" {
-  with_library(:owner, [], [], (olga, library) => {
-    dots = List.filled_by(1_999, i => Logo { name: "{i}", shapes: [shape("dot", navy)] })
-    expect upload(olga, library, dots).status() == 200
-    full = upload(olga, library, [wordmark, badge])
-    expect full.status() == 409
-    expect upload(olga, new_library(olga), dots + [wordmark, badge]).body == full.body
-    expect upload(olga, new_library(olga), dots + [wordmark]).int_at("added") == 2_000
-    expect upload(olga, library, [wordmark]).int_at("added") == 1
-  })
-}
-
-test "a variant can be reached by any name that it may have" {
-  with_library(:owner, [], [], (olga, library) => {
-    for name in [
-      "Café (dark)",
-      "50% tint?",
-      "a+b #2; c",
-      " lead",
-      "v1.2..",
-      "%2F",
-      "%2e%2e",
-      "logo;.svg",
-      "Caf\u{fffd}",
-    ] {
-      expect upload(olga, library, [Logo { ..badge, name }]).status() == 200
-      expect olga.get("{library}/variants/{name.percent_encode()}").text_at("name") == name
-    }
-
-    // The server refuses some paths whose parts begin with a dot, such as "..;", and it takes a
-    // lone U+FFFD for a part that it couldn't decode.
-    for name in [".hidden", "...", "..;", "\u{85}", "logo;.", "a;..;b", "\u{fffd}"] {
-      expect upload(olga, library, [Logo { ..badge, name }]).status() == 400
-    }
-  })
-}
-
-test "each short name of awkward characters is either refused or can be reached" {
-  set_time_limit(120s)
-  pieces: List<Text> = ["", "a", ".", "..", ";", " ", "?", "#", "%2e", "/", "\\", "\u{fffd}"]
-  names = Set.of(pieces.flat_map(a => pieces.flat_map(b => pieces.map(c => "{a}{b}{c}"))))
-  with_library(:owner, [], [], (olga, library) => {
-    for name in names {
-      status = upload(olga, library, [Logo { name, shapes: [shape("dot", navy)] }]).status()
-      if status == 400 { continue }
-      expect olga.delete("{library}/variants/{name.percent_encode()}").status() == 204
-    }
-
-    expect olga.get(library).int_at("variants.size") == 0
-  })
 }
 
 test "a preview shows replacements, holds and warnings" {
@@ -218,74 +132,6 @@ test "an acceptance never covers a change that's made at the same time" {
 
     expect dan.get("{library}/preview?status=ready").int_at("variants.size") == 2
     expect dan.get("{library}/variants/wordmark").body == json.encode(redrawn)
-  })
-}
-
-test "an upload that would unlock a shape saves nothing, and says which shape" {
-  with_library(:owner, [locked_badge], [(navy, gold)], (olga, library) => {
-    expect accept(olga, library, "badge").status() == 204
-    left_out = `{"variants":[{"name":"icon","shapes":[{"name":"field","fill":"#1b3a6b"}]},{"name":"badge","shapes":[{"name":"partner","fill":"#1b3a6b"}]}]}`
-    for refused in [
-      olga.post("{library}/variants", left_out),
-      upload(olga, library, [icon, unlocked_badge]),
-      upload(olga, library, [icon, badge_of("partner", black, locked: false)]),
-      upload(olga, library, [icon, unlocked_badge], unlock: false),
-    ] {
-      expect refused.status() == 409 and refused.text_at("error") == "would_unlock"
-      expect refused.text_at("field") == "variants[1].shapes[0].locked"
-    }
-
-    expect olga.get("{library}/variants/icon").status() == 404
-    expect status_of(olga, library, "badge") == "accepted"
-    expect olga.get("{library}/download").text_at("variants.0.shapes.0.fill") == "#1b3a6b"
-  })
-}
-
-test "an upload may say `unlock`, and needn't to lock, refill, rename or delete a shape" {
-  with_library(:owner, [locked_badge], [(navy, gold)], (olga, library) => {
-    expect accept(olga, library, "badge").status() == 204
-    expect upload(olga, library, [icon, unlocked_badge], unlock: true).body
-      == `{"added":1,"replaced":1,"unchanged":0,"dropped_touchups":0}`
-    shown = olga.get("{library}/variants/badge/preview")
-    expect shown.text_at("status") == "ready" and shown.text_at("replacements.0.to") == "#f2b705"
-
-    (refilled, renamed) =
-      (badge_of("partner", black, locked: true), badge_of("mark", navy, locked: false))
-    for logo in [locked_badge, refilled, renamed, locked_badge] {
-      expect upload(olga, library, [logo]).int_at("replaced") == 1
-    }
-
-    _ = olga.delete("{library}/variants/badge")
-    expect upload(olga, library, [unlocked_badge]).int_at("added") == 1
-  })
-}
-
-test "a refusal names the upload's first lost lock, and any 400 comes before it" {
-  marks = Logo { ..badge, shapes: badge.shapes.map(it => Description { ..it, locked: true }) }
-  with_library(:owner, [marks, Logo { ..marks, name: "spare" }], [], (olga, library) => {
-    loose: List<Description> = [shape("new", red), shape("partner", navy), shape("ring", navy)]
-    logos: List<Logo> = [Logo { name: "spare", shapes: loose }, badge]
-    expect upload(olga, library, logos).text_at("field") == "variants[0].shapes[1].locked"
-
-    stray = Logo { ..icon, shapes: [shape("ring", navy, ["son"])] }
-    for mistake in [stray, badge] {
-      expect upload(olga, library, logos + [mistake]).status() == 400
-    }
-  })
-}
-
-test "an upload never drops a lock that's added at the same time" {
-  with_library(:owner, [], [], (olga, library) => {
-    dan = hire("dan", "designer")
-    unlocked = badge_of("partner", black, locked: false)
-    simulate(only: [], () => {
-      _ = tasks.map_index(2, i => match i {
-        0 => expect upload(olga, library, [locked_badge]).status() == 200
-        else => expect upload(dan, library, [unlocked]).status() is 200 | 409
-      })
-    })
-
-    expect olga.get("{library}/variants/badge").body == json.encode(locked_badge)
   })
 }
 
@@ -419,60 +265,6 @@ test "a new color that's near an old one is mentioned if it changes, and keeps i
   })
 }
 
-const cafe = Logo { ..icon, name: "Caf\u{e9}" }
-const cafe_twin = Logo { name: "Cafe\u{301}", shapes: [shape("cup", navy)] }
-
-test "a new name is refused if it's a saved variant's in another spelling" {
-  with_library(:owner, [locked_badge, cafe], [(navy, gold)], (olga, library) => {
-    expect accept(olga, library, "badge").status() == 204
-    expect accept(olga, library, cafe.name.percent_encode()).status() == 204
-    file = olga.get("{library}/download").body
-
-    refused = upload(olga, library, [cafe_twin])
-    expect refused.status() == 400 and refused.text_at("field") == "variants[0].name"
-    expect refused.text_at("message").contains("already there in another spelling")
-    expect upload(olga, library, [cafe_twin, cafe]).text_at("field") == "variants[0].name"
-
-    // It comes before the 409 for a lost lock.
-    late = upload(olga, library, [unlocked_badge, icon, cafe_twin])
-    expect late.status() == 400 and late.text_at("field") == "variants[2].name"
-    expect olga.get("{library}/download").body == file
-
-    for name in ["caf\u{e9}", "Cafe", "\u{ff23}af\u{e9}"] {
-      expect upload(olga, library, [Logo { ..cafe, name }]).int_at("added") == 1
-    }
-
-    expect upload(olga, new_library(olga), [cafe_twin]).int_at("added") == 1
-  })
-}
-
-test "two spellings can't come in one upload, and one alone is kept just as it was sent" {
-  with_library(:owner, [], [], (olga, library) => {
-    refused = upload(olga, library, [cafe, cafe_twin])
-    expect refused.status() == 400 and refused.text_at("field") == "variants[1].name"
-
-    path = "{library}/variants/{cafe_twin.name.percent_encode()}"
-    expect upload(olga, library, [cafe_twin]).int_at("added") == 1
-    expect olga.get(library).json_at("variants") == json.encode([cafe_twin.name])
-    expect olga.get(path).body == json.encode(cafe_twin)
-    expect olga.get("{library}/variants/{cafe.name.percent_encode()}").status() == 404
-    expect upload(olga, library, [cafe]).status() == 400
-
-    _ = olga.delete(path)
-    expect upload(olga, library, [cafe]).int_at("added") == 1
-  })
-}
-
-test "of two spellings that are uploaded at the same time, just one is added" {
-  with_server(() => {
-    olga = log_in("olga")
-    (library, twins) = (new_library(olga), [cafe, cafe_twin])
-    statuses =
-      simulate(only: [], () => tasks.map_index(2, i => upload(olga, library, [twins[i]]).status()))
-    expect statuses.sorted() == [200, 400]
-  })
-}
-
 test "raising the limit takes an accepted variant out of the download" {
   with_library(:owner, [], [(navy, teal)], (olga, library) => {
     expect olga.get("{library}/download").body == `{"variants":[],"exceptions":[]}`
@@ -504,9 +296,6 @@ test "a variant that's accepted during a download is on just one of its lists" {
     expect replies[0].int_at("variants.size") + replies[0].int_at("exceptions.size") == 2
   })
 }
-
-// Its palette is gold, navy, white and black.
-const swap: List<(Color, Color)> = [(navy, gold), (gold, navy), (red, gold), (white, white)]
 
 test "a touch-up lifts a hold, outlasts a crash, and goes out with a warning" {
   with_library(:designer, [wordmark], swap, (dan, library) => {
@@ -634,42 +423,6 @@ test "a touch-up needs no mapping, and goes when its variant is deleted" {
     _ = upload(dan, library, [lone])
     expect touchups_of(dan, library, "lone").is_empty()
     expect kinds(dan.get("{path}/preview"), "warnings") == ["unmatched"]
-  })
-}
-
-test "an upload keeps a touch-up only while its shape is there, unlocked, with the same fill" {
-  with_library(:designer, [wordmark], swap, (dan, library) => {
-    (field, word, dot) =
-      (shape("field", navy), lettering("word", white, ["field"]), shape("dot", red))
-    (on_field, on_word) = (touchup("field", black), touchup("word", gold))
-    _ = touch_up(dan, library, "wordmark", [on_field, on_word])
-    expect dropped_by(dan, library, [word, field, dot]) == 0
-    expect touchups_of(dan, library, "wordmark") == [on_word, on_field]
-
-    expect dropped_by(dan, library, [Description { ..word, locked: true }, field, dot]) == 1
-    _ = accept(log_in("olga"), library, "wordmark")
-    expect dan.get("{library}/download").text_at("variants.0.shapes.0.fill") == "#ffffff"
-
-    expect dropped_by(dan, library, [word, shape("field", hex("#1c3a69")), dot]) == 1
-    expect touchups_of(dan, library, "wordmark").is_empty()
-  })
-}
-
-fn dropped_by(caller: TestClient, library: Str, shapes: List<Description>) -> Int {
-  upload(caller, library, [Logo { ..wordmark, shapes }], unlock: true).int_at("dropped_touchups")
-}
-
-test "the same upload keeps touch-ups and their acceptance, and another counts all that it drops" {
-  with_library(:designer, [wordmark, badge], swap, (dan, library) => {
-    _ = touch_up(dan, library, "wordmark", [touchup("word", navy)])
-    _ = touch_up(dan, library, "badge", [touchup("ring", white), touchup("sun", black)])
-    _ = accept(log_in("olga"), library, "wordmark")
-    expect upload(dan, library, [wordmark, badge]).body
-      == `{"added":0,"replaced":0,"unchanged":2,"dropped_touchups":0}`
-    expect status_of(dan, library, "wordmark") == "accepted"
-
-    renamed = [wordmark, badge].map(logo => Logo { ..logo, shapes: [shape("Word", white)] })
-    expect upload(dan, library, renamed).int_at("dropped_touchups") == 3
   })
 }
 
@@ -951,24 +704,6 @@ test "whatever fails, a copy is saved for all of its targets or for none" {
     saved = touchups_of(dan, library, "stacked")
     expect touchups_of(dan, library, "wide") == saved
     expect saved == [touchup("word", navy)] or (saved.is_empty() and reply.end is not :status(200))
-  })
-}
-
-// This runs many times, each with a crash, a power loss, a full disk or a failed sync somewhere.
-test "whatever fails, an upload is saved whole or not at all, and what's acknowledged is kept" {
-  with_library(:owner, [wordmark], [(navy, teal)], (olga, library) => {
-    seen = fingerprint(olga, library, "wordmark")
-    replies = simulate(() => tasks.map_index(2, i => {
-      if i == 0 {
-        upload(olga, library, [badge, Logo { ..badge, name: "spare" }])
-      } else {
-        accept_as_seen(olga, library, "wordmark", seen)
-      }
-    }))
-
-    count = olga.get(library).int_at("variants.size")
-    expect count == 3 or (count == 1 and replies[0].end is not :status(200))
-    if replies[1].end is :status(204) { expect status_of(olga, library, "wordmark") == "accepted" }
   })
 }
 

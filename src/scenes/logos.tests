@@ -1,9 +1,9 @@
-// The variants that several files' scenes upload.
+// The variants that several files' scenes upload, and a mapping for them.
 import json
 import ../artwork { Description }
 import ../color { Color, white }
 import ../names { Name }
-import ../samples { gold, lettering, navy, shape }
+import ../samples { gold, lettering, navy, red, shape }
 
 pub data Logo is json.Json { name: Text, shapes: List<Description> }
 
@@ -30,6 +30,9 @@ pub fn badge_of(name: Name, fill: Color, locked: Bool) -> Logo {
 
 pub const locked_badge = badge_of("partner", navy, locked: true)
 pub const unlocked_badge = badge_of("partner", navy, locked: false)
+
+// Its palette is gold, navy, white and black.
+pub const swap: List<(Color, Color)> = [(navy, gold), (gold, navy), (red, gold), (white, white)]
 
 // The wordmark's warning, once its word is touched up to navy.
 pub const word_in_navy =
