@@ -202,24 +202,8 @@ test "a partner's faint lettering is mentioned, and is held only against a shape
     == [:unmatched(Kept { shape: "disc", fill: disc.fill })]
 }
 
-test "holds and warnings are as the model says" (plan: Plan, row: Row, limit: Contrast) {
-  (artwork, mapping) = (Artwork(row.shapes()), plan.mapping())
-  fills = recolor.new_fills(artwork, mapping)
-  expected = model.outcome(row.shapes(), [], mapping, limit)
-  expect json.decode<List<Remark>>(json.encode(holds.find_holds(artwork, fills, limit)))
-    == expected.holds
-  expect json.decode<List<Remark>>(json.encode(find_warnings(artwork, mapping, fills, limit)))
-    == expected.warnings
-}
-
-test "with touch-ups, holds, warnings and suggestions are as the model says" (
-  plan: Plan,
-  row: Row,
-  retouch: Retouch,
-  limit: Contrast,
-) {
-  (touchups, mapping) = (retouch.of(row.shapes()), plan.mapping())
-  artwork = Artwork(row.shapes()).with_touchups(touchups)
+fn check_against_model(plan: Plan, row: Row, touchups: List<Touchup>, limit: Contrast) {
+  (artwork, mapping) = (Artwork(row.shapes()).with_touchups(touchups), plan.mapping())
   fills = recolor.new_fills(artwork, mapping)
   expected = model.outcome(row.shapes(), touchups, mapping, limit)
   expect json.decode<List<Remark>>(json.encode(holds.find_holds(artwork, fills, limit)))
@@ -229,4 +213,16 @@ test "with touch-ups, holds, warnings and suggestions are as the model says" (
   suggestions = holds.find_suggestions(artwork, fills, mapping.palette(), limit)
   expect json.decode<List<Advice>>(json.encode(suggestions))
     == model.suggestions(row.shapes(), touchups, mapping, limit)
+}
+
+test "holds, warnings and suggestions are as the model says" (
+  plan: Plan,
+  row: Row,
+  limit: Contrast,
+) {
+  check_against_model(plan, row, [], limit)
+}
+
+test "so they are with touch-ups" (plan: Plan, row: Row, retouch: Retouch, limit: Contrast) {
+  check_against_model(plan, row, retouch.of(row.shapes()), limit)
 }
