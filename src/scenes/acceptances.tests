@@ -5,7 +5,8 @@ import server/scenarios
 import ../color { white }
 import ../samples { black, gold, navy, shape, teal }
 import ./helpers {
-  accept, accept_as_seen, fingerprint, hire, set_mapping, status_of, upload, with_library,
+  accept, accept_as_seen, fingerprint, hire, log_in, set_mapping, status_of, upload, with_key,
+  with_library, with_wordmark,
 }
 import ./logos { Logo, badge, wordmark }
 
@@ -59,6 +60,36 @@ test "a variant has to be accepted again only if its own colors or shapes change
       Logo { ..wordmark, shapes: [shape("field", navy), shape("dot", white)] },
     ])
     expect status_of(olga, library, "wordmark") == "ready"
+  })
+}
+
+test "an acceptance outlasts its art director, and a designer may still delete the variant" {
+  with_wordmark(:designer, (dan, library) => {
+    (ada, path) = (hire("ada", "art_director"), "{library}/variants/wordmark")
+    ada_id = dan.get("/people").text_at("people.2.id")
+    expect accept(ada, library, "wordmark").status() == 204
+    expect log_in("olga").delete("/people/{ada_id}").status() == 204
+    expect ada.get("{path}/preview").status() == 401
+
+    shown = dan.get("{path}/preview")
+    expect shown.text_at("status") == "accepted" and shown.text_at("accepted_by") == ada_id
+    expect dan.get("{library}/download").text_at("variants.0.name") == "wordmark"
+
+    expect dan.delete(path).status() == 204
+    file = dan.get("{library}/download")
+    expect file.json_at("variants") == "[]" and file.json_at("exceptions") == "[]"
+  })
+}
+
+test "an acceptance that's retried under its key doesn't undo a withdrawal" {
+  with_wordmark(:art_director, (ada, library) => {
+    seen = fingerprint(ada, library, "wordmark")
+    expect accept_as_seen(with_key(ada, "k2"), library, "wordmark", seen).status() == 204
+    expect status_of(ada, library, "wordmark") == "accepted"
+    expect ada.delete("{library}/variants/wordmark/acceptance").status() == 204
+
+    expect accept_as_seen(with_key(ada, "k2"), library, "wordmark", seen).status() == 204
+    expect status_of(ada, library, "wordmark") == "ready"
   })
 }
 

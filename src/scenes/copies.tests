@@ -6,8 +6,9 @@ import ../artwork { Description, Touchup }
 import ../color { white }
 import ../samples { black, gold, hex, lettering, navy, shape, touchup }
 import ./helpers {
-  Copied, accept, accept_as_seen, copy_touchups, fingerprint, kinds, log_in, new_library,
-  results_of, status_of, touch_up, touchups_of, upload, with_key, with_library,
+  Copied, accept, accept_as_seen, copy_touchups, fingerprint, is_bad_field, kinds, log_in,
+  new_library, results_of, status_of, touch_up, touchups_of, upload, with_key, with_library,
+  with_wordmark,
 }
 import ./logos { Logo, icon, stacked, word_in_navy, wordmark }
 
@@ -128,18 +129,27 @@ test "a copy with a mistake saves nothing, and says where the first mistake is" 
       lists: List<List<Text>> = [["stacked", name], ["stacked", name, "wordmark", "stacked", ""]]
       for to in lists {
         refused = copy_touchups(dan, library, "wordmark", to)
-        expect refused.status() == 400 and refused.text_at("field") == "to[1]"
+        expect is_bad_field(refused, "to[1]")
       }
     }
 
     for count in [0, 101] {
       refused = copy_touchups(dan, library, "wordmark", List.filled(count, "stacked"))
-      expect refused.status() == 400 and refused.text_at("field") == "to"
+      expect is_bad_field(refused, "to")
     }
 
     expect touchups_of(dan, library, "stacked").is_empty()
     expect copy_touchups(dan, library, "nowhere", ["stacked"]).status() == 404
     expect copy_touchups(dan, "/libraries/other", "wordmark", ["stacked"]).status() == 404
+  })
+}
+
+test "an empty list of targets is refused before an unknown library or source" {
+  with_wordmark(:designer, (dan, known) => {
+    for (library, from) in [("/libraries/other", "wordmark"), (known, "nowhere")] {
+      expect is_bad_field(copy_touchups(dan, library, from, []), "to")
+      expect copy_touchups(dan, library, from, ["x"]).status() == 404
+    }
   })
 }
 

@@ -4,11 +4,11 @@ import json { Json }
 import server/scenarios { Reply, TestClient, anonymous, as_user }
 import ../access { Role }
 import ../artwork { Touchup }
-import ../color { Color }
+import ../color { Color, white }
 import ../main { with_server }
 import ../model { Advice }
-import ../samples { mapping_of }
-import ./logos { Logo }
+import ../samples { mapping_of, navy, teal }
+import ./logos { Logo, wordmark }
 
 with scenarios
 
@@ -25,6 +25,10 @@ pub fn add_person(caller: TestClient, name: Str, role: Str) -> Reply {
 pub fn hire(name: Str, role: Str) -> TestClient {
   expect add_person(log_in("olga"), name, role).status() == 201
   log_in(name)
+}
+
+pub fn is_bad_field(reply: Reply, field: Str) -> Bool {
+  reply.status() == 400 and reply.text_at("field") == field
 }
 
 pub fn with_key(caller: TestClient, key: Str) -> TestClient {
@@ -70,6 +74,11 @@ pub fn with_library(
 
     scene(caller, new_library(caller, logos, pairs))
   })
+}
+
+// Its library has just the wordmark, which is ready to be accepted.
+pub fn with_wordmark(role: Role, scene: fn(TestClient, Str)) {
+  with_library(role, [wordmark], [(navy, teal), (white, white)], scene)
 }
 
 pub fn status_of(caller: TestClient, library: Str, name: Str) -> Text {

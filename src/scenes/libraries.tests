@@ -1,8 +1,14 @@
 // Scenes that create, list, show and remove libraries, and set their mappings.
+import json
 import server/scenarios { anonymous }
+import ../color { Color }
 import ../main { with_server }
-import ../samples { gold, navy, teal }
-import ./helpers { hire, log_in, new_library, set_mapping, with_library }
+import ../palette { Replacement }
+import ../samples { black, gold, mapping_of, navy, teal }
+import ./helpers {
+  accept, hire, is_bad_field, log_in, new_library, set_mapping, status_of, with_library,
+  with_wordmark,
+}
 import ./logos { badge, wordmark }
 
 with scenarios
@@ -31,6 +37,32 @@ test "a library shows its variants and its latest mapping" {
     expect shown.json_at("variants") == `["badge","wordmark"]`
     expect shown.json_at("mapping")
       == `{"colors":[{"from":"#1b3a6b","to":"#0b5d5a"}],"tolerance":6}`
+  })
+}
+
+test "a mapping that's past a limit is refused, and ends no acceptance" {
+  with_wordmark(:art_director, (ada, library) => {
+    expect accept(ada, library, "wordmark").status() == 204
+    colors = mapping_of([(navy, black)]).colors
+    for tolerance in [33, -1] {
+      body = json.object().put("colors", colors).put("tolerance", tolerance)
+      expect is_bad_field(ada.put("{library}/mapping", body.finish()), "tolerance")
+    }
+
+    too_many =
+      List.filled_by(101, i => Replacement { from: Color { ..black, red: u8(i) }, to: gold })
+    overlong = json.object().put("colors", too_many)
+    expect is_bad_field(ada.put("{library}/mapping", overlong.finish()), "colors")
+    expect status_of(ada, library, "wordmark") == "accepted"
+  })
+}
+
+test "a page has 1 to 200 libraries" {
+  with_wordmark(:designer, (dan, _) => {
+    expect dan.get("/libraries?limit=200").status() == 200
+    for limit in [0, 201] {
+      expect is_bad_field(dan.get("/libraries?limit={limit}"), "limit")
+    }
   })
 }
 

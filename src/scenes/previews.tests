@@ -4,7 +4,9 @@ import server/scenarios
 import ../artwork { Description }
 import ../color { white }
 import ../samples { black, gold, hex, lettering, navy, red, shape, teal, touchup }
-import ./helpers { accept, hire, kinds, set_mapping, status_of, touch_up, with_library }
+import ./helpers {
+  accept, hire, is_bad_field, kinds, set_mapping, status_of, touch_up, with_library, with_wordmark,
+}
 import ./logos { Logo, badge, wordmark }
 
 with scenarios
@@ -35,6 +37,15 @@ test "previews are filtered by status, and come in pages" {
     expect page.text_at("variants.0.name") == "a wordmark"
     expect rest.int_at("variants.size") == 1 and rest.text_at("variants.0.name") == "wordmark"
     expect olga.get("{library}/preview?status=ready").text_at("variants.0.name") == "badge"
+  })
+}
+
+test "a page has 1 to 500 previews" {
+  with_wordmark(:designer, (dan, library) => {
+    expect dan.get("{library}/preview?limit=500").status() == 200
+    for limit in [0, 501] {
+      expect is_bad_field(dan.get("{library}/preview?limit={limit}"), "limit")
+    }
   })
 }
 

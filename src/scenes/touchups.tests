@@ -7,8 +7,8 @@ import ../color { Color, white }
 import ../model { Advice }
 import ../samples { black, gold, hex, lettering, navy, red, shape, teal, touchup }
 import ./helpers {
-  accept, accept_as_seen, fingerprint, kinds, log_in, set_mapping, status_of, suggestions_for,
-  touch_up, touchups_of, upload, with_library,
+  accept, accept_as_seen, fingerprint, hire, is_bad_field, kinds, log_in, set_mapping, status_of,
+  suggestions_for, touch_up, touchups_of, upload, with_key, with_library, with_wordmark,
 }
 import ./logos { Logo, badge, swap, word_in_navy, wordmark }
 
@@ -111,12 +111,12 @@ test "a list of touch-ups with a mistake saves nothing, and says where the mista
     _ = touch_up(dan, library, "badge", [touchup("sun", white)])
     for name in ["moon", "partner", "ring"] {
       refused = touch_up(dan, library, "badge", [touchup("ring", navy), touchup(name, navy)])
-      expect refused.status() == 400 and refused.text_at("field") == "touchups[1].shape"
+      expect is_bad_field(refused, "touchups[1].shape")
     }
 
     path = "{library}/variants/badge/touchups"
     bad_color = dan.put(path, `{"touchups":[{"shape":"ring","fill":"navy"}]}`)
-    expect bad_color.status() == 400 and bad_color.text_at("field") == "touchups[0].fill"
+    expect is_bad_field(bad_color, "touchups[0].fill")
     for body in [`{}`, `{"touchups":null}`] { expect dan.put(path, body).status() == 400 }
     expect touchups_of(dan, library, "badge") == [touchup("sun", white)]
     expect touch_up(dan, library, "other", []).status() == 404
@@ -140,6 +140,24 @@ test "a touch-up needs no mapping, and goes when its variant is deleted" {
     _ = upload(dan, library, [lone])
     expect touchups_of(dan, library, "lone").is_empty()
     expect kinds(dan.get("{path}/preview"), "warnings") == ["unmatched"]
+  })
+}
+
+test "a touch-up that's retried under its key undoes nothing, but each person has their own keys" {
+  (first, second) = (touchup("field", navy), touchup("field", black))
+  with_wordmark(:designer, (dan, library) => {
+    ada = hire("ada", "art_director")
+    expect touch_up(with_key(dan, "k1"), library, "wordmark", [first]).status() == 204
+    expect touch_up(dan, library, "wordmark", [second]).status() == 204
+    expect accept(ada, library, "wordmark").status() == 204
+
+    expect touch_up(with_key(dan, "k1"), library, "wordmark", [first]).status() == 204
+    shown = dan.get("{library}/variants/wordmark/preview")
+    expect shown.text_at("status") == "accepted" and shown.text_at("replacements.0.to") == "#000000"
+
+    expect touch_up(with_key(ada, "k1"), library, "wordmark", [first]).status() == 204
+    expect touchups_of(dan, library, "wordmark") == [first]
+    expect status_of(dan, library, "wordmark") == "ready"
   })
 }
 

@@ -7,8 +7,8 @@ import ../color { white }
 import ../main { with_server }
 import ../samples { black, gold, hex, lettering, navy, red, shape, teal, touchup }
 import ./helpers {
-  accept, accept_as_seen, fingerprint, hire, log_in, new_library, status_of, touch_up, touchups_of,
-  upload, with_library,
+  accept, accept_as_seen, fingerprint, hire, is_bad_field, log_in, new_library, status_of, touch_up,
+  touchups_of, upload, with_library, with_wordmark,
 }
 import ./logos { Logo, badge, badge_of, icon, locked_badge, swap, unlocked_badge, wordmark }
 
@@ -36,7 +36,7 @@ test "an upload with a mistake saves nothing, and says where the mistake is" {
   with_library(:owner, [], [], (olga, library) => {
     stray =
       upload(olga, library, [wordmark, Logo { ..badge, shapes: [shape("ring", navy, ["son"])] }])
-    expect stray.status() == 400 and stray.text_at("field") == "variants[1].shapes[0].touches"
+    expect is_bad_field(stray, "variants[1].shapes[0].touches")
     expect upload(olga, library, [wordmark, wordmark]).text_at("field") == "variants[1].name"
 
     // If this were ignored, the partner's mark would be recolored.
@@ -46,9 +46,13 @@ test "an upload with a mistake saves nothing, and says where the mistake is" {
   })
 }
 
+fn new_dots(count: Size) -> List<Logo> {
+  List.filled_by(count, i => Logo { name: "{i}", shapes: [shape("dot", navy)] })
+}
+
 test "an upload that would overfill a library is refused" {
   with_library(:owner, [], [], (olga, library) => {
-    dots = List.filled_by(1_999, i => Logo { name: "{i}", shapes: [shape("dot", navy)] })
+    dots = new_dots(1_999)
     expect upload(olga, library, dots).status() == 200
     full = upload(olga, library, [wordmark, badge])
     expect full.status() == 409
@@ -126,13 +130,13 @@ test "a new name is refused if it's a saved variant's in another spelling" {
     file = olga.get("{library}/download").body
 
     refused = upload(olga, library, [cafe_twin])
-    expect refused.status() == 400 and refused.text_at("field") == "variants[0].name"
+    expect is_bad_field(refused, "variants[0].name")
     expect refused.text_at("message").contains("already there in another spelling")
     expect upload(olga, library, [cafe_twin, cafe]).text_at("field") == "variants[0].name"
 
     // It comes before the 409 for a lost lock.
     late = upload(olga, library, [unlocked_badge, icon, cafe_twin])
-    expect late.status() == 400 and late.text_at("field") == "variants[2].name"
+    expect is_bad_field(late, "variants[2].name")
     expect olga.get("{library}/download").body == file
 
     for name in ["caf\u{e9}", "Cafe", "\u{ff23}af\u{e9}"] {
@@ -146,7 +150,7 @@ test "a new name is refused if it's a saved variant's in another spelling" {
 test "two spellings can't come in one upload, and one alone is kept just as it was sent" {
   with_library(:owner, [], [], (olga, library) => {
     refused = upload(olga, library, [cafe, cafe_twin])
-    expect refused.status() == 400 and refused.text_at("field") == "variants[1].name"
+    expect is_bad_field(refused, "variants[1].name")
 
     path = "{library}/variants/{cafe_twin.name.percent_encode()}"
     expect upload(olga, library, [cafe_twin]).int_at("added") == 1
@@ -223,6 +227,18 @@ test "a refusal names the upload's first lost lock, and any 400 comes before it"
   })
 }
 
+test "a locked shape whose name comes in another spelling has been renamed" {
+  with_wordmark(:art_director, (ada, library) => {
+    _ = upload(ada, library, [badge_of("Caf\u{e9}", navy, locked: true)])
+    expect accept(ada, library, "badge").status() == 204
+
+    renamed = upload(ada, library, [badge_of("Cafe\u{301}", navy, locked: false)])
+    expect renamed.status() == 200 and renamed.int_at("replaced") == 1
+    shown = ada.get("{library}/variants/badge/preview")
+    expect shown.text_at("status") == "ready" and shown.text_at("replacements.0.to") == "#0b5d5a"
+  })
+}
+
 test "an upload never drops a lock that's added at the same time" {
   with_library(:owner, [], [], (olga, library) => {
     dan = hire("dan", "designer")
@@ -235,6 +251,37 @@ test "an upload never drops a lock that's added at the same time" {
     })
 
     expect olga.get("{library}/variants/badge").body == json.encode(locked_badge)
+  })
+}
+
+test "a bad shape is refused before a second spelling, and that before a lost lock" {
+  stray = Logo { ..icon, shapes: [shape("field", navy, ["moon"])] }
+  with_wordmark(:designer, (dan, library) => {
+    _ = upload(dan, library, [cafe, locked_badge])
+    shown = dan.get("{library}/preview").body
+
+    all_three = upload(dan, library, [unlocked_badge, cafe_twin, stray])
+    expect is_bad_field(all_three, "variants[2].shapes[0].touches")
+    expect is_bad_field(upload(dan, library, [unlocked_badge, cafe_twin]), "variants[1].name")
+    alone = upload(dan, library, [unlocked_badge])
+    expect alone.status() == 409 and alone.text_at("error") == "would_unlock"
+    expect dan.get("{library}/preview").body == shown
+  })
+}
+
+test "an overlong upload is refused after a second spelling, and a full library after a lost lock" {
+  with_wordmark(:designer, (dan, library) => {
+    _ = upload(dan, library, [cafe, locked_badge])
+    expect is_bad_field(upload(dan, library, new_dots(2_000) + [cafe_twin]), "variants[2000].name")
+    for (count, code) in [(2_000, "conflict"), (1_999, "would_unlock")] {
+      refused = upload(dan, library, [unlocked_badge] + new_dots(count))
+      expect refused.status() == 409 and refused.text_at("error") == code
+    }
+
+    empty = upload(dan, library, [])
+    expect empty.status() == 200
+    expect empty.body == `{"added":0,"replaced":0,"unchanged":0,"dropped_touchups":0}`
+    expect dan.get(library).json_at("variants") == json.encode([cafe.name, "badge", "wordmark"])
   })
 }
 
