@@ -1,11 +1,11 @@
 // The routes by which a designer chooses new fills for single shapes, asks which would work, and
 // copies them to other variants.
-import error
 import json { Json }
 import server/http { Request, Response }
 import server/verbs { Verbs }
 import ./access { Designer }
 import ./artwork { Touchup, TouchupCopy }
+import ./fields { bad_field }
 import ./holds { Suggestion }
 import ./names { Name, VariantName }
 import ./review { Variant }
@@ -39,7 +39,7 @@ fn set(
   database.write(request, caller, (state, _) => {
     saved = state.variant(id, name).artwork
     artwork = saved.with_touchups(given.touchups) catch bad {
-      fail error.with_field(error.bad_request("{bad.fault.message}"), "touchups[{bad.at}].shape")
+      fail bad_field("touchups[{bad.at}].shape", bad.fault.message)
     }
 
     // Only the same touch-ups keep the acceptance.
@@ -114,12 +114,12 @@ fn copy_touchups(edit state: State, id: Str, from: Str, to: [Text]) -> List<Copy
     }
 
     if name == from {
-      fail bad_target(at, "is the variant that's being copied from")
+      fail bad_field("to[{at}]", "is the variant that's being copied from")
     }
 
-    if to[..at].has(name) { fail bad_target(at, "repeats an earlier name") }
+    if to[..at].has(name) { fail bad_field("to[{at}]", "repeats an earlier name") }
     target = state.variants.get((id, name))
-      else fail bad_target(at, "names a variant that isn't in this library")
+      else fail bad_field("to[{at}]", "names a variant that isn't in this library")
 
     TouchupCopy { artwork, copied, skipped } = source.copy_touchups_to(target.artwork)
 
@@ -136,8 +136,4 @@ spec fn is_copied(source: Variant?, before: Variant?, after: Variant?, answer: C
     and from.artwork.copy_touchups_to(was.artwork)
       == TouchupCopy { artwork: now.artwork, copied: answer.copied, skipped: answer.skipped }
     and now.acceptance == if now.artwork == was.artwork { was.acceptance } else { none }
-}
-
-fn bad_target(at: Size, message: Literal) -> error.Error {
-  error.with_field(error.bad_request("{message}"), "to[{at}]")
 }

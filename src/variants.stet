@@ -6,6 +6,7 @@ import server/http { Request, Response }
 import server/verbs { Verbs }
 import ./access { Designer }
 import ./artwork { Artwork, Description, Descriptions }
+import ./fields { bad_field }
 import ./names { VariantName }
 import ./review { Variant }
 import ./state { State, database, library_is_full, max_variants }
@@ -43,10 +44,7 @@ fn check_spellings(state: State, id: Str, names: [Text]) {
     is_first = earlier.add(unicode.nfc(name))
     if state.variants.has((id, name)) { continue }
     if not is_first or state.spellings(id, name) > 0 {
-      fail error.with_field(
-        error.bad_request("is already there in another spelling"),
-        "variants[{at}].name",
-      )
+      fail bad_field("variants[{at}].name", "is already there in another spelling")
     }
   }
 }
@@ -108,15 +106,11 @@ fn read_artworks(given: Upload) -> Map<Text, Artwork> {
   var artworks = Map<Text, Artwork>()
   for at, variant in given.variants {
     if artworks.has(variant.name) {
-      fail error.with_field(
-        error.bad_request("is the name of an earlier variant"),
-        "variants[{at}].name",
-      )
+      fail bad_field("variants[{at}].name", "is the name of an earlier variant")
     }
 
     artworks[variant.name] = Artwork(variant.shapes) catch bad {
-      field = "variants[{at}].shapes[{bad.at}].{bad.fault.field}"
-      fail error.with_field(error.bad_request("{bad.fault.message}"), field)
+      fail bad_field("variants[{at}].shapes[{bad.at}].{bad.fault.field}", bad.fault.message)
     }
   }
 
