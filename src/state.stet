@@ -4,6 +4,7 @@ import unicode
 import server/saved_state { Tx }
 import server/store
 import ./access { Role }
+import ./artwork { Artwork }
 import ./color { Contrast }
 import ./names { Name }
 import ./palette { Mapping }
@@ -50,6 +51,14 @@ pub fn State.rollover(self, id: Str) -> Rollover {
   mapping = @library(id).mapping
     else fail error.conflict("This library has no mapping yet.", code: "no_mapping")
   Rollover { mapping, limit: @contrast_limit }
+}
+
+// Adds a variant or replaces its artwork, and returns whether that changed anything. Only unchanged
+// artwork keeps its acceptance.
+pub fn State.set_artwork(edit self, id: Str, name: Str, take artwork: Artwork) -> Bool {
+  if @variants.read((id, name), saved => saved.artwork == artwork) is some(true) { return false }
+  @variants.put((id, name), Variant { artwork, acceptance: none })
+  true
 }
 
 // Counts the library's variants that have this name in any spelling.

@@ -42,8 +42,7 @@ fn set(
       fail bad_field("touchups[{bad.at}].shape", bad.fault.message)
     }
 
-    // Only the same touch-ups keep the acceptance.
-    if artwork != saved { state.variants.put((id, name), Variant { artwork }) }
+    _ = state.set_artwork(id, name, artwork)
     http.empty(204)
   })
 }
@@ -122,9 +121,7 @@ fn copy_touchups(edit state: State, id: Str, from: Str, to: [Text]) -> List<Copy
       else fail bad_field("to[{at}]", "names a variant that isn't in this library")
 
     TouchupCopy { artwork, copied, skipped } = source.copy_touchups_to(target.artwork)
-
-    // Only the same touch-ups keep the acceptance.
-    if artwork != target.artwork { state.variants.put((id, name), Variant { artwork }) }
+    _ = state.set_artwork(id, name, artwork)
     results.push(CopyResult { variant: name, copied, skipped })
   }
 

@@ -8,7 +8,6 @@ import ./access { Designer }
 import ./artwork { Artwork, Description, Descriptions }
 import ./fields { bad_field }
 import ./names { VariantName }
-import ./review { Variant }
 import ./state { State, database, library_is_full, max_variants }
 
 pub fn add_routes(edit router: http.Router<Text>) {
@@ -71,7 +70,7 @@ fn save(edit state: State, id: Str, artworks: Map<Text, Artwork>, may_unlock: Bo
     uploaded = artworks[name]
     saved = state.variants.get((id, name)) else {
       counts.added += 1
-      state.variants.put((id, name), Variant { artwork: uploaded })
+      _ = state.set_artwork(id, name, uploaded)
       continue
     }
 
@@ -84,14 +83,8 @@ fn save(edit state: State, id: Str, artworks: Map<Text, Artwork>, may_unlock: Bo
     }
 
     artwork = uploaded.with_touchups_of(saved.artwork)
-    if artwork == saved.artwork {
-      counts.unchanged += 1
-      continue  // It keeps its acceptance.
-    }
-
-    counts.replaced += 1
     counts.dropped_touchups += saved.artwork.touchup_count() - artwork.touchup_count()
-    state.variants.put((id, name), Variant { artwork })
+    if state.set_artwork(id, name, artwork) { counts.replaced += 1 } else { counts.unchanged += 1 }
   }
 
   counts

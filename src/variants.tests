@@ -5,7 +5,7 @@ test "a library that has two spellings of a name can replace each, and can't get
   (first, second, third) = ("\u{c5}", "A\u{30a}", "\u{212b}")
   var state = State {}
   for name in [first, second] {
-    state.variants.put(("acme", name), Variant { artwork: Artwork([shape("dot", navy)]) })
+    _ = state.set_artwork("acme", name, Artwork([shape("dot", navy)]))
   }
 
   check_spellings(state, "acme", each([first], [second], [second, first]))
