@@ -22,34 +22,67 @@ data Described is Json { name: VariantName, shapes: Descriptions }
 data Upload is Json { variants: List<Described>, unlock: Bool = false }
 data Uploaded is Json { added: Int, replaced: Int, unchanged: Int, dropped_touchups: Int }
 
+// One of an upload's variants, once its shapes have been checked. A list of these has all of them
+// in the upload's order, so a position in it is the one that a refusal's `variants[n]` gives.
+data Draft { name: Text, artwork: Artwork }
+
 // It's one change, so it saves all of the variants or none.
+//
+// Callers can see the order of the checks, since each goes through the whole upload before the
+// next:
+// 1. 400 for a repeated name or a bad shape.
+// 2. 404 for an unknown library.
+// 3. 400 for a name in a second spelling.
+// 4. 409 `conflict` for more variants than any library can have.
+// 5. 409 `would_unlock` for a lost lock.
+// 6. 409 `conflict` for more than this library has room for, which comes from `State.rules`.
 fn upload(caller: Designer, request: Request, id: Str, given: Upload) -> Response {
-  artworks = request.compute(() => read_artworks(given))
+  drafts = request.compute(() => read_drafts(given))
   database.write(request, caller, (state, _) => {
     _ = state.library(id)
-    check_spellings(state, id, artworks.keys())
-
-    // `State.rules` would refuse it too, but other writers would wait while it was all indexed.
-    if artworks.size > max_variants { fail error.conflict("{library_is_full}") }
-    http.json_of(200, save(edit state, id, artworks, given.unlock))
+    check_spellings(state, id, drafts)
+    check_count(drafts)
+    http.json_of(200, check_locks_and_save(edit state, id, drafts, given.unlock))
   })
+}
+
+fn read_drafts(given: Upload) -> List<Draft> {
+  var drafts = List<Draft>(), earlier = Set<Str>()
+  for at, variant in given.variants {
+    if not earlier.add(variant.name) {
+      fail bad_field("variants[{at}].name", "is the name of an earlier variant")
+    }
+
+    artwork = Artwork(variant.shapes) catch bad {
+      fail bad_field("variants[{at}].shapes[{bad.at}].{bad.fault.field}", bad.fault.message)
+    }
+
+    drafts.push(Draft { name: variant.name, artwork })
+  }
+
+  drafts
 }
 
 // A new name mustn't look the same as another, or a correction would miss the variant that it's
 // for.
-fn check_spellings(state: State, id: Str, names: [Text]) {
+fn check_spellings(state: State, id: Str, drafts: [Draft]) {
   var earlier = Set<Text>()
-  for at, name in names {
-    is_first = earlier.add(unicode.nfc(name))
-    if state.variants.has((id, name)) { continue }
-    if not is_first or state.spellings(id, name) > 0 {
+  for at, draft in drafts {
+    is_first = earlier.add(unicode.nfc(draft.name))
+    if state.variants.has((id, draft.name)) { continue }
+    if not is_first or state.spellings(id, draft.name) > 0 {
       fail bad_field("variants[{at}].name", "is already there in another spelling")
     }
   }
 }
 
-// A variant with a name that's in use replaces the old one, and keeps the touch-ups that still fit.
-fn save(edit state: State, id: Str, artworks: Map<Text, Artwork>, may_unlock: Bool) -> Uploaded {
+// `State.rules` would refuse it too, but other writers would wait while it was all indexed.
+fn check_count(drafts: [Draft]) {
+  if drafts.size > max_variants { fail error.conflict("{library_is_full}") }
+}
+
+// The two steps are one function so that its claims can cover both.
+fn check_locks_and_save(edit state: State, id: Str, drafts: [Draft], may_unlock: Bool) -> Uploaded {
   spec before = (old state).variants
 
   // No shape of any variant loses its lock, unless the upload says that it may.
@@ -62,32 +95,12 @@ fn save(edit state: State, id: Str, artworks: Map<Text, Artwork>, may_unlock: Bo
 
   // An upload is refused just if one would.
   claim fails
-    == (not may_unlock
-      and any name, artwork in artworks { loses_lock(before.row((id, name))?.artwork, artwork) })
+    == (not may_unlock and any draft in drafts {
+      loses_lock(before.row((id, draft.name))?.artwork, draft.artwork)
+    })
 
-  var counts = Uploaded { added: 0, replaced: 0, unchanged: 0, dropped_touchups: 0 }
-  for at, name in artworks.keys() {
-    uploaded = artworks[name]
-    saved = state.variants.get((id, name)) else {
-      counts.added += 1
-      _ = state.set_artwork(id, name, uploaded)
-      continue
-    }
-
-    if not may_unlock and uploaded.first_lost_lock(saved.artwork) is some(shape_at) {
-      refusal = error.conflict(
-        "would unlock a shape, and the upload doesn't say `unlock`",
-        code: "would_unlock",
-      )
-      fail error.with_field(refusal, "variants[{at}].shapes[{shape_at}].locked")
-    }
-
-    artwork = uploaded.with_touchups_of(saved.artwork)
-    counts.dropped_touchups += saved.artwork.touchup_count() - artwork.touchup_count()
-    if state.set_artwork(id, name, artwork) { counts.replaced += 1 } else { counts.unchanged += 1 }
-  }
-
-  counts
+  if not may_unlock { check_locks(state, id, drafts) }
+  save(edit state, id, drafts)
 }
 
 spec fn loses_lock(before: Artwork?, after: Artwork?) -> Bool {
@@ -95,19 +108,57 @@ spec fn loses_lock(before: Artwork?, after: Artwork?) -> Bool {
     and any shape in now.shapes { was.is_unlocked_by(shape) }
 }
 
-fn read_artworks(given: Upload) -> Map<Text, Artwork> {
-  var artworks = Map<Text, Artwork>()
-  for at, variant in given.variants {
-    if artworks.has(variant.name) {
-      fail bad_field("variants[{at}].name", "is the name of an earlier variant")
+fn check_locks(state: State, id: Str, drafts: [Draft]) {
+  for at, draft in drafts {
+    lost =
+      state.variants.read((id, draft.name), saved => draft.artwork.first_lost_lock(saved.artwork))
+    if lost is some(some(shape_at)) {
+      refusal = error.conflict(
+        "would unlock a shape, and the upload doesn't say `unlock`",
+        code: "would_unlock",
+      )
+      fail error.with_field(refusal, "variants[{at}].shapes[{shape_at}].locked")
     }
+  }
+}
 
-    artworks[variant.name] = Artwork(variant.shapes) catch bad {
-      fail bad_field("variants[{at}].shapes[{bad.at}].{bad.fault.field}", bad.fault.message)
+fn save(edit state: State, id: Str, drafts: [Draft]) -> Uploaded {
+  // It saves only what the drafts say, so checking their locks is enough.
+  claim every key: (Text, Text) {
+    now = state.variants.row(key)
+    now == (old state).variants.row(key) or any draft in drafts {
+      key == (id, draft.name) and now is some(saved) and saved.artwork.is_drawn_like(draft.artwork)
     }
   }
 
-  artworks
+  var counts = Uploaded { added: 0, replaced: 0, unchanged: 0, dropped_touchups: 0 }
+  for draft in drafts { counts.add(save_draft(edit state, id, draft)) }
+  counts
+}
+
+type Outcome = added | replaced(dropped_touchups: Int) | unchanged
+
+// A variant with a name that's in use replaces the old one, and keeps the touch-ups that still fit.
+fn save_draft(edit state: State, id: Str, draft: Draft) -> Outcome {
+  saved = state.variants.get((id, draft.name)) else {
+    _ = state.set_artwork(id, draft.name, draft.artwork)
+    return :added
+  }
+
+  artwork = draft.artwork.with_touchups_of(saved.artwork)
+  dropped = saved.artwork.touchup_count() - artwork.touchup_count()
+  if state.set_artwork(id, draft.name, artwork) { :replaced(dropped) } else { :unchanged }
+}
+
+fn Uploaded.add(edit self, outcome: Outcome) {
+  match outcome {
+    :added => @added += 1
+    :unchanged => @unchanged += 1
+    :replaced(dropped) => {
+      @replaced += 1
+      @dropped_touchups += dropped
+    }
+  }
 }
 
 data Original is Json { name: Text, shapes: List<Description> }
