@@ -9,7 +9,7 @@ import ./holds { Hold, find_holds }
 import ./recolor { new_fills }
 import ./review { Rollover, Status, Variant }
 import ./state { database }
-import ./warnings { Kept, Warning, changes_new_color, find_warnings, mentions_touchup }
+import ./warnings { ShapeFill, Warning, changes_new_color, find_warnings, mentions_touchup }
 
 pub fn add_routes(edit router: http.Router<Text>) {
   router.with(http.Options { time_limit: 10m, cpu: 20s }, group => {
@@ -58,7 +58,7 @@ fn exception(name: Str, variant: Variant, rollover: Rollover) -> Exception? {
   claim every at, shape in variant.artwork.shapes {
     if changes_new_color(shape, rollover.mapping, fills[at]) {
       result is some(listed)
-        and listed.warnings.has(:already_new(Kept { shape: shape.name, fill: shape.fill }))
+        and listed.warnings.has(:already_new(ShapeFill { shape: shape.name, fill: shape.fill }))
     }
   }
 

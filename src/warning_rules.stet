@@ -33,11 +33,11 @@ spec fn applies_to_shape(
 
   Shape { name, fill, locked, lettering, touchup, .. } = artwork.shapes[at]
   match warning {
-    :locked(kept) => kept == Kept { shape: name, fill }
+    :locked(named) => named == ShapeFill { shape: name, fill }
       and locked
       and mapping.recognize(fill) is some(found)
       and found.new_fill() != fill
-    :unmatched(kept) => kept == Kept { shape: name, fill }
+    :unmatched(named) => named == ShapeFill { shape: name, fill }
       and not locked
       and touchup is none
       and mapping.recognize(fill) is none
@@ -48,7 +48,7 @@ spec fn applies_to_shape(
       and mapping.recognize(fill) is some(found)
       and guess.taken_for == found.from
       and guess.also_fits == mapping.rival(fill, found)
-    :already_new(kept) => kept == Kept { shape: name, fill }
+    :already_new(named) => named == ShapeFill { shape: name, fill }
       and (any entry in mapping.colors { entry.to == fill })
       and not locked
       and touchup is none
@@ -58,8 +58,8 @@ spec fn applies_to_shape(
     :touched_up(choice) => choice.shape == name
       and choice.fill == touchup
       and is_mapped_once(Shape { ..artwork.shapes[at], touchup: none }, mapping, choice.instead_of)
-    :off_palette(kept) =>
-      kept.shape == name and kept.fill == touchup and not mapping.is_in_palette(kept.fill)
+    :off_palette(named) =>
+      named.shape == name and named.fill == touchup and not mapping.is_in_palette(named.fill)
     :unchecked_lettering(unchecked) =>
       unchecked.shape == name and lettering and not holds.has_backdrop(artwork, fills, at)
     :nearly_merged(_) | :faint_lettering(_) => false

@@ -9,19 +9,21 @@ import ./palette { Mapping }
 import ./recolor { is_mapped_once, mapped_fill }
 
 pub type Warning =
-  | locked(Kept)     // A partner's mark keeps a color that the mapping would have replaced.
-  | unmatched(Kept)  // The fill isn't like any old color, so it stays.
+  | locked(ShapeFill)     // A partner's mark keeps a color that the mapping would have replaced.
+  | unmatched(ShapeFill)  // The fill isn't like any old color, so it stays.
   | ambiguous(Guess)
-  | already_new(Kept)  // The fill is a new color, and is replaced as a near match or a tint.
+  | already_new(ShapeFill)  // The fill is a new color, and is replaced as a near match or a tint.
   | touched_up(Choice)
-  | off_palette(Kept)  // The touch-up isn't one of the palette's colors.
+  | off_palette(ShapeFill)  // The touch-up isn't one of the palette's colors.
   | unchecked_lettering(Unchecked)
   | nearly_merged(NearMerge)
   | faint_lettering(LowContrast)
 
 pub Warning is Json { tag = :member("kind") }
 
-pub data Kept { shape: Text, fill: Color }
+// `fill` is the uploaded one, except that for `off_palette` it's the touch-up.
+pub data ShapeFill { shape: Text, fill: Color }
+
 pub data Guess { shape: Text, fill: Color, taken_for: Color, also_fits: Color }
 
 // A touch-up, and the fill that its shape would get without it.
@@ -53,7 +55,7 @@ pub fn find_warnings(
   // Nor is a change to a fill that's only a new color.
   claim every at, shape in artwork.shapes {
     if is_mapped_once(shape, mapping, fills[at]) and changes_new_color(shape, mapping, fills[at]) {
-      result.has(:already_new(Kept { shape: shape.name, fill: shape.fill }))
+      result.has(:already_new(ShapeFill { shape: shape.name, fill: shape.fill }))
     }
   }
 
@@ -79,14 +81,58 @@ fn shape_warnings(artwork: Artwork, mapping: Mapping, fills: [Color]) -> List<Wa
   is_checked = holds.checked_lettering(artwork, fills)
   var warnings = List<Warning>()
   for at, shape in artwork.shapes {
-    warnings.append(fill_warnings(shape, mapping))
-    if shape.touchup is some(fill) and not mapping.is_in_palette(fill) {
-      warnings.push(:off_palette(Kept { shape: shape.name, fill }))
+    own = warnings_about(shape, mapping, is_checked[at])
+
+    // This spares the proof of the claims above a long search.
+    prove every warning: Warning {
+      own.has(warning) == applies_to_shape(warning, artwork, mapping, fills, at)
     }
 
-    if shape.lettering and not is_checked[at] {
-      warnings.push(:unchecked_lettering(Unchecked { shape: shape.name }))
-    }
+    warnings.append(own)
+  }
+
+  warnings
+}
+
+// Returns all of one shape's own warnings, in order. `is_checked` says whether it's lettering that
+// has something to be read against.
+fn warnings_about(shape: Shape, mapping: Mapping, is_checked: Bool) -> List<Warning> {
+  var warnings = match shape.touchup {
+    some(chosen) => touchup_warnings(shape, chosen, mapping)
+    none => mapping_warnings(shape, mapping)
+  }
+
+  if shape.lettering and not is_checked {
+    warnings.push(:unchecked_lettering(Unchecked { shape: shape.name }))
+  }
+
+  warnings
+}
+
+fn touchup_warnings(shape: Shape, chosen: Color, mapping: Mapping) -> List<Warning> {
+  choice = Choice { shape: shape.name, fill: chosen, instead_of: mapped_fill(shape, mapping) }
+  if mapping.is_in_palette(chosen) { return [:touched_up(choice)] }
+  [:touched_up(choice), :off_palette(ShapeFill { shape: shape.name, fill: chosen })]
+}
+
+fn mapping_warnings(shape: Shape, mapping: Mapping) -> List<Warning> {
+  Shape { name, fill, locked, .. } = shape
+  found = mapping.recognize(fill) else {
+    return if locked { [] } else { [:unmatched(ShapeFill { shape: name, fill })] }
+  }
+
+  would_change = found.new_fill() != fill
+  if locked {
+    return if would_change { [:locked(ShapeFill { shape: name, fill })] } else { [] }
+  }
+
+  var warnings = List<Warning>()
+  if mapping.rival(fill, found) is some(also_fits) {
+    warnings.push(:ambiguous(Guess { shape: name, fill, taken_for: found.from, also_fits }))
+  }
+
+  if would_change and found.likeness is not :exact and mapping.is_new_color(fill) {
+    warnings.push(:already_new(ShapeFill { shape: name, fill }))
   }
 
   warnings
@@ -114,33 +160,4 @@ fn find_near_merges(artwork: Artwork, fills: [Color]) -> List<NearMerge> {
     if not was_distinct or not 0 < fills[at].distance(fills[other]) <= alike_within { return none }
     NearMerge { shape: a.name, touches: b.name, fill: fills[at], other_fill: fills[other] }
   })
-}
-
-fn fill_warnings(shape: Shape, mapping: Mapping) -> List<Warning> {
-  Shape { name, fill, locked, touchup, .. } = shape
-  if touchup is some(chosen) {
-    return [
-      :touched_up(Choice { shape: name, fill: chosen, instead_of: mapped_fill(shape, mapping) }),
-    ]
-  }
-
-  found = mapping.recognize(fill) else {
-    return if locked { [] } else { [:unmatched(Kept { shape: name, fill })] }
-  }
-
-  would_change = found.new_fill() != fill
-  if locked {
-    return if would_change { [:locked(Kept { shape: name, fill })] } else { [] }
-  }
-
-  var warnings = List<Warning>()
-  if mapping.rival(fill, found) is some(also_fits) {
-    warnings.push(:ambiguous(Guess { shape: name, fill, taken_for: found.from, also_fits }))
-  }
-
-  if would_change and found.likeness is not :exact and mapping.is_new_color(fill) {
-    warnings.push(:already_new(Kept { shape: name, fill }))
-  }
-
-  warnings
 }

@@ -22,12 +22,13 @@ test "a locked mark is mentioned only if it would have changed" {
   marks: Descriptions =
     [navy, gold, white].map(fill => Description { name: "{fill}", fill, locked: true })
   expect warnings_for(marks, [(navy, teal), (gold, gold)])
-    == [:locked(Kept { shape: "#1b3a6b", fill: navy })]
+    == [:locked(ShapeFill { shape: "#1b3a6b", fill: navy })]
 }
 
 test "a fill that isn't recognized is mentioned, unless it's mapped to itself" {
   shapes: Descriptions = [shape("field", navy), shape("cloud", white)]
-  expect warnings_for(shapes, [(navy, teal)]) == [:unmatched(Kept { shape: "cloud", fill: white })]
+  expect warnings_for(shapes, [(navy, teal)])
+    == [:unmatched(ShapeFill { shape: "cloud", fill: white })]
   expect warnings_for(shapes, [(navy, teal), (white, white)]).is_empty()
 }
 
@@ -35,7 +36,8 @@ test "pure white is unmatched beside an old off-white, whose other near matches 
   (snow, frost) = (hex("#fafafa"), hex("#fcfcfc"))
   shapes: Descriptions = [shape("paper", white), shape("panel", snow), shape("edge", frost)]
   expect recolor.new_fills(Artwork(shapes), mapping_of([(snow, navy)])) == [white, navy, navy]
-  expect warnings_for(shapes, [(snow, navy)]) == [:unmatched(Kept { shape: "paper", fill: white })]
+  expect warnings_for(shapes, [(snow, navy)])
+    == [:unmatched(ShapeFill { shape: "paper", fill: white })]
 }
 
 test "a locked white mark isn't mentioned because of an old off-white" {
@@ -85,7 +87,7 @@ test "black is a new color only if the mapping gives it, though it's always in t
   (shapes, soot) = ([shape("dot", black)], hex("#030303"))
   expect warnings_for(shapes, [(soot, teal)]).is_empty()
   expect warnings_for(shapes, [(soot, teal), (navy, black)])
-    == [:already_new(Kept { shape: "dot", fill: black })]
+    == [:already_new(ShapeFill { shape: "dot", fill: black })]
 }
 
 test "a touched-up shape is always mentioned, and never as unmatched or ambiguous" {
@@ -101,7 +103,7 @@ test "an old color, and a near match or a tint of a new one, are off the palette
   fill = each(navy, hex("#0b5d5b"), teal.tint(50))
   expect warnings_for([shape("dot", navy)], [(navy, teal)], [touchup("dot", fill)]) == [
     :touched_up(Choice { shape: "dot", fill, instead_of: teal }),
-    :off_palette(Kept { shape: "dot", fill }),
+    :off_palette(ShapeFill { shape: "dot", fill }),
   ]
 }
 
@@ -199,7 +201,7 @@ test "a partner's faint lettering is mentioned, and is held only against a shape
 
   expect holds_for([disc, word], [(navy, teal)]) == [:low_contrast(low)]
   expect warnings_for([disc, word], [(navy, teal)])
-    == [:unmatched(Kept { shape: "disc", fill: disc.fill })]
+    == [:unmatched(ShapeFill { shape: "disc", fill: disc.fill })]
 }
 
 fn check_against_model(plan: Plan, row: Row, touchups: List<Touchup>, limit: Contrast) {
