@@ -168,6 +168,8 @@ pub fn Artwork.contacts(self) -> List<(Size, Size)> {
   spec has_no_repeats = every shape in @shapes { shape.touches.all_distinct(it => it) }
   claim if has_no_repeats { result.all_distinct(it => it) }
 
+  // This fixes the pairs' order, which `touchups_change_no_contacts` needs. The proof of a
+  // suggestion's `holds_left` can then compare the holds before and after a touch-up, pair by pair.
   claim result == @contacts_before(@shapes.size)
 
   var pairs = List<(Size, Size)>()

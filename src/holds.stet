@@ -38,7 +38,8 @@ pub fn find_holds(artwork: Artwork, fills: [Color], limit: Contrast) -> List<Hol
   // There's just one for each fault.
   claim result.size == pairs(artwork, fills).sum(shapes => shapes.fault_count(limit))
 
-  // That's so of the holds that don't name some shape, too.
+  // That's so of the holds that don't name some shape, too. `a_tried_color_agrees` needs this to
+  // prove that a suggestion's `holds_left` is how many holds would remain.
   claim every name: Text {
     result.count(hold => not hold.names(name))
       == pairs(artwork, fills).sum(shapes => shapes.faults_without(name, limit))

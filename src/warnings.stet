@@ -45,11 +45,14 @@ pub fn find_warnings(
   limit: Contrast,
 ) -> List<Warning> {
   require fills.size == artwork.shapes.size
+
+  // It has each warning that applies, and no others.
   claim every warning: Warning {
     result.has(warning) == applies(warning, artwork, mapping, fills, limit)
   }
 
-  // No touch-up is silent.
+  // No touch-up is silent. This claim and the next add that a warning does apply to such a shape,
+  // and the download's `exception` needs both to prove the same of what a client is sent.
   claim every shape in artwork.shapes { mentions_touchup(result, shape) }
 
   // Nor is a change to a fill that's only a new color.
@@ -76,6 +79,9 @@ fn shape_warnings(artwork: Artwork, mapping: Mapping, fills: [Color]) -> List<Wa
     }
   }
 
+  // `find_warnings` needs this for its own claim about touch-ups. The two above don't say that
+  // there's an `instead_of` with which a `touched_up` warning applies, and only this code finds
+  // one.
   claim every shape in artwork.shapes { mentions_touchup(result, shape) }
 
   is_checked = holds.checked_lettering(artwork, fills)
