@@ -3,8 +3,8 @@ import json { Json }
 import server/http { Created, Reply, Request, Response }
 import server/verbs { Verbs }
 import ./access { ArtDirector, Designer }
+import ./mappings { Mapping }
 import ./names { Name }
-import ./palette { Mapping }
 import ./state { database, Library }
 
 pub fn add_routes(edit router: http.Router<Text>) {

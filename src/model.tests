@@ -4,8 +4,8 @@
 import json { Json }
 import ./artwork { Description, Touchup }
 import ./color { Color, Contrast, Tolerance, white }
+import ./mappings { Mapping, MappingEntry }
 import ./names { Name }
-import ./palette { Mapping, Replacement }
 import ./samples
 
 fn channels(color: Color) -> [Int; 3] { [Int(color.red), Int(color.green), Int(color.blue)] }
@@ -30,14 +30,14 @@ fn mixed(color: Color, strength: Int) -> Color {
 // One way to take a fill for an old color.
 pub data Reading { old_color: Color, to: Color, likeness: Text, strength: Int, error: Int }
 
-fn as_near(fill: Color, entry: Replacement, tolerance: Int) -> Reading? {
+fn as_near(fill: Color, entry: MappingEntry, tolerance: Int) -> Reading? {
   error = gap(fill, entry.from)
   if error > tolerance or (fill == white and entry.from != white) { return none }
   likeness = if error == 0 { "exact" } else { "near" }
   Reading { old_color: entry.from, to: entry.to, likeness, strength: 100, error }
 }
 
-fn as_tint(fill: Color, entry: Replacement, tolerance: Int) -> Reading? {
+fn as_tint(fill: Color, entry: MappingEntry, tolerance: Int) -> Reading? {
   is_shade = [0, 1, 2].all(i => channels(fill)[i] <= channels(entry.from)[i])
   if is_shade or fill == white { return none }
   var fits = List<Reading>()
@@ -67,7 +67,7 @@ fn readings(fill: Color, mapping: Mapping) -> List<Reading> {
 
 pub fn best_reading(fill: Color, mapping: Mapping) -> Reading? {
   best = try readings(fill, mapping).min_by(reading => (reading.error, -reading.strength))
-  is_kept = mapping.colors.has(Replacement { from: best.old_color, to: best.old_color })
+  is_kept = mapping.colors.has(MappingEntry { from: best.old_color, to: best.old_color })
   if is_kept { Reading { ..best, to: fill } } else { best }
 }
 

@@ -2,7 +2,7 @@
 import json { Json }
 import ./artwork { Artwork, Shape }
 import ./color { Color, Strength, Tolerance }
-import ./palette { Likeness, Mapping, is_near }
+import ./mappings { Likeness, Mapping, is_near }
 import ./tints { is_tint }
 
 // Returns each shape's new fill. The artwork itself is never changed, so no fill is mapped twice.

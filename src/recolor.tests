@@ -1,7 +1,7 @@
 import ./artwork { Description }
 import ./color { white }
+import ./mappings { MappingEntry }
 import ./model { Ink, Paint, Plan }
-import ./palette { Replacement }
 import ./samples { gold, hex, mapping_of, navy, shape, teal, touchup }
 
 test "two colors are swapped, with their tints, and a partner's mark is left alone" {
@@ -48,7 +48,7 @@ test "keeping one more color gives no fill a color that it wouldn't have had" (
 ) {
   (color, planned) = (kept.color(), plan.mapping())
   others = planned.colors.filter(entry => entry.from != color)
-  keeping = Mapping { ..planned, colors: others + [Replacement { from: color, to: color }] }
+  keeping = Mapping { ..planned, colors: others + [MappingEntry { from: color, to: color }] }
 
   artwork = Artwork([shape("dot", paint.color())])
   expect new_fills(artwork, keeping) is [fill]

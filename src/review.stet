@@ -5,7 +5,7 @@ import sha256
 import ./artwork { Artwork, Description, Descriptions }
 import ./color { Color, Contrast, contrast }
 import ./holds { Hold, Suggestion, a_tried_color_agrees, find_holds, find_suggestions, is_sound }
-import ./palette { Mapping }
+import ./mappings { Mapping }
 import ./recolor { is_mapped_once, new_fills }
 
 // It keeps the fills that were accepted, and not a flag, so it only counts while the mapping still

@@ -1,8 +1,8 @@
 // Values that several modules' tests share.
 import ./artwork { Description, Touchup }
 import ./color { Color }
+import ./mappings { Mapping, MappingEntry }
 import ./names { Name }
-import ./palette { Mapping, Replacement }
 
 pub fn hex(text: Str) -> Color { Color.read(text) else panic("that isn't a color") }
 
@@ -13,7 +13,7 @@ pub const red = hex("#b3261e")
 pub const black = color.black
 
 pub fn mapping_of(pairs: [(Color, Color)], tolerance: color.Tolerance = 6) -> Mapping {
-  Mapping { colors: pairs.map(((from, to)) => Replacement { from, to }), tolerance }
+  Mapping { colors: pairs.map(((from, to)) => MappingEntry { from, to }), tolerance }
 }
 
 pub fn shape(name: Name, fill: Color, touches: List<Name> = []) -> Description {

@@ -6,8 +6,8 @@ import server/store
 import ./access { Role }
 import ./artwork { Artwork }
 import ./color { Contrast }
+import ./mappings { Mapping }
 import ./names { Name }
-import ./palette { Mapping }
 import ./review { Rollover, Variant }
 
 // One client's logo variants.

@@ -5,7 +5,7 @@ import json { Json }
 import ./artwork { Artwork, Shape }
 import ./color { Color, Contrast, contrast }
 import ./holds { LowContrast }
-import ./palette { Mapping }
+import ./mappings { Mapping }
 import ./recolor { is_mapped_once, mapped_fill }
 
 pub type Warning =

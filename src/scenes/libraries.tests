@@ -3,7 +3,7 @@ import json
 import server/scenarios { anonymous }
 import ../color { Color }
 import ../main { with_server }
-import ../palette { Replacement }
+import ../mappings { MappingEntry }
 import ../samples { black, gold, mapping_of, navy, teal }
 import ./helpers {
   accept, hire, is_bad_field, log_in, new_library, set_mapping, status_of, with_library,
@@ -50,7 +50,7 @@ test "a mapping that's past a limit is refused, and ends no acceptance" {
     }
 
     too_many =
-      List.filled_by(101, i => Replacement { from: Color { ..black, red: u8(i) }, to: gold })
+      List.filled_by(101, i => MappingEntry { from: Color { ..black, red: u8(i) }, to: gold })
     overlong = json.object().put("colors", too_many)
     expect is_bad_field(ada.put("{library}/mapping", overlong.finish()), "colors")
     expect status_of(ada, library, "wordmark") == "accepted"

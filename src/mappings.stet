@@ -1,21 +1,21 @@
-// A mapping from an old palette to a new one, and how a fill is recognized as an old color.
+// A mapping from old colors to new ones, and how a fill is recognized as an old color.
 import json { Json }
 import ./color { Color, Strength, Tolerance, black, white }
 import ./tints { Fit, best_fit, is_tint }
 
-pub data Replacement is Json { from: Color, to: Color }
+pub data MappingEntry is Json { from: Color, to: Color }
 
-pub type Replacements = List<Replacement>
+pub type MappingEntries = List<MappingEntry>
   where 1 <= it.size <= 100, "must have 1 to 100 colors",
     has_no_repeats(it), "can't map the same old color twice"
 
-fn has_no_repeats(colors: [Replacement]) -> Bool {
+fn has_no_repeats(colors: [MappingEntry]) -> Bool {
   every i in 0..colors.size {
     every j in 0..i { colors[i].from != colors[j].from }
   }
 }
 
-pub data Mapping is Json { colors: Replacements, tolerance: color.Tolerance = 6 }
+pub data Mapping is Json { colors: MappingEntries, tolerance: color.Tolerance = 6 }
 
 // The colors that a designer is offered for a touch-up.
 pub fn Mapping.palette(self) -> List<Color> {
@@ -75,7 +75,7 @@ pub fn Mapping.recognize(self, fill: Color) -> Match? {
 
   // A fill is only taken for a color that it's close to, or for a tint of one.
   claim if result is some(found) {
-    @colors.has(Replacement { from: found.from, to: found.to })
+    @colors.has(MappingEntry { from: found.from, to: found.to })
       and fill.distance(found.from.tint(found.strength)) <= @tolerance + 1
   }
 
@@ -145,7 +145,7 @@ pub fn Mapping.rival(self, fill: Color, chosen: Match) -> Color? {
   candidates.first_where(other => other.new_fill() != chosen.new_fill())?.from
 }
 
-spec fn is_rival(entry: Replacement, fill: Color, chosen: Match, tolerance: Tolerance) -> Bool {
+spec fn is_rival(entry: MappingEntry, fill: Color, chosen: Match, tolerance: Tolerance) -> Bool {
   if chosen.likeness is :exact { return false }
   is_kept = entry.to == entry.from
   if is_near(fill, entry.from, tolerance) {
@@ -160,7 +160,7 @@ fn Mapping.tints(self, fill: Color) -> List<Match> {
   @colors.filter_map(entry => match_tint(entry, fill, @tolerance))
 }
 
-fn match_near(entry: Replacement, fill: Color, tolerance: color.Tolerance) -> Match? {
+fn match_near(entry: MappingEntry, fill: Color, tolerance: color.Tolerance) -> Match? {
   error = fill.distance(entry.from)
   if error > tolerance { return none }
 
@@ -170,20 +170,20 @@ fn match_near(entry: Replacement, fill: Color, tolerance: color.Tolerance) -> Ma
   Match { fill, from: entry.from, to: entry.to, likeness, strength: 100, error }
 }
 
-fn match_tint(entry: Replacement, fill: Color, tolerance: color.Tolerance) -> Match? {
+fn match_tint(entry: MappingEntry, fill: Color, tolerance: color.Tolerance) -> Match? {
   Fit { strength, error } = try best_fit(fill, entry.from, tolerance)
   Match { fill, from: entry.from, to: entry.to, likeness: :tint, strength, error }
 }
 
 pub proof fn two_colors_can_be_swapped(mapping: Mapping, a: Color, b: Color) {
-  require mapping.colors.has(Replacement { from: a, to: b })
-  require mapping.colors.has(Replacement { from: b, to: a })
+  require mapping.colors.has(MappingEntry { from: a, to: b })
+  require mapping.colors.has(MappingEntry { from: b, to: a })
   claim mapping.recognize(a) is some(first) and first.new_fill() == b
   claim mapping.recognize(b) is some(second) and second.new_fill() == a
 }
 
 // The harm that a client would see is an old color that's left in a logo, however lightly.
-pub proof fn no_tint_is_left_behind(mapping: Mapping, entry: Replacement, strength: Strength) {
+pub proof fn no_tint_is_left_behind(mapping: Mapping, entry: MappingEntry, strength: Strength) {
   require mapping.colors.has(entry) and strength >= 5
   claim entry.from.tint(strength) == white
     or mapping.recognize(entry.from.tint(strength)) is not none
