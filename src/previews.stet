@@ -5,7 +5,7 @@ import server/verbs { Verbs }
 import ./access { Designer }
 import ./holds { Hold }
 import ./names { VariantName }
-import ./recolor { Change }
+import ./recolor { Replacement }
 import ./review { Review, Rollover, Status, Variant }
 import ./state { database }
 import ./warnings { Warning, find_warnings }
@@ -23,7 +23,7 @@ data Preview is Json {
   accepted_by: Text?,
   accepted_at: Moment?,
   fingerprint: Text,
-  replacements: List<Change>,
+  replacements: List<Replacement>,
   holds: List<Hold>,
   warnings: List<Warning>,
 }
@@ -36,7 +36,7 @@ fn preview(name: Str, variant: Variant, rollover: Rollover, review: Review) -> P
     accepted_by: acceptance?.by,
     accepted_at: acceptance?.at,
     fingerprint: variant.fingerprint(review.fills),
-    replacements: recolor.changes(variant.artwork, rollover.mapping),
+    replacements: recolor.replacements(variant.artwork, rollover.mapping),
     holds: review.holds,
     warnings: find_warnings(variant.artwork, rollover.mapping, review.fills, rollover.limit),
   }

@@ -46,7 +46,7 @@ pub fn mapped_fill(shape: Shape, mapping: Mapping) -> Color {
 }
 
 // A fill that's replaced, and the old color that it was recognized as, unless it's touched up.
-pub data Change is Json {
+pub data Replacement is Json {
   shape: Text,
   from: Color,
   to: Color,
@@ -55,28 +55,28 @@ pub data Change is Json {
   strength: Strength? = none,
 }
 
-pub fn changes(artwork: Artwork, mapping: Mapping) -> List<Change> {
+pub fn replacements(artwork: Artwork, mapping: Mapping) -> List<Replacement> {
   // The preview doesn't hide a replacement.
   claim every at, shape in artwork.shapes {
     to = new_fills(artwork, mapping)[at]
     if to != shape.fill {
-      result.any(change => change.shape == shape.name and change.to == to)
+      result.any(replacement => replacement.shape == shape.name and replacement.to == to)
     }
   }
 
   // It lists just the shapes whose fills change, once each and in order, and is true of each.
   spec replaced = artwork.shapes.filter(shape => is_replaced(shape, mapping))
   claim result.size == replaced.size
-    and every at, shape in replaced { is_change_of(result[at], shape, mapping) }
+    and every at, shape in replaced { is_replacement_of(result[at], shape, mapping) }
 
   // Nobody is told that a partner's mark will change, or of a color that won't go out.
-  claim every change in result {
+  claim every replacement in result {
     if new_fills(artwork, mapping) returns fills {
       any at, shape in artwork.shapes {
-        shape.name == change.shape
+        shape.name == replacement.shape
           and not shape.locked
-          and change.to != shape.fill
-          and change.to == fills[at]
+          and replacement.to != shape.fill
+          and replacement.to == fills[at]
       }
     }
   }
@@ -85,11 +85,11 @@ pub fn changes(artwork: Artwork, mapping: Mapping) -> List<Change> {
     to = new_fill(shape, mapping)
     if to == shape.fill { return none }
     if shape.touchup is not none {
-      return Change { shape: shape.name, from: shape.fill, to, likeness: :touchup }
+      return Replacement { shape: shape.name, from: shape.fill, to, likeness: :touchup }
     }
 
     found = mapping.recognize(shape.fill) else panic("only a recognized fill is replaced")
-    Change {
+    Replacement {
       shape: shape.name,
       from: shape.fill,
       to,
@@ -107,15 +107,16 @@ spec fn is_replaced(shape: Shape, mapping: Mapping) -> Bool {
     and found.new_fill() != shape.fill
 }
 
-spec fn is_change_of(change: Change, shape: Shape, mapping: Mapping) -> Bool {
+spec fn is_replacement_of(replacement: Replacement, shape: Shape, mapping: Mapping) -> Bool {
   if shape.touchup is some(to) {
-    return change == Change { shape: shape.name, from: shape.fill, to, likeness: :touchup }
+    return replacement
+      == Replacement { shape: shape.name, from: shape.fill, to, likeness: :touchup }
   }
 
   mapping.recognize(shape.fill) is some(found)
-    and change.shape == shape.name
-    and (change.from, change.to) == (shape.fill, found.new_fill())
-    and change.old_color == found.from
-    and change.likeness == found.likeness
-    and change.strength == found.strength
+    and replacement.shape == shape.name
+    and (replacement.from, replacement.to) == (shape.fill, found.new_fill())
+    and replacement.old_color == found.from
+    and replacement.likeness == found.likeness
+    and replacement.strength == found.strength
 }

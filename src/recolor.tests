@@ -15,14 +15,15 @@ test "two colors are swapped, with their tints, and a partner's mark is left alo
 
   swap = mapping_of([(navy, gold), (gold, navy)])
   expect new_fills(artwork, swap) == [gold, navy, gold.tint(40), white, navy]
-  expect changes(artwork, swap).map(change => change.shape) == ["field", "sun", "haze"]
+  expect replacements(artwork, swap).map(replacement => replacement.shape)
+    == ["field", "sun", "haze"]
 }
 
-test "a change says how its fill was recognized" {
+test "a replacement says how its fill was recognized" {
   drifted = hex("#1d3a69")
   artwork = Artwork([shape("drifted", drifted), shape("haze", navy.tint(40)), shape("sun", gold)])
-  expect changes(artwork, mapping_of([(navy, teal), (gold, gold)])) == [
-    Change {
+  expect replacements(artwork, mapping_of([(navy, teal), (gold, gold)])) == [
+    Replacement {
       shape: "drifted",
       from: drifted,
       to: teal,
@@ -30,7 +31,7 @@ test "a change says how its fill was recognized" {
       likeness: :near,
       strength: 100,
     },
-    Change {
+    Replacement {
       shape: "haze",
       from: navy.tint(40),
       to: teal.tint(40),
@@ -61,7 +62,7 @@ test "a touch-up is never mapped, and is a replacement unless it's the uploaded 
     .with_touchups([touchup("field", navy), touchup("cloud", gold)])
   swap = mapping_of([(navy, gold), (gold, navy)])
   expect new_fills(artwork, swap) == [navy, gold, navy]
-  expect changes(artwork, swap) is [cloud, sun]
+  expect replacements(artwork, swap) is [cloud, sun]
     and sun.likeness is :exact
-    and cloud == Change { shape: "cloud", from: white, to: gold, likeness: :touchup }
+    and cloud == Replacement { shape: "cloud", from: white, to: gold, likeness: :touchup }
 }
