@@ -9,17 +9,17 @@ import server/config
 import server/http
 import server/members
 import server/saved_state
-import ./acceptances
 import ./access { Role }
-import ./accounts
-import ./downloads
-import ./libraries
 import ./owner_reset { Reset }
-import ./previews
+import ./routes/acceptances
+import ./routes/accounts
+import ./routes/downloads
+import ./routes/libraries
+import ./routes/previews
+import ./routes/studio
+import ./routes/touchups
+import ./routes/variants
 import ./state { database }
-import ./studio
-import ./touchups
-import ./variants
 
 fn add_routes(edit router: http.Router<Text>) {
   accounts.add_routes(edit router)

@@ -4,8 +4,8 @@ import server/account
 import server/http { Anyone, Created, NoLimit, Reply, Request, Response }
 import server/members
 import server/verbs { Verbs }
-import ./access { Designer, Owner, Role }
-import ./state { database }
+import ../access { Designer, Owner, Role }
+import ../state { database }
 
 pub fn add_routes(edit router: http.Router<Text>) {
   router.write("POST /logout", log_out)

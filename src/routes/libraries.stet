@@ -2,10 +2,10 @@
 import json { Json }
 import server/http { Created, Reply, Request, Response }
 import server/verbs { Verbs }
-import ./access { ArtDirector, Designer }
-import ./mappings { Mapping }
-import ./names { Name }
-import ./state { database, Library }
+import ../access { ArtDirector, Designer }
+import ../mappings { Mapping }
+import ../names { Name }
+import ../state { database, Library }
 
 pub fn add_routes(edit router: http.Router<Text>) {
   router.read("GET /libraries", list)

@@ -3,10 +3,10 @@ import error
 import json { Json }
 import server/http { Request, Response }
 import server/verbs { Verbs }
-import ./access { ArtDirector }
-import ./names { VariantName }
-import ./review { Refusal }
-import ./state { database }
+import ../access { ArtDirector }
+import ../names { VariantName }
+import ../review { Refusal }
+import ../state { database }
 
 pub fn add_routes(edit router: http.Router<Text>) {
   router.write("PUT /libraries/:id/variants/:name/acceptance", accept)

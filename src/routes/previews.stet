@@ -2,13 +2,13 @@
 import json { Json }
 import server/http { Request }
 import server/verbs { Verbs }
-import ./access { Designer }
-import ./holds { Hold }
-import ./names { VariantName }
-import ./recolor { Replacement }
-import ./review { Review, Rollover, Status, Variant }
-import ./state { database }
-import ./warnings { Warning, find_warnings }
+import ../access { Designer }
+import ../holds { Hold }
+import ../names { VariantName }
+import ../recolor { Replacement }
+import ../review { Review, Rollover, Status, Variant }
+import ../state { database }
+import ../warnings { Warning, find_warnings }
 
 pub fn add_routes(edit router: http.Router<Text>) {
   router.read("GET /libraries/:id/variants/:name/preview", show)

@@ -3,13 +3,13 @@
 import json { Json }
 import server/http { Request, Response }
 import server/verbs { Verbs }
-import ./access { Designer }
-import ./artwork { Touchup, TouchupCopy }
+import ../access { Designer }
+import ../artwork { Touchup, TouchupCopy }
+import ../holds { Suggestion }
+import ../names { Name, VariantName }
+import ../review { Variant }
+import ../state { State, database }
 import ./fields { bad_field }
-import ./holds { Suggestion }
-import ./names { Name, VariantName }
-import ./review { Variant }
-import ./state { State, database }
 
 pub fn add_routes(edit router: http.Router<Text>) {
   router.read("GET /libraries/:id/variants/:name/touchups", show)

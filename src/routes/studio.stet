@@ -2,9 +2,9 @@
 import json { Json }
 import server/http { Request, Response }
 import server/verbs { Verbs }
-import ./access { ArtDirector, Designer }
-import ./color { Contrast }
-import ./state { database }
+import ../access { ArtDirector, Designer }
+import ../color { Contrast }
+import ../state { database }
 
 pub fn add_routes(edit router: http.Router<Text>) {
   router.read("GET /studio", show)

@@ -3,13 +3,13 @@ import error
 import json { Json }
 import server/http { BodyWriter, Request }
 import server/verbs { Verbs }
-import ./access { Designer }
-import ./artwork { Description }
-import ./holds { Hold, find_holds }
-import ./recolor { new_fills }
-import ./review { Rollover, Status, Variant }
-import ./state { database }
-import ./warnings { ShapeFill, Warning, changes_new_color, find_warnings, mentions_touchup }
+import ../access { Designer }
+import ../artwork { Description }
+import ../holds { Hold, find_holds }
+import ../recolor { new_fills }
+import ../review { Rollover, Status, Variant }
+import ../state { database }
+import ../warnings { ShapeFill, Warning, changes_new_color, find_warnings, mentions_touchup }
 
 pub fn add_routes(edit router: http.Router<Text>) {
   router.with(http.Options { time_limit: 10m, cpu: 20s }, group => {

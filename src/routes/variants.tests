@@ -1,4 +1,4 @@
-import ./samples { navy, shape }
+import ../samples { navy, shape }
 
 fn dot(name: Str) -> Draft { Draft { name, artwork: Artwork([shape("dot", navy)]) } }
 

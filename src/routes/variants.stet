@@ -4,11 +4,11 @@ import json { Json }
 import unicode
 import server/http { Request, Response }
 import server/verbs { Verbs }
-import ./access { Designer }
-import ./artwork { Artwork, Description, Descriptions }
+import ../access { Designer }
+import ../artwork { Artwork, Description, Descriptions }
+import ../names { VariantName }
+import ../state { State, database, library_is_full, max_variants }
 import ./fields { bad_field }
-import ./names { VariantName }
-import ./state { State, database, library_is_full, max_variants }
 
 pub fn add_routes(edit router: http.Router<Text>) {
   router.read("GET /libraries/:id/variants/:name", show)
