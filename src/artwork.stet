@@ -1,5 +1,5 @@
 // One variant's shapes, as they're described in JSON and as they're kept.
-part retouch
+part touchups
 
 import json { Json }
 import ./color { Color }
