@@ -22,6 +22,12 @@ pub type Descriptions = List<Description>
     it.sum(shape => i128(shape.touches.size)) <= max_touches,
     "can list at most 2,000 touches in all"
 
+// A variant as it's uploaded, shown and downloaded, so a download can start the next rollover. Only
+// an upload narrows the two types, since a saved variant may be older than a limit on names.
+pub data VariantJson<N = Text, S = List<Description>> { name: N, shapes: S }
+
+pub VariantJson<N: Json, S: Json> is Json
+
 // `touches` has positions in the artwork's shapes. `fill` is always the uploaded one, and `touchup`
 // is the new fill, if a designer has chosen it.
 pub data Shape {

@@ -4,7 +4,7 @@ import json { Json }
 import server/http { BodyWriter, Request }
 import server/verbs { Verbs }
 import ../access { Designer }
-import ../artwork { Description }
+import ../artwork { VariantJson }
 import ../holds { Hold, find_holds }
 import ../recolor { new_fills }
 import ../review { Rollover, Status, Variant }
@@ -17,14 +17,11 @@ pub fn add_routes(edit router: http.Router<Text>) {
   })
 }
 
-// It has the form of an upload, so that it can be the start of the next rollover.
-data Released is Json { name: Text, shapes: List<Description> }
-
-fn released(name: Str, variant: Variant, rollover: Rollover) -> Released? {
+fn released(name: Str, variant: Variant, rollover: Rollover) -> VariantJson? {
   claim result?.shapes == variant.release(rollover)
   claim if result is some(item) { item.name == name }
 
-  Released { name, shapes: try variant.release(rollover) }
+  VariantJson { name, shapes: try variant.release(rollover) }
 }
 
 // A variant that was left out, or one that went out with warnings.

@@ -5,7 +5,7 @@ import unicode
 import server/http { Request, Response }
 import server/verbs { Verbs }
 import ../access { Designer }
-import ../artwork { Artwork, Description, Descriptions }
+import ../artwork { Artwork, Descriptions, VariantJson }
 import ../names { VariantName }
 import ../state { State, database, library_is_full, max_variants }
 import ./fields { bad_field }
@@ -18,8 +18,7 @@ pub fn add_routes(edit router: http.Router<Text>) {
   })
 }
 
-data Described is Json { name: VariantName, shapes: Descriptions }
-data Upload is Json { variants: List<Described>, unlock: Bool = false }
+data Upload is Json { variants: List<VariantJson<VariantName, Descriptions>>, unlock: Bool = false }
 data Uploaded is Json { added: Int, replaced: Int, unchanged: Int, dropped_touchups: Int }
 
 // One of an upload's variants, once its shapes have been checked. A list of these has all of them
@@ -161,10 +160,8 @@ fn Uploaded.add(edit self, outcome: Outcome) {
   }
 }
 
-data Original is Json { name: Text, shapes: List<Description> }
-
-fn show(_: Designer, request: Request, id: Str, name: VariantName) -> Original {
-  database.read(request, state => Original {
+fn show(_: Designer, request: Request, id: Str, name: VariantName) -> VariantJson {
+  database.read(request, state => VariantJson<Text> {
     name,
     shapes: state.variant(id, name).artwork.as_uploaded(),
   })
