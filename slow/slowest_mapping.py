@@ -9,7 +9,7 @@ import sys
 import tempfile
 
 sys.path.append(os.path.join(os.path.dirname(__file__), "..", "test"))
-from client import call, log_in, start, timed
+from client import accept, call, served_library, timed, upload
 
 # Each fill is a tint of all 100 of these blacks. They all become white, so none is ambiguous.
 blacks = [bytes([i % 5, i // 5 % 5, i // 25]) for i in range(100)]
@@ -21,21 +21,15 @@ names = [f"{i:04}" for i in range(2000)]
 with tempfile.TemporaryDirectory() as data:
     port = os.environ.get("PORT", "8091")
     os.environ.update(PROGRAM=sys.argv[1], DATA=data, PORT=port, URL=f"http://127.0.0.1:{port}")
-    server = start()
-    try:
-        log_in()
-        library = "/libraries/" + call("POST", "/libraries", {"name": "Acme"})["id"]
+    with served_library() as library:
         call("PUT", f"{library}/mapping", mapping)
         for name in names:
-            call("POST", f"{library}/variants", {"variants": [{"name": name, "shapes": shapes}]})
+            upload(library, [{"name": name, "shapes": shapes}])
 
         seen = call("GET", f"{library}/variants/{names[0]}/preview")["fingerprint"]
         for name in names:
-            call("PUT", f"{library}/variants/{name}/acceptance", {"fingerprint": seen})
+            accept(library, name, seen)
 
         file = timed("download", lambda: call("GET", f"{library}/download"))
         assert [variant["name"] for variant in file["variants"]] == names
         assert file["exceptions"] == []
-    finally:
-        server.kill()
-        server.wait()

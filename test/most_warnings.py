@@ -1,11 +1,8 @@
 #!/usr/bin/env python3
-"""Takes a variant with nearly the most warnings that it can have through the built server.
-
-PROGRAM is the server, PORT is a free port and URL is its address.
-"""
+"""Takes a variant with nearly the most warnings that it can have through the built server."""
 from collections import Counter
 
-from client import call, log_in, start, timed
+from client import accept, call, served_library, timed, upload
 
 # Each navy letter touches each red one, and all stand on one field. That's 1,979 touches.
 field = "field".ljust(80, ".")
@@ -16,20 +13,15 @@ shapes += [{"name": name, "fill": "#1b3a6b", "lettering": True, "touches": red} 
 shapes += [{"name": name, "fill": "#b3261e", "lettering": True} for name in red]
 colors = {"#ffffff": "#ffffff", "#1b3a6b": "#0b5d5a", "#b3261e": "#0b5d60"}
 
-server = start()
-try:
-    log_in()
-    library = "/libraries/" + call("POST", "/libraries", {"name": "Acme"})["id"]
-    call("POST", f"{library}/variants", {"variants": [{"name": "letters", "shapes": shapes}]})
+with served_library() as library:
+    upload(library, [{"name": "letters", "shapes": shapes}])
     call("PUT", f"{library}/mapping", {"colors": [{"from": a, "to": b} for a, b in colors.items()]})
     [preview] = timed("preview", lambda: call("GET", f"{library}/preview"))["variants"]
     assert Counter((w["kind"], w["shape"], w["touches"]) for w in preview["warnings"]) == Counter(
         (kind, a, b) for kind in ["nearly_merged", "faint_lettering"] for a in navy for b in red
     )
 
-    call("PUT", f"{library}/variants/letters/acceptance", {"fingerprint": preview["fingerprint"]})
+    accept(library, "letters", preview["fingerprint"])
     file = timed("download", lambda: call("GET", f"{library}/download"))
     assert [variant["name"] for variant in file["variants"]] == ["letters"]
     assert [exception["warnings"] for exception in file["exceptions"]] == [preview["warnings"]]
-finally:
-    server.kill()

@@ -1,34 +1,23 @@
 #!/usr/bin/env python3
 """Takes a library of the largest variants through the built server, with a kill on the way.
 
-PROGRAM is the server, PORT is a free port and URL is its address. The optional argument is the
-number of variants, for slow/largest.sh.
+The optional argument is the number of variants, for slow/largest.sh.
 """
 import sys
 
-from client import call, log_in, start, timed
+from client import accept, call, kill_and_restart, served_library, stop_cleanly, timed, upload_in_batches
+from samples import ASCII_NAMES, largest_shapes
 
 COUNT = int(sys.argv[1]) if len(sys.argv) > 1 else 100
-BATCH = 32  # as many of these variants as fit in one upload
 
 
 def tint(color, strength):
     return "#" + bytes(255 - ((255 - c) * strength + 50) // 100 for c in color).hex()
 
 
-def shapes(palette, lettering):
-    """500 shapes with the longest names and 2,000 touches. Tints are the slowest fills to match."""
-    names = [f"{i:080}" for i in range(500)]
-    return [
-        {
-            "name": names[i],
-            "fill": tint(palette[i % 100], 80),
-            "touches": [names[(i + step) % 500] for step in range(1, 5)],
-            "locked": False,
-            "lettering": lettering,
-        }
-        for i in range(500)
-    ]
+def shapes(colors, lettering):
+    """Tints are the slowest fills to match."""
+    return largest_shapes(ASCII_NAMES, [tint(color, 80) for color in colors], lettering)
 
 
 def previews(library, query=""):
@@ -39,16 +28,10 @@ def previews(library, query=""):
         cursor = page.get("next")
 
 
-def upload(library, variants):
-    for at in range(0, COUNT, BATCH):
-        call("POST", f"{library}/variants", {"variants": variants[at : at + BATCH]})
-
-
 def accept_ready(library):
     for preview in previews(library):
         if preview["status"] == "ready":
-            path = f"{library}/variants/{preview['name']}/acceptance"
-            call("PUT", path, {"fingerprint": preview["fingerprint"]})
+            accept(library, preview["name"], preview["fingerprint"])
 
 
 # The most colors that a mapping may have, each of which becomes the one before it.
@@ -60,19 +43,14 @@ mapping = {"colors": [{"from": tint(a, 100), "to": tint(b, 100)} for a, b in zip
 kinds = [shapes(old, lettering=False), shapes(old, lettering=True)]
 variants = [{"name": f"{i:080}", "shapes": kinds[i % 2]} for i in range(COUNT)]
 
-server = start()
-try:
-    log_in()
+with served_library() as library:
     call("PUT", "/studio", {"contrast_limit": 21})
-    library = "/libraries/" + call("POST", "/libraries", {"name": "Acme"})["id"]
-    timed("upload", lambda: upload(library, variants))
+    timed("upload", lambda: upload_in_batches(library, variants))
     call("PUT", f"{library}/mapping", mapping)
     assert timed("search", lambda: list(previews(library, "&status=accepted"))) == []
     timed("preview and accept", lambda: accept_ready(library))
 
-    server.kill()
-    server.wait()
-    server = timed("restart", start)
+    kill_and_restart()
 
     file = timed("download", lambda: call("GET", f"{library}/download"))
     recolored = shapes(new, lettering=False)
@@ -82,7 +60,4 @@ try:
 
     timed("remove", lambda: call("DELETE", library))
     assert call("GET", "/libraries")["libraries"] == []
-    server.terminate()
-    assert server.wait(30) == 0, "the server didn't stop cleanly"
-finally:
-    server.kill()
+    stop_cleanly()
