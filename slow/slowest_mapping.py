@@ -1,14 +1,8 @@
 #!/usr/bin/env python3
 """Downloads a full library whose fills are the slowest to match, and which has no exceptions.
 
-The download then has nothing to list for the whole of its second half. The argument is the built
-server.
+The download then has nothing to list for the whole of its second half. slow/run.sh runs this.
 """
-import os
-import sys
-import tempfile
-
-sys.path.append(os.path.join(os.path.dirname(__file__), "..", "test"))
 from client import accept, call, served_library, timed, upload
 
 # Each fill is a tint of all 100 of these blacks. They all become white, so none is ambiguous.
@@ -18,18 +12,15 @@ grays = [bytes([140 + i % 40, 140 + i % 40, 152 + i % 40]) for i in range(500)]
 shapes = [{"name": str(i), "fill": "#" + gray.hex()} for i, gray in enumerate(grays)]
 names = [f"{i:04}" for i in range(2000)]
 
-with tempfile.TemporaryDirectory() as data:
-    port = os.environ.get("PORT", "8091")
-    os.environ.update(PROGRAM=sys.argv[1], DATA=data, PORT=port, URL=f"http://127.0.0.1:{port}")
-    with served_library() as library:
-        call("PUT", f"{library}/mapping", mapping)
-        for name in names:
-            upload(library, [{"name": name, "shapes": shapes}])
+with served_library() as library:
+    call("PUT", f"{library}/mapping", mapping)
+    for name in names:
+        upload(library, [{"name": name, "shapes": shapes}])
 
-        seen = call("GET", f"{library}/variants/{names[0]}/preview")["fingerprint"]
-        for name in names:
-            accept(library, name, seen)
+    seen = call("GET", f"{library}/variants/{names[0]}/preview")["fingerprint"]
+    for name in names:
+        accept(library, name, seen)
 
-        file = timed("download", lambda: call("GET", f"{library}/download"))
-        assert [variant["name"] for variant in file["variants"]] == names
-        assert file["exceptions"] == []
+    file = timed("download", lambda: call("GET", f"{library}/download"))
+    assert [variant["name"] for variant in file["variants"]] == names
+    assert file["exceptions"] == []

@@ -1,7 +1,7 @@
 #!/usr/bin/env python3
 """Touches up every shape of the largest variants, under the largest mapping, in the built server.
 
-The optional argument is the number of variants, for slow/most_touchups.sh.
+The optional argument is the number of variants, for slow/run.sh.
 """
 import sys
 

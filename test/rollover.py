@@ -1,7 +1,7 @@
 #!/usr/bin/env python3
 """Takes a library of the largest variants through the built server, with a kill on the way.
 
-The optional argument is the number of variants, for slow/largest.sh.
+The optional argument is the number of variants, for slow/run.sh.
 """
 import sys
 
