@@ -53,10 +53,16 @@ pub fn State.rollover(self, id: Str) -> Rollover {
   Rollover { mapping, limit: @contrast_limit }
 }
 
-// Adds a variant or replaces its artwork, and returns whether that changed anything. Only unchanged
-// artwork keeps its acceptance.
-pub fn State.set_artwork(edit self, id: Str, name: Str, take artwork: Artwork) -> Bool {
-  if @variants.read((id, name), saved => saved.artwork == artwork) is some(true) { return false }
+// Gives a variant this artwork in place of `saved`, which the caller has just read from its row,
+// and returns whether they differ. Only unchanged artwork keeps its acceptance.
+pub fn State.replace_artwork(
+  edit self,
+  id: Str,
+  name: Str,
+  saved: Artwork,
+  take artwork: Artwork,
+) -> Bool {
+  if artwork == saved { return false }
   @variants.put((id, name), Variant { artwork, acceptance: none })
   true
 }

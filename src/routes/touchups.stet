@@ -42,7 +42,7 @@ fn set(
       fail bad_field("touchups[{bad.at}].shape", bad.fault.message)
     }
 
-    _ = state.set_artwork(id, name, artwork)
+    _ = state.replace_artwork(id, name, saved, artwork)
     http.empty(204)
   })
 }
@@ -121,7 +121,7 @@ fn copy_touchups(edit state: State, id: Str, from: Str, to: [Text]) -> List<Copy
       else fail bad_field("to[{at}]", "names a variant that isn't in this library")
 
     TouchupCopy { artwork, copied, skipped } = source.copy_touchups_to(target.artwork)
-    _ = state.set_artwork(id, name, artwork)
+    _ = state.replace_artwork(id, name, target.artwork, artwork)
     results.push(CopyResult { variant: name, copied, skipped })
   }
 

@@ -7,6 +7,7 @@ import server/verbs { Verbs }
 import ../access { Designer }
 import ../artwork { Artwork, Descriptions, VariantJson }
 import ../names { VariantName }
+import ../review { Variant }
 import ../state { State, database, library_is_full, max_variants }
 import ./fields { bad_field }
 
@@ -27,8 +28,8 @@ data Draft { name: Text, artwork: Artwork }
 
 // It's one change, so it saves all of the variants or none.
 //
-// Callers can see the order of the checks, since each goes through the whole upload before the
-// next:
+// The order of the checks matters. Each goes through the whole upload before the next begins, so an
+// upload with several faults gets the first of these, wherever in it they are:
 // 1. 400 for a repeated name or a bad shape.
 // 2. 404 for an unknown library.
 // 3. 400 for a name in a second spelling.
@@ -41,11 +42,13 @@ fn upload(caller: Designer, request: Request, id: Str, given: Upload) -> Respons
     _ = state.library(id)
     check_spellings(state, id, drafts)
     check_count(drafts)
-    http.json_of(200, check_locks_and_save(edit state, id, drafts, given.unlock))
+    http.json_of(200, save(edit state, id, drafts, given.unlock))
   })
 }
 
 fn read_drafts(given: Upload) -> List<Draft> {
+  claim if succeeds { has_distinct_names(result) }
+
   var drafts = List<Draft>(), earlier = Set<Str>()
   for at, variant in given.variants {
     if not earlier.add(variant.name) {
@@ -60,6 +63,12 @@ fn read_drafts(given: Upload) -> List<Draft> {
   }
 
   drafts
+}
+
+spec fn has_distinct_names(drafts: [Draft]) -> Bool {
+  every at in 0..drafts.size {
+    every earlier in 0..at { drafts[earlier].name != drafts[at].name }
+  }
 }
 
 // A new name mustn't look the same as another, or a correction would miss the variant that it's
@@ -80,8 +89,10 @@ fn check_count(drafts: [Draft]) {
   if drafts.size > max_variants { fail error.conflict("{library_is_full}") }
 }
 
-// The two steps are one function so that its claims can cover both.
-fn check_locks_and_save(edit state: State, id: Str, drafts: [Draft], may_unlock: Bool) -> Uploaded {
+// The locks are checked on the way, so that each row is read once. A refusal undoes the whole
+// change.
+fn save(edit state: State, id: Str, drafts: [Draft], may_unlock: Bool) -> Uploaded {
+  proved require has_distinct_names(drafts)
   spec before = (old state).variants
 
   // No shape of any variant loses its lock, unless the upload says that it may.
@@ -98,8 +109,14 @@ fn check_locks_and_save(edit state: State, id: Str, drafts: [Draft], may_unlock:
       loses_lock(before.row((id, draft.name))?.artwork, draft.artwork)
     })
 
-  if not may_unlock { check_locks(state, id, drafts) }
-  save(edit state, id, drafts)
+  var counts = Uploaded { added: 0, replaced: 0, unchanged: 0, dropped_touchups: 0 }
+  for at, draft in drafts {
+    saved = state.variants.get((id, draft.name))
+    if not may_unlock and saved is some(earlier) { check_locks(draft, at, earlier.artwork) }
+    counts.add(save_draft(edit state, id, draft, saved))
+  }
+
+  counts
 }
 
 spec fn loses_lock(before: Artwork?, after: Artwork?) -> Bool {
@@ -107,46 +124,28 @@ spec fn loses_lock(before: Artwork?, after: Artwork?) -> Bool {
     and any shape in now.shapes { was.is_unlocked_by(shape) }
 }
 
-fn check_locks(state: State, id: Str, drafts: [Draft]) {
-  for at, draft in drafts {
-    lost =
-      state.variants.read((id, draft.name), saved => draft.artwork.first_lost_lock(saved.artwork))
-    if lost is some(some(shape_at)) {
-      refusal = error.conflict(
-        "would unlock a shape, and the upload doesn't say `unlock`",
-        code: "would_unlock",
-      )
-      fail error.with_field(refusal, "variants[{at}].shapes[{shape_at}].locked")
-    }
-  }
-}
-
-fn save(edit state: State, id: Str, drafts: [Draft]) -> Uploaded {
-  // It saves only what the drafts say, so checking their locks is enough.
-  claim every key: (Text, Text) {
-    now = state.variants.row(key)
-    now == (old state).variants.row(key) or any draft in drafts {
-      key == (id, draft.name) and now is some(saved) and saved.artwork.is_drawn_like(draft.artwork)
-    }
-  }
-
-  var counts = Uploaded { added: 0, replaced: 0, unchanged: 0, dropped_touchups: 0 }
-  for draft in drafts { counts.add(save_draft(edit state, id, draft)) }
-  counts
+fn check_locks(draft: Draft, at: Size, saved: Artwork) {
+  shape_at = draft.artwork.first_lost_lock(saved) else return
+  refusal = error.conflict(
+    "would unlock a shape, and the upload doesn't say `unlock`",
+    code: "would_unlock",
+  )
+  fail error.with_field(refusal, "variants[{at}].shapes[{shape_at}].locked")
 }
 
 type Outcome = added | replaced(dropped_touchups: Int) | unchanged
 
 // A variant with a name that's in use replaces the old one, and keeps the touch-ups that still fit.
-fn save_draft(edit state: State, id: Str, draft: Draft) -> Outcome {
-  saved = state.variants.get((id, draft.name)) else {
-    _ = state.set_artwork(id, draft.name, draft.artwork)
+fn save_draft(edit state: State, id: Str, draft: Draft, saved: Variant?) -> Outcome {
+  earlier = saved else {
+    state.variants.put((id, draft.name), Variant { artwork: draft.artwork, acceptance: none })
     return :added
   }
 
-  artwork = draft.artwork.with_touchups_of(saved.artwork)
-  dropped = saved.artwork.touchup_count() - artwork.touchup_count()
-  if state.set_artwork(id, draft.name, artwork) { :replaced(dropped) } else { :unchanged }
+  artwork = draft.artwork.with_touchups_of(earlier.artwork)
+  dropped = earlier.artwork.touchup_count() - artwork.touchup_count()
+  is_changed = state.replace_artwork(id, draft.name, earlier.artwork, artwork)
+  if is_changed { :replaced(dropped) } else { :unchanged }
 }
 
 fn Uploaded.add(edit self, outcome: Outcome) {
