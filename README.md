@@ -1,32 +1,28 @@
 # Brand Palette Rollover
 
-An HTTP service that recolors a library of logo variants when a client changes its palette. A
-designer uploads the variants and a mapping from old colors to new. The service previews each
-variant, and holds it if touching shapes would merge or its lettering would be too faint. A designer
-can touch up single shapes to lift a hold, ask which colors would work, and copy touch-ups to other
-variants. An art director accepts variants one by one, and the download has those and a list of
-exceptions.
+When a client changes its colors, a branding studio has to update hundreds of logo variants. This
+HTTP service recolors a whole library of them, and catches those that the new colors would spoil.
+
+A designer uploads the variants and a mapping from old colors to new. The service previews each
+variant, and holds it back if touching shapes would merge or its lettering would be too faint. The
+designer can lift a hold by choosing one shape's color by hand, which is called a touch-up. An art
+director accepts the variants one by one, and then downloads them with a list of exceptions.
 
 ## Run it
 
-Build it with `stet build`, and then:
+Build the server, and start it with a name and a password for its first account, the studio's owner:
 
-    OWNER_NAME=olga OWNER_PASSWORD='a long password' tmp/main
+```sh
+stet build
+OWNER_NAME=olga OWNER_PASSWORD='a long password' tmp/main
+```
 
-It listens on 127.0.0.1:8080 and saves to data/. `HOST`, `PORT` and `DATA` change those. `OWNER_NAME`
-and `OWNER_PASSWORD` create the first account, and are only needed once. A later start with a new
-`OWNER_NAME` adds a second owner, who can't be removed.
-
-If an owner's password is lost or stolen, stop the server and start it like this:
-
-    OWNER_RESET=yes OWNER_NAME=olga OWNER_PASSWORD='a new password' tmp/main
-
-That gives the owner the new password and ends their sessions, and changes nothing else. If the name
-isn't an existing owner's, or the password is missing or not allowed, the server says why and doesn't
-start, and no account changes. Leave `OWNER_RESET` out afterward, or each start resets it again. A
-thief may have added people, so look at `GET /people` too.
+It listens on 127.0.0.1:8080 and saves to data/. You can change those with `HOST`, `PORT` and `DATA`.
+Later starts don't need the name or the password.
 
 ## Try it
+
+Paste this into another terminal to take a library through a rollover. It needs curl and Python.
 
 ```sh
 field() { python3 -c "import json, sys; print(json.load(sys.stdin)['$1'])"; }
@@ -63,9 +59,28 @@ api -X PUT $LIBRARY/variants/wordmark/acceptance --json "{\"fingerprint\": \"$SE
 api $LIBRARY/download
 ```
 
+The download has both variants in their new colors. Its exceptions say that the partner's mark kept
+its old color, and that the word was touched up.
+
+## Variants and shapes
+
+A library holds one client's variants. A variant has a `name`, and a list of `shapes` in the order of
+their layers. Each shape has these fields, of which only the first two are required:
+
+- `name` tells it from the variant's other shapes, so no two of them can have the same one.
+- `fill` is its color, written as `#rrggbb`.
+- `touches` lists the names of other shapes in the variant that it touches, once each. Two shapes
+  touch if either one lists the other.
+- `locked` is `true` for a partner's mark, which is never recolored.
+- `lettering` is `true` for text, which has to be readable against the shapes that it touches.
+
+An upload that breaks those rules, has an unknown field or names a variant twice gets 400, and saves
+nothing. A name has 1 to 80 characters. A library holds up to 2,000 variants, each of 1 to 500 shapes
+and up to 2,000 touches. One upload may take up to 8 MiB.
+
 ## Routes
 
-Each role may do all that the ones before it may: designer, art director, owner.
+An art director may do all that a designer may, and an owner may do all that an art director may.
 
 | Route | Role | What it does |
 |-|-|-|
@@ -94,15 +109,34 @@ Each role may do all that the ones before it may: designer, art director, owner.
 | `GET /libraries/:id/download` | designer | Returns the accepted `variants`, and the `exceptions` |
 | `GET /healthz` | | Says whether the server is ready |
 
-The lists of libraries and previews take `?limit=`. While a page has a `next`, pass it as `?from=`.
-An error has a code in `error`, a `message`, and often the `field` at fault. A 409 may be
-`no_mapping`, `held`, `preview_changed` or `would_unlock`.
+Two lists come in pages, whose size you can set with `?limit=`. A page has 50 libraries by default,
+and can have 1 to 200. It has 100 previews by default, and can have 1 to 500. While a page has a
+`next`, pass it as `?from=` to get the following one.
 
-A color is `#rrggbb`, and a name has 1 to 80 characters. A library holds up to 2,000 variants, each
-of up to 500 shapes and 2,000 touches. A mapping has up to 100 colors, and one upload up to 8 MiB.
-A list of touch-ups may take 1 MiB, which is room for every shape of any variant.
+### Errors and retries
+
+An error has a code in `error`, a `message`, and often the `field` at fault. These are the codes of
+a 409:
+
+| Code | What it means |
+|-|-|
+| `no_mapping` | The library needs a mapping first. |
+| `held` | The variant can't be accepted while it's held. |
+| `preview_changed` | The fingerprint isn't that of the variant's current preview. |
+| `would_unlock` | The upload would unlock a shape, and doesn't say `unlock`. |
+| `conflict` | The upload would give the library more than 2,000 variants. |
+| `taken` | Someone in the studio already has that name. |
+| `already_done` | The request was already carried out under this key, and its answer wasn't kept. |
+| `key_reused` | The key was already used for a different request. |
+
+To retry a change to a library safely, send it with an `idempotency-key` header. For a day, the same
+person's repeat under that key changes nothing. It gets the first answer, or `already_done` if that
+wasn't kept, as one over 1 MiB isn't. Without a key, or with a new one, the change is made again.
 
 ## Uploading again
+
+An upload replaces each variant whose name it has. That ends the variant's acceptance, unless nothing
+in it changed.
 
 If an upload has an unlocked shape where the saved variant has a locked one of that name, whatever
 its fill, it gets 409 `would_unlock` and saves nothing. The `field` is the first at fault, such as
@@ -121,7 +155,10 @@ and the exceptions wouldn't say so.
 
 ## What a preview says
 
-Each of the `replacements` has a `likeness`, and the first of these that fits is used:
+A mapping has 1 to 100 `colors`, each with an old color in `from` and its new one in `to`. A preview
+shows what that does to a variant, whose `status` is then `held`, `ready` or `accepted`.
+
+Its `replacements` list the fills that change. Each has the first `likeness` of these that fits:
 
 - `touchup`: a designer chose the new fill. It has no `old_color` or `strength`.
 - `exact`: the fill is an old color, and becomes its new one.
@@ -132,13 +169,17 @@ Each of the `replacements` has a `likeness`, and the first of these that fits is
 A color that's mapped to itself is kept. A fill that's taken for a near match or a tint of it stays
 as it was uploaded, and has no replacement, unless it's touched up.
 
-`holds` keep a variant from being accepted or downloaded:
+A tint of a pale color may be a near match too. So an 80% tint of the cream `#f5f0e1` gets the new
+color at full strength, with no warning, unless you lower the tolerance or list that fill.
+
+Its `holds` keep the variant from being accepted or downloaded, and nobody may overrule them:
 
 - `merged`: two shapes that touch had different fills, and would have the same.
 - `low_contrast`: lettering's WCAG 2 ratio against a shape that it touches is below the limit,
-  apart from the two cases under `faint_lettering`.
+  even if it already was. That leaves out the two cases under `faint_lettering`, and joined letters,
+  which are lettering shapes that have one color both before and after.
 
-`warnings` don't:
+Its `warnings` are for someone to look at, and don't hold the variant:
 
 - `locked`: a partner's mark keeps a color that would have been replaced.
 - `unmatched`: the fill is like no old color, and stays. Map it to itself to say that's intended.
@@ -171,6 +212,7 @@ The download's `exceptions` list each variant that was left out or has warnings,
 A touched-up shape gets exactly the chosen fill, which is never mapped. Holds and warnings judge that
 fill like any other, so a touch-up can cause a hold too. A list that names an unknown shape, a locked
 one or one shape twice is refused. An empty list clears them, and any change ends the acceptance.
+A list may take 1 MiB, which is room for every shape of any variant.
 
 Touch-ups need no mapping, and outlast a new one. When a variant is uploaded again, each stays if a
 shape of that name is still there, unlocked, with the same uploaded fill. The upload's answer counts
@@ -186,9 +228,15 @@ suggestion for each unlocked shape that a hold names, in the order of the shapes
 
 ## Copying touch-ups
 
-To give a library's `stacked` and `icon` the touch-ups of its `wordmark`:
+This goes on from "Try it". It adds two variants, and gives them the touch-ups of `wordmark`. The
+word's touch-up is copied to `stacked`, and skipped for `icon`, which has no word.
 
 ```sh
+api $LIBRARY/variants --json '{"variants": [
+  {"name": "stacked", "shapes": [
+    {"name": "word", "fill": "#ffffff", "lettering": true, "touches": ["field"]},
+    {"name": "field", "fill": "#1b3a6b"}]},
+  {"name": "icon", "shapes": [{"name": "field", "fill": "#1b3a6b"}]}]}'
 api $LIBRARY/variants/wordmark/touchups/copy --json '{"to": ["stacked", "icon"]}'
 ```
 
@@ -208,15 +256,26 @@ An unknown library or source gets 404. An empty or overlong list gets 400 with t
 name that's unknown, is the source's or repeats an earlier one gets 400 too, and the `field` is the
 first at fault, such as `to[1]`.
 
-A copy honors an `idempotency-key` header, as setting touch-ups does. For a day, the same person's
-repeat under that key changes nothing. It gets the first answer, or 409 `already_done` if that was too
-large to keep, as one over 1 MiB is. Without a key, or with a new one, the copy is made again.
+## If an owner's password is lost
+
+If an owner's password is lost or stolen, stop the server and start it like this:
+
+```sh
+OWNER_RESET=yes OWNER_NAME=olga OWNER_PASSWORD='a new password' tmp/main
+```
+
+That gives the owner the new password and ends their sessions, and changes nothing else. If the name
+isn't an existing owner's, or the password is missing or not allowed, the server says why and doesn't
+start, and no account changes. Leave `OWNER_RESET` out afterward, or each start resets it again. A
+thief may have added people, so look at `GET /people` too.
+
+An ordinary start with a new `OWNER_NAME` adds a second owner. No owner can be removed.
 
 ## What's proved
 
-These hold for every variant, mapping and limit, and with any touch-ups. Apart from the last group,
-they're proved of the functions that work out the answers. That the routes use those functions
-rightly, and answer in time and without crashing, is only tested.
+`stet prove --thorough` shows that these hold for every variant, mapping and limit, and with any
+touch-ups. Apart from the last group, they're proved of the functions that work out the answers. That
+the routes use those functions rightly, and answer in time and without crashing, is only tested.
 
 ### Fills that aren't touched up
 
@@ -291,6 +350,9 @@ variant still has distinct shape names and no repeated touch, as it did when it 
 
 ## What's only tested
 
+No proof covers the following, which `stet test --thorough --scripts` tries on examples and
+generated inputs.
+
 - That the contrast ratio is WCAG's. The proofs about holds use the same formula as the code.
 - Which of two equally good strengths is taken for one old color, and that a tie between old colors
   finally goes to the first.
@@ -299,9 +361,10 @@ variant still has distinct shape names and no repeated touch, as it did when it 
   count in `dropped_touchups`.
 - That a copy is saved for all of its targets or for none, which name a refusal points to, and that
   `copied` and `skipped` are in order and have no repeats.
-- That a copy which is retried under its key changes nothing. The limits in package.stet keep any
-  route from asking to ignore the key.
-- That an upload which is refused saves nothing, and which shape a `would_unlock` points to.
+- That a copy, a touch-up or an acceptance which is retried under its key changes nothing. The limits
+  in package.stet keep any route from asking to ignore the key.
+- That an upload which is refused saves nothing, which of several faults it's refused for, and which
+  shape a `would_unlock` points to.
 - That the fingerprint changes with the shapes, their touch-ups and their colors.
 - That an acceptance ends when it's withdrawn, or when an art director or owner uploads different
   shapes or sets different touch-ups. That it stays when the same ones are sent again.
@@ -313,9 +376,10 @@ variant still has distinct shape names and no repeated touch, as it did when it 
   touch-ups, holds and warnings.
 - Logins, an owner's reset, the other roles' limits, requests that race, crashes and disk faults.
 - The largest uploads and variants, and a copy to 100 of them, by the scripts in test/.
-  `slow/largest.sh tmp/main` takes the largest library, of a million shapes, through a whole rollover
-  in about a minute, and `slow/most_touchups.sh tmp/main` touches up every one of them.
-  `slow/slowest_mapping.py tmp/main` downloads one whose fills are slow to match.
+
+`slow/run.sh tmp/main` runs three longer tests, in about two minutes. It takes the largest library,
+of a million shapes, through a whole rollover, touches up every shape of another, and downloads a
+third whose fills are slow to match.
 
 The limits on sizes are checked at run time. That no variant is added in a second spelling of a name
 is checked on every change, and which uploads get 400 for it is only tested.
