@@ -31,16 +31,14 @@
 
 ## Other rules
 
-- Two shapes touch if either lists the other. An upload that lists an unknown shape, the shape itself
-  or one shape twice is refused, and so is an unknown field or a repeated name.
-- Apart from rule 14, names are compared exactly. So a shape whose name is uploaded again in another
-  Unicode spelling has been renamed, and needs no `unlock`.
+- Shapes' names are compared exactly. So a locked shape that's uploaded again with its name in
+  another Unicode spelling has been renamed.
 - A variant's name can't have a slash or a backslash, or begin with a dot. Nor can it be just U+FFFD,
   or have a part, split at semicolons, that's just `.` or `..`, since no address could reach it.
-- An upload's other 400s come before the one for a name in another spelling, wherever they are in it.
+- An upload with several faults gets the first of these, wherever in it they are: any 400 but the one
+  for a second spelling, 404 for an unknown library, that 400, `conflict` for having over 2,000
+  variants itself, `would_unlock`, and `conflict` for overfilling the library.
 - A mapping can't list an old color twice. It may send several to one new color.
-- A near match of a pale old color is trusted, with no warning. So an 80% tint of the cream `#f5f0e1`
-  gets its new color at full strength, unless the tolerance is lowered or that fill is listed.
 - A tint is an old color mixed with white, at 5% to 99% strength. It may be off by 1 on each channel,
   plus the tolerance scaled by its strength and rounded down. Darker shades aren't recognized, so a
   tint has to be lighter than its old color on some channel. Pure white is never a tint, even of an
@@ -49,9 +47,6 @@
   that's nearest to the best fit by least squares.
 - If a fill fits several old colors, the smallest error wins, then the strongest tint, and then the
   first in the mapping.
-- Lettering is read against every shape that it touches, apart from other lettering that has its
-  color both before and after, as joined letters do.
-- Outside the cases in rule 4, lettering that was already too faint is held too.
 - In rule 4, any shape that isn't lettering will do, even a thin underline, and there may be several.
 - A pair of shapes gets each hold or warning once. Its `shape` is the first of them to list the
   other, except that for contrast it's the lettering, if only one of them is.
@@ -61,19 +56,17 @@
 - A new mapping leaves a variant accepted if its colors come out the same, even if it gains a warning.
   Otherwise it has to be accepted again, unless the mapping is put back first. A higher limit can
   hold an accepted variant.
-- Uploading a variant again ends its acceptance, unless nothing in it changed.
-- Any change to a variant's touch-ups ends its acceptance, and putting them back doesn't restore it.
-  It changes the fingerprint too, even if every color stays the same.
+- Putting a variant's touch-ups back doesn't restore its acceptance. Any change to them changes the
+  fingerprint, even if every color stays the same.
 - If a list of touch-ups names a shape twice, the second is the one at fault, even with the same fill.
 - In a copy's `to`, a name that no variant could have is just an unknown one. A list that's empty or
   too long gets its 400 even if the library or the source is unknown too.
-- A download shows the library as it was when the download began, and may take ten minutes at most.
+- A download shows the library as it was when the download began.
 - A server has one studio, so everyone who has an account sees every library. A designer may delete
   any variant, even an accepted one.
 - Removing someone keeps their uploads and their acceptances. A download that they had begun goes on
   for up to 30 seconds.
-- The owner chooses each person's first password, so they should change it. An owner can't be
-  removed.
+- The owner chooses each person's first password, so they should change it.
 - Only `OWNER_RESET=yes`, spelled just so, resets an owner. With any other value, it's an ordinary
   start. The name's case doesn't matter, as in a login, and the password has to pass the same checks
   as a first owner's.
